@@ -1,0 +1,116 @@
+// The outline of one roof face, and what each of its edges is.
+import json { Json }
+import ./geometry { Point, Rect, Segment }
+
+// The fitter tries every inch, so a face has to be of a size that it can get through.
+pub const max_width = 100 * 12
+pub const max_height = 50 * 12
+pub const max_corners = 24
+
+// Everything that's drawn stays within this many inches of the origin.
+const reach = 2400
+
+pub table EdgeKind | label: Str {
+  eave             | "Eave"
+  ridge            | "Ridge"
+  rake             | "Rake"
+  hip              | "Hip"
+  valley           | "Valley"
+}
+
+pub EdgeKind is Json
+
+// `kind` is for the edge that starts at this corner. If it's none, the edge's direction decides.
+pub data Corner is Json { at: Point, kind: EdgeKind? = none }
+pub data Edge { segment: Segment, kind: EdgeKind }
+
+// The corners go counterclockwise.
+pub data Outline is Json { corners: List<Corner> } where is_outline(corners)
+
+pub fn Outline.through(corners: List<Corner>) -> Outline? {
+  if is_outline(corners) { Outline { corners } } else { none }
+}
+
+pub fn is_in_reach(point: Point) -> Bool {
+  -reach <= point.x <= reach and -reach <= point.y <= reach
+}
+
+pub fn Outline.bounds(self) -> Rect { bounds_of(@corners) }
+pub fn Outline.square_feet(self) -> Int { (twice_area(@corners) + 144) / 288 }
+
+pub fn Outline.edges(self) -> List<Edge> {
+  List.filled_by(@corners.size, index => {
+    segment = side(@corners, index)
+    Edge { segment, kind: @corners[index].kind else usual_kind(segment) }
+  })
+}
+
+// A point is inside if a line from it to the right crosses the edges an odd number of times.
+pub fn encloses(edges: [Edge], point: Point) -> Bool {
+  edges.count(edge => passes_right_of(edge.segment, point)) % 2 == 1
+}
+
+fn passes_right_of(segment: Segment, point: Point) -> Bool {
+  if segment.from.y <= point.y < segment.to.y { return turn(segment, point) > 0 }
+  segment.to.y <= point.y < segment.from.y and turn(segment, point) < 0
+}
+
+// Going counterclockwise, an edge that heads right has the roof above it.
+fn usual_kind(segment: Segment) -> EdgeKind {
+  heading = segment.to.minus(segment.from)
+  if heading.x == 0 { return :rake }
+  if heading.y == 0 {
+    return if heading.x > 0 { :eave } else { :ridge }
+  }
+
+  if heading.x > 0 { :valley } else { :hip }
+}
+
+fn is_outline(corners: [Corner]) -> Bool {
+  if not (3 <= corners.size <= max_corners) { return false }
+  if not corners.all(corner => is_in_reach(corner.at)) { return false }
+  bounds = bounds_of(corners)
+  bounds.width() <= max_width
+    and bounds.height() <= max_height
+    and twice_area(corners) > 0
+    and not is_tangled(corners)
+}
+
+// Whether two sides cross, or a corner lies on a side that isn't one of its own.
+fn is_tangled(corners: [Corner]) -> Bool {
+  for i in 0..corners.size {
+    for j in 0..corners.size {
+      (a, b) = (side(corners, i), side(corners, j))
+      if straddles(a, b) and straddles(b, a) { return true }
+      if j != i and j != (i + 1) % corners.size and lies_on(b.from, a) { return true }
+    }
+  }
+
+  false
+}
+
+fn straddles(a: Segment, b: Segment) -> Bool { turn(b, a.from) * turn(b, a.to) < 0 }
+
+fn lies_on(point: Point, segment: Segment) -> Bool {
+  turn(segment, point) == 0 and point.minus(segment.from).dot(point.minus(segment.to)) <= 0
+}
+
+// This is positive if the point is to the left of the segment, and negative if it's to the right.
+fn turn(segment: Segment, point: Point) -> Int {
+  (along, toward) = (segment.to.minus(segment.from), point.minus(segment.from))
+  along.x * toward.y - along.y * toward.x
+}
+
+fn side(corners: [Corner], index: Int) -> Segment {
+  Segment { from: corners[index].at, to: corners[(index + 1) % corners.size].at }
+}
+
+fn twice_area(corners: [Corner]) -> Int {
+  List.filled_by(corners.size, index => turn(side(corners, index), Point(0, 0))).sum()
+}
+
+fn bounds_of(corners: [Corner]) -> Rect {
+  var bounds = Rect.between(corners[0].at, corners[0].at)
+  for corner in corners { bounds = bounds.joined(Rect.between(corner.at, corner.at)) }
+  bounds
+}
