@@ -1,5 +1,8 @@
-import ./geometry { Point }
+import ./geometry { Point, Rect }
+import ./marks { Mark, MarkKind }
 import ./outline { Corner, Outline }
+import ./roof { Roof }
+import ./settings { Clearances, Hardware, Panel }
 
 pub fn corners_at(points: [(Int, Int)]) -> List<Corner> {
   points.map(((x, y)) => Corner { at: Point(x, y) })
@@ -10,3 +13,30 @@ pub fn polygon(points: [(Int, Int)]) -> Outline { Outline { corners: corners_at(
 pub fn gable(width: Int, height: Int) -> Outline {
   polygon([(0, 0), (width, 0), (width, height), (0, height)])
 }
+
+// Round numbers, so that answers can be worked out by hand.
+pub const plain_hardware = Hardware { length: 60, width: 40, gap: 0, shortest_run: 1 }
+
+pub const no_clearances = Clearances {
+  eave: 0,
+  ridge: 0,
+  rake: 0,
+  hip: 0,
+  valley: 0,
+  vent: 0,
+  chimney: 0,
+  skylight: 0,
+}
+
+pub fn plain_roof(outline: Outline, marks: [(MarkKind, Rect)] = []) -> Roof {
+  var roof = Roof.bare(outline, no_clearances, plain_hardware)
+  for (kind, part) in marks {
+    number = roof.marks.count(mark => mark.kind == kind) + 1
+    roof.marks.push(Mark { kind, number, parts: [part] })
+  }
+
+  roof
+}
+
+pub fn upright(x: Int, y: Int) -> Panel { Panel { at: Point(x, y), orientation: :upright } }
+pub fn sideways(x: Int, y: Int) -> Panel { Panel { at: Point(x, y), orientation: :sideways } }

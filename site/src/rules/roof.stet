@@ -1,0 +1,87 @@
+// One face together with the rules that apply to it, and where on it a panel or a person may be.
+import ./geometry { Point, Rect }
+import ./marks { Mark }
+import ./outline { Edge, EdgeKind, Outline, encloses }
+import ./settings { Clearances, Hardware, Panel }
+
+pub data Roof {
+  edges: List<Edge>,
+  bounds: Rect,
+  marks: List<Mark>,
+  pins: List<Panel>,
+  clearances: Clearances,
+  hardware: Hardware,
+}
+
+pub fn Roof.bare(outline: Outline, clearances: Clearances, hardware: Hardware) -> Roof {
+  Roof {
+    edges: outline.edges(),
+    bounds: outline.bounds(),
+    marks: [],
+    pins: [],
+    clearances,
+    hardware,
+  }
+}
+
+// If no edge crosses a rectangle and its middle is on the roof, then all of it is.
+pub fn Roof.keeps_setbacks(self, rect: Rect) -> Bool {
+  @edges.all(edge => rect.is_clear_of(edge.segment, @clearances.from_edge(edge.kind)))
+    and encloses(@edges, rect.center())
+}
+
+pub fn Roof.keeps_clear_of(self, mark: Mark, rect: Rect) -> Bool {
+  mark.parts.all(part => not rect.overlaps(part.grown(@clearances.around(mark.kind))))
+}
+
+// Whether a panel could go here, if it were the only one.
+pub fn Roof.allows(self, panel: Panel) -> Bool {
+  rect = @hardware.rect(panel)
+  @keeps_setbacks(rect) and @marks.all(mark => @keeps_clear_of(mark, rect))
+}
+
+// Clearances are for panels. A person may walk right up to an edge or a chimney.
+pub fn Roof.is_walkable(self, rect: Rect) -> Bool {
+  @marks.all(mark => not mark.kind.is_solid or mark.parts.all(part => not rect.overlaps(part)))
+    and encloses(@edges, rect.center())
+    and @edges.all(edge => rect.is_clear_of(edge.segment, 0))
+}
+
+// A walkway is the track of a square that's as wide as the town requires. It's given by its stops,
+// which are where that square's bottom left corner starts, turns and ends.
+pub fn Roof.square_at(self, stop: Point) -> Rect {
+  Rect(stop.x, stop.y, @clearances.walkway, @clearances.walkway)
+}
+
+// All that the square passes over between two stops.
+pub fn Roof.leg(self, from: Point, to: Point) -> Rect { @square_at(from).joined(@square_at(to)) }
+
+pub fn Roof.legs(self, stops: [Point]) -> List<Rect> {
+  List.filled_by(max(stops.size - 1, 0), index => @leg(stops[index], stops[index + 1]))
+}
+
+pub fn Roof.is_at_eave(self, stop: Point) -> Bool { @has_walkway_width_of(:eave, stop) }
+
+pub fn Roof.is_at_ridge(self, stop: Point) -> Bool {
+  @has_walkway_width_of(:ridge, Point(stop.x, stop.y + @clearances.walkway))
+}
+
+// This goes an inch at a time, since one eave may have been drawn as several edges.
+fn Roof.has_walkway_width_of(self, kind: EdgeKind, start: Point) -> Bool {
+  claim result
+    == (every x in start.x..start.x + @clearances.walkway { @has_inch_of(kind, x, start.y) })
+
+  for x in start.x..start.x + @clearances.walkway {
+    if not @has_inch_of(kind, x, start.y) { return false }
+  }
+
+  true
+}
+
+// Whether a level edge of this kind runs from (x, y) to (x + 1, y).
+fn Roof.has_inch_of(self, kind: EdgeKind, x: Int, y: Int) -> Bool {
+  @edges.any(edge => {
+    (from, to) = (edge.segment.from, edge.segment.to)
+    edge.kind == kind and from.y == y and to.y == y and min(from.x, to.x) <= x < max(from.x, to.x)
+  })
+}

@@ -1,0 +1,77 @@
+// The numbers that the clerk types: what the town requires, and what's being installed.
+import json { Json }
+import ./geometry { Point, Rect }
+import ./marks { MarkKind }
+import ./outline { EdgeKind }
+
+pub type Clearance = Int where 0 <= it <= 120, "Use whole inches, from 0 to 120."
+pub type WalkwayWidth = Int where 12 <= it <= 120, "Use whole inches, from 12 to 120."
+pub type PanelSide = Int where 20 <= it <= 120, "Use whole inches, from 20 to 120."
+pub type PanelGap = Int where 0 <= it <= 6, "Use whole inches, from 0 to 6."
+pub type Watts = Int where 1 <= it <= 2000, "Use whole watts, from 1 to 2,000."
+pub type RunLength = Int where 1 <= it <= 12, "Use a count from 1 to 12."
+
+pub data Clearances is Json {
+  eave: Clearance = 12,
+  ridge: Clearance = 18,
+  rake: Clearance = 12,
+  hip: Clearance = 18,
+  valley: Clearance = 18,
+  vent: Clearance = 6,
+  chimney: Clearance = 24,
+  skylight: Clearance = 12,
+  walkway: WalkwayWidth = 36,
+}
+
+pub fn Clearances.from_edge(self, kind: EdgeKind) -> Clearance {
+  match kind {
+    :eave => @eave
+    :ridge => @ridge
+    :rake => @rake
+    :hip => @hip
+    :valley => @valley
+  }
+}
+
+pub fn Clearances.around(self, kind: MarkKind) -> Clearance {
+  match kind {
+    :vent => @vent
+    :chimney => @chimney
+    :skylight => @skylight
+    :shade | :walkway => 0
+  }
+}
+
+pub table Orientation | label: Str {
+  upright             | "Upright"
+  sideways            | "Sideways"
+}
+
+pub Orientation is Json
+
+// `at` is the panel's bottom left corner.
+pub data Panel is Json { at: Point, orientation: Orientation }
+
+pub data Hardware is Json {
+  length: PanelSide = 68,
+  width: PanelSide = 45,
+  gap: PanelGap = 1,
+  watts: Watts = 420,
+  shortest_run: RunLength = 2,
+  rows_share_rails: Bool = false,
+}
+
+pub fn Hardware.across(self, orientation: Orientation) -> PanelSide {
+  if orientation == :upright { @width } else { @length }
+}
+
+pub fn Hardware.up(self, orientation: Orientation) -> PanelSide {
+  if orientation == :upright { @length } else { @width }
+}
+
+// How far it is from one panel in a row to the next.
+pub fn Hardware.pitch(self, orientation: Orientation) -> Int { @across(orientation) + @gap }
+
+pub fn Hardware.rect(self, panel: Panel) -> Rect {
+  Rect(panel.at.x, panel.at.y, @across(panel.orientation), @up(panel.orientation))
+}
