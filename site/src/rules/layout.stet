@@ -1,0 +1,78 @@
+// A Layout is all that the page ever offers, draws or prints, and `Layout.checked` is the only way
+// to get one. So the fitter can be as clever as it likes, and still can't break these rules.
+import ./geometry { Point, Rect }
+import ./roof { Roof }
+import ./settings { Panel }
+
+pub type Layout {
+  pub readonly roof: Roof,
+  pub readonly panels: List<Panel>,
+  pub readonly walkway: List<Point>,
+}
+  claim keeps_the_rules(@roof, @panels, @walkway)
+
+spec fn keeps_the_rules(roof: Roof, panels: [Panel], walkway: [Point]) -> Bool {
+  (every panel in panels { roof.allows(panel) })
+    and are_apart(roof, panels)
+    and is_walkway(roof, panels, walkway)
+    and (every pin in roof.pins { panels.has(pin) })
+}
+
+spec fn are_apart(roof: Roof, panels: [Panel]) -> Bool {
+  every later in 0..panels.size {
+    every earlier in 0..later {
+      not roof.hardware.rect(panels[earlier]).overlaps(roof.hardware.rect(panels[later]))
+    }
+  }
+}
+
+spec fn is_walkway(roof: Roof, panels: [Panel], stops: [Point]) -> Bool {
+  stops.size >= 2
+    and roof.is_at_eave(stops[0])
+    and roof.is_at_ridge(stops[stops.size - 1])
+    and (every i in 1..stops.size { is_open(roof, panels, stops[i - 1], stops[i]) })
+}
+
+spec fn is_open(roof: Roof, panels: [Panel], from: Point, to: Point) -> Bool {
+  roof.is_walkable(roof.leg(from, to))
+    and (every panel in panels { not roof.hardware.rect(panel).overlaps(roof.leg(from, to)) })
+}
+
+pub fn Layout.checked(roof: Roof, panels: [Panel], walkway: [Point]) -> Layout? {
+  claim (result is not none) == keeps_the_rules(roof, panels, walkway)
+  claim if result is some(layout) {
+    layout.roof == roof and layout.panels == panels and layout.walkway == walkway
+  }
+
+  if not panels.all(panel => roof.allows(panel)) { return none }
+  if any_overlap(roof, panels) { return none }
+  if not can_walk(roof, panels, walkway) { return none }
+  if not roof.pins.all(pin => panels.has(pin)) { return none }
+  Layout { roof, panels, walkway }
+}
+
+fn any_overlap(roof: Roof, panels: [Panel]) -> Bool {
+  claim result == not are_apart(roof, panels)
+
+  for index, panel in panels {
+    if is_covered(roof, panels[..index], roof.hardware.rect(panel)) { return true }
+  }
+
+  false
+}
+
+fn can_walk(roof: Roof, panels: [Panel], stops: [Point]) -> Bool {
+  claim result == is_walkway(roof, panels, stops)
+
+  if stops.size < 2 { return false }
+  for i in 1..stops.size {
+    leg = roof.leg(stops[i - 1], stops[i])
+    if not roof.is_walkable(leg) or is_covered(roof, panels, leg) { return false }
+  }
+
+  roof.is_at_eave(stops[0]) and roof.is_at_ridge(stops[stops.size - 1])
+}
+
+pub fn is_covered(roof: Roof, panels: [Panel], rect: Rect) -> Bool {
+  panels.any(panel => roof.hardware.rect(panel).overlaps(rect))
+}
