@@ -1,0 +1,50 @@
+import random
+import ../rules/geometry { Rect }
+import ../rules/helpers { gable, plain_roof, polygon }
+import ../rules/marks { MarkKind }
+import ../rules/outline { Outline }
+import ../rules/roof { Roof }
+import ../rules/settings { Clearances, Hardware }
+
+// A small roof with small panels, so that a slow model can try every inch of it.
+pub fn random_roof(seed: u32, has_slants: Bool = true) -> Roof {
+  var dice = random.new(seed)
+  (width, height) = (110 + dice.below(50), 70 + dice.below(30))
+  shape = shaped(dice.below(if has_slants { 5 } else { 2 }), width, height)
+  var marks = List<(MarkKind, Rect)>()
+  for _ in 0..dice.below(7) {
+    part = Rect(dice.below(width) - 20, dice.below(height), 1 + dice.below(60), 1 + dice.below(12))
+    marks.push((MarkKind.all[dice.below(5)], part))
+  }
+
+  clearances = Clearances {
+    eave: dice.below(6),
+    ridge: dice.below(6),
+    rake: dice.below(6),
+    hip: dice.below(6),
+    valley: dice.below(6),
+    vent: dice.below(4),
+    chimney: dice.below(9),
+    skylight: dice.below(4),
+    walkway: 12 + dice.below(14),
+  }
+
+  hardware = Hardware {
+    length: 27 + dice.below(8),
+    width: 20 + dice.below(4),
+    gap: dice.below(2),
+    shortest_run: 1 + dice.below(2),
+  }
+
+  Roof { ..plain_roof(shape, marks: marks), clearances, hardware }
+}
+
+fn shaped(choice: Int, w: Int, h: Int) -> Outline {
+  match choice {
+    0 => gable(w, h)
+    1 => polygon([(-9, -7), (60, -7), (60, 25), (w, 25), (w, h), (-9, h)])
+    2 => polygon([(0, 0), (w, 0), (w - 31, h), (37, h)])
+    3 => polygon([(0, 0), (w - 40, 0), (w + 35, h), (75, h)])
+    else => polygon([(0, 0), (40, 0), (61, 33), (80, 0), (w, 0), (w, h), (0, h)])
+  }
+}

@@ -1,0 +1,94 @@
+// Where along one row there's room for panels.
+import ../rules/geometry { Point, Rect, Segment }
+import ../rules/outline { Edge, encloses }
+import ../rules/roof { Roof }
+import ../rules/settings { Orientation, Panel }
+
+// If a stretch ends at a pinned panel of the same row, its panels can go on that panel's rails.
+pub data Stretch { from: Int, to: Int, has_pin_before: Bool = false, has_pin_after: Bool = false }
+
+// The free stretches of the row whose bottom is at `y`, from left to right.
+pub fn free_stretches(roof: Roof, orientation: Orientation, y: Int) -> List<Stretch> {
+  panel = roof.hardware.rect(Panel { at: Point(0, y), orientation })
+  var free = List<Stretch>(), from = roof.bounds.left
+  for (to, next_from) in blockages(roof, panel).sorted() {
+    if to - from >= panel.width() and encloses(roof.edges, slid(panel, from).center()) {
+      before = Panel { at: Point(from - roof.hardware.pitch(orientation), y), orientation }
+      after = Panel { at: Point(to + roof.hardware.gap, y), orientation }
+      free.push(Stretch {
+        from,
+        to,
+        has_pin_before: roof.pins.has(before),
+        has_pin_after: roof.pins.has(after),
+      })
+
+      // Panels on either side of something very thin still keep their gap.
+      from = to + roof.hardware.gap
+    }
+
+    from = max(from, next_from)
+  }
+
+  free
+}
+
+// Where each thing that's in this panel's row begins and ends.
+fn blockages(roof: Roof, panel: Rect) -> List<(Int, Int)> {
+  var found = roof.edges.filter_map(edge => edge_blockage(roof, edge, panel))
+  for mark in roof.marks {
+    margin = roof.clearances.around(mark.kind)
+    for part in mark.parts { add_if_in_row(edit found, part.grown(margin), panel) }
+  }
+
+  for pin in roof.pins {
+    add_if_in_row(edit found, roof.hardware.rect(pin).grown(roof.hardware.gap), panel)
+  }
+
+  found
+}
+
+fn add_if_in_row(edit found: List<(Int, Int)>, zone: Rect, panel: Rect) {
+  if zone.bottom < panel.top and panel.bottom < zone.top { found.push((zone.left, zone.right)) }
+}
+
+// An edge's setback is convex, so it blocks one piece of a row at most. This puts the panel where
+// it's nearest to the edge, and then finds how far it has to slide each way to be clear.
+fn edge_blockage(roof: Roof, edge: Edge, panel: Rect) -> (Int, Int)? {
+  (segment, setback) = (edge.segment, roof.clearances.from_edge(edge.kind))
+  nearest = x_nearest(segment, panel.center().y) - panel.width() / 2
+  if slid(panel, nearest).is_clear_of(segment, setback) { return none }
+
+  zone = Rect.between(segment.from, segment.to).grown(setback)
+  left = first_clear(panel, segment, setback, nearest, zone.left - panel.width())
+  (left + panel.width(), first_clear(panel, segment, setback, nearest, zone.right))
+}
+
+// Searches by halves between a position that's blocked and one that's clear.
+fn first_clear(
+  panel: Rect,
+  segment: Segment,
+  setback: Int,
+  take blocked: Int,
+  take clear: Int,
+) -> Int {
+  while (clear - blocked).abs() > 1 {
+    middle = blocked + (clear - blocked) / 2
+    if slid(panel, middle).is_clear_of(segment, setback) {
+      clear = middle
+    } else {
+      blocked = middle
+    }
+  }
+
+  clear
+}
+
+// Where the segment comes nearest to the height `y`.
+fn x_nearest(segment: Segment, y: Int) -> Int {
+  (from, to) = (segment.from, segment.to)
+  if from.y == to.y { return from.x }
+  height = y.clamp(min(from.y, to.y), max(from.y, to.y))
+  from.x + (to.x - from.x) * (height - from.y) / (to.y - from.y)
+}
+
+fn slid(panel: Rect, x: Int) -> Rect { Rect(x, panel.bottom, panel.width(), panel.height()) }
