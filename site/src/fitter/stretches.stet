@@ -7,6 +7,8 @@ import ../rules/settings { Orientation, Panel }
 // If a stretch ends at a pinned panel of the same row, its panels can go on that panel's rails.
 pub data Stretch { from: Int, to: Int, has_pin_before: Bool = false, has_pin_after: Bool = false }
 
+pub fn Stretch.has_pin(self) -> Bool { @has_pin_before or @has_pin_after }
+
 // The free stretches of the row whose bottom is at `y`, from left to right.
 pub fn free_stretches(roof: Roof, orientation: Orientation, y: Int) -> List<Stretch> {
   panel = roof.hardware.rect(Panel { at: Point(0, y), orientation })

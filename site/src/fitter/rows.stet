@@ -1,0 +1,135 @@
+// Chooses the heights of the rows, and which way each one's panels face.
+import json { Json }
+import ../rules/geometry { Rect }
+import ../rules/roof { Roof }
+import ../rules/settings { Hardware, Orientation }
+import ./stretches { Stretch, free_stretches }
+
+pub table Style | label: Str {
+  upright       | "Upright"
+  sideways      | "Sideways"
+  mixed         | "Best mix"
+}
+
+pub Style is Json
+
+table uses(style: Style, orientation: Orientation) -> Bool {
+  :upright  | :sideways => false
+  :sideways | :upright  => false
+  _         | _         => true
+}
+
+// Rows are scored by their panels. Tidiness only breaks ties, since all the penalties on a face
+// come to less than one panel.
+const panel_score = 100_000
+const run_penalty = 2
+const ragged_penalty = 3
+
+pub data Row { orientation: Orientation, y: Int, stretches: List<Stretch> }
+
+// Each row that the roof could have, one for every inch of its height and each way of facing.
+pub type Choices { hardware: Hardware, by_height: List<List<Row>> }
+
+// For each height, the best score from there up. `starting` has a row at exactly that height, and
+// `picks` says which.
+type Scores { best: List<Int>, starting: List<Int>, picks: List<Int> }
+
+pub fn Choices.new(roof: Roof, style: Style) -> Choices {
+  orientations = Orientation.all.filter(orientation => uses(style, orientation))
+  by_height = List.filled_by(roof.bounds.height(), height => {
+    y = roof.bounds.bottom + height
+    orientations.map(orientation => Row {
+      orientation,
+      y,
+      stretches: free_stretches(roof, orientation, y),
+    })
+  })
+
+  Choices { hardware: roof.hardware, by_height }
+}
+
+// How good the best rows are that leave the reserved rectangles bare.
+pub fn Choices.score(self, reserved: [Rect]) -> Int { @scores(from_left(reserved)).best[0] }
+
+// Those rows, from the eave up.
+pub fn Choices.best_rows(self, reserved: [Rect]) -> List<Row> {
+  bare = from_left(reserved)
+  scores = @scores(bare)
+  var rows = List<Row>(), height = 0
+  while scores.best[height] > 0 {
+    follows_at_once = not rows.is_empty() and scores.starting[height] == scores.after_a_row(height)
+    while not follows_at_once and scores.starting[height] != scores.best[height] { height += 1 }
+    row = @by_height[height][scores.picks[height]]
+    var stretches = List<Stretch>()
+    each_piece(@hardware, row, bare, piece => stretches.push(piece))
+    rows.push(Row { ..row, stretches })
+    height += @hardware.up(row.orientation) + @hardware.gap
+  }
+
+  rows
+}
+
+// Works down from the ridge, since a row's worth depends on what fits above it.
+fn Choices.scores(self, bare: [Rect]) -> Scores {
+  size = @by_height.size + max(@hardware.length, @hardware.width) + @hardware.gap
+  var scores = Scores {
+    best: List.filled(size, 0),
+    starting: List.filled(size, 0),
+    picks: List.filled(size, 0),
+  }
+
+  for height in reverse 0..@by_height.size {
+    for pick, row in @by_height[height] {
+      own = row_score(@hardware, row, bare)
+      total = own + scores.after_a_row(height + @hardware.up(row.orientation) + @hardware.gap)
+      if own > 0 and total > scores.starting[height] {
+        scores.starting[height] = total
+        scores.picks[height] = pick
+      }
+    }
+
+    scores.best[height] = max(scores.starting[height], scores.best[height + 1])
+  }
+
+  scores
+}
+
+// The next row may follow at once, or leave a ragged strip of roof and start higher.
+fn Scores.after_a_row(self, height: Int) -> Int {
+  max(@starting[height], @best[height] - ragged_penalty)
+}
+
+fn row_score(hardware: Hardware, row: Row, bare: [Rect]) -> Int {
+  var score = 0
+  each_piece(hardware, row, bare, piece => {
+    count = capacity(hardware, row.orientation, piece)
+    if count > 0 {
+      score += count * panel_score - (if piece.has_pin() { 0 } else { run_penalty })
+    }
+  })
+
+  score
+}
+
+// How many panels go in a stretch. It's none if they'd make too short a run.
+pub fn capacity(hardware: Hardware, orientation: Orientation, stretch: Stretch) -> Int {
+  count = (stretch.to - stretch.from + hardware.gap) / hardware.pitch(orientation)
+  if count >= hardware.shortest_run or stretch.has_pin() { count } else { 0 }
+}
+
+// Visits what's left of a row's stretches. The bare rectangles are in order from the left.
+fn each_piece(hardware: Hardware, row: Row, bare: [Rect], visit: fn(Stretch)) {
+  top = row.y + hardware.up(row.orientation)
+  for stretch in row.stretches {
+    var from = stretch.from, has_pin_before = stretch.has_pin_before
+    for rect in bare {
+      if not rect.overlaps(Rect { left: from, bottom: row.y, right: stretch.to, top }) { continue }
+      if from < rect.left { visit(Stretch { from, to: rect.left, has_pin_before }) }
+      (from, has_pin_before) = (rect.right, false)
+    }
+
+    if from < stretch.to { visit(Stretch { ..stretch, from, has_pin_before }) }
+  }
+}
+
+fn from_left(rects: [Rect]) -> List<Rect> { rects.sorted_by(rect => rect.left) }

@@ -1,0 +1,61 @@
+import ../rules/geometry { Point }
+import ../rules/helpers { gable, plain_roof }
+import ../rules/settings { Panel }
+import ./random_roofs { random_roof }
+
+fn heights(roof: Roof, style: Style) -> List<(Orientation, Int)> {
+  Choices(roof, style).best_rows([]).map(row => (row.orientation, row.y))
+}
+
+test "mixing the two ways can fill a height that neither fills alone" {
+  roof = plain_roof(gable(240, 100))
+  expect heights(roof, :upright) == [(:upright, 0)]
+  expect heights(roof, :sideways) == [(:sideways, 0), (:sideways, 40)]
+  expect heights(roof, :mixed) == [(:upright, 0), (:sideways, 60)]
+}
+
+test "rows part to let a vent through" {
+  roof = plain_roof(gable(240, 130), marks: [(:vent, Rect(110, 60, 10, 10))])
+  expect heights(roof, :upright) == [(:upright, 0), (:upright, 70)]
+}
+
+// Tries each place from left to right, asking only the rules.
+fn slow_row(roof: Roof, orientation: Orientation, y: Int, lane: Rect) -> Int {
+  var total = 0, run = 0, x = roof.bounds.left
+  while x <= roof.bounds.right + roof.hardware.gap {
+    panel = Panel { at: Point(x, y), orientation }
+    if not roof.hardware.rect(panel).overlaps(lane) and roof.allows(panel) {
+      run += 1
+      x += roof.hardware.pitch(orientation)
+    } else {
+      if run >= roof.hardware.shortest_run { total += run }
+      (run, x) = (0, x + 1)
+    }
+  }
+
+  total
+}
+
+// Works up from the eave, where the real code works down from the ridge.
+fn slow_most(roof: Roof, style: Style, lane: Rect) -> Int {
+  var below = List.filled(roof.bounds.height() + 200, 0)
+  for height in 0..roof.bounds.height() {
+    for orientation in Orientation.all {
+      if style != :mixed and style.name != orientation.name { continue }
+      count = below[height] + slow_row(roof, orientation, roof.bounds.bottom + height, lane)
+      for above in height + roof.hardware.up(orientation) + roof.hardware.gap..below.size {
+        below[above] = max(below[above], count)
+      }
+    }
+  }
+
+  below[below.size - 1]
+}
+
+test "no other rows hold more panels" (seed: u32, style: Style, x: u8) {
+  set_time_limit(120s)
+  (roof, lane) = (random_roof(seed), Rect(Int(x) % 100, 30, 15, 200))
+  rows = Choices(roof, style).best_rows([lane])
+  count = rows.sum(row => row.stretches.sum(it => capacity(roof.hardware, row.orientation, it)))
+  expect count == slow_most(roof, style, lane)
+}
