@@ -47,6 +47,12 @@ pub fn Rect.overlaps(self, other: Rect) -> Bool {
   @left < other.right and other.left < @right and @bottom < other.top and other.bottom < @top
 }
 
+pub fn Rect.shared_area(self, other: Rect) -> Int {
+  across = min(@right, other.right) - max(@left, other.left)
+  up = min(@top, other.top) - max(@bottom, other.bottom)
+  max(across, 0) * max(up, 0)
+}
+
 // The shortest step from a point to this rectangle.
 fn Rect.step_from(self, point: Point) -> Point {
   Point(max(@left, min(point.x, @right)), max(@bottom, min(point.y, @top))).minus(point)
