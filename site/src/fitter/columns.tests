@@ -3,7 +3,7 @@ import ../rules/helpers { gable, plain_roof, upright }
 import ./rows { Choices }
 
 fn lefts(roof: Roof) -> List<Int> {
-  place_panels(roof, Choices(roof, :upright).best_rows([])).map(panel => panel.at.x)
+  place_panels(roof, Choices(roof).only(:upright).best_rows([])).map(panel => panel.at.x)
 }
 
 test "a row is centered" { expect lefts(plain_roof(gable(140, 60))) == [10, 50, 90] }

@@ -34,11 +34,10 @@ pub type Choices { hardware: Hardware, by_height: List<List<Row>> }
 // `picks` says which.
 type Scores { best: List<Int>, starting: List<Int>, picks: List<Int> }
 
-pub fn Choices.new(roof: Roof, style: Style) -> Choices {
-  orientations = Orientation.all.filter(orientation => uses(style, orientation))
+pub fn Choices.new(roof: Roof) -> Choices {
   by_height = List.filled_by(roof.bounds.height(), height => {
     y = roof.bounds.bottom + height
-    orientations.map(orientation => Row {
+    Orientation.all.map(orientation => Row {
       orientation,
       y,
       stretches: free_stretches(roof, orientation, y),
@@ -46,6 +45,11 @@ pub fn Choices.new(roof: Roof, style: Style) -> Choices {
   })
 
   Choices { hardware: roof.hardware, by_height }
+}
+
+pub fn Choices.only(self, style: Style) -> Choices {
+  by_height = @by_height.map(rows => rows.filter(row => uses(style, row.orientation)))
+  Choices { hardware: @hardware, by_height }
 }
 
 // How good the best rows are that leave the reserved rectangles bare.

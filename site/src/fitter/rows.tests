@@ -4,7 +4,7 @@ import ../rules/settings { Panel }
 import ./random_roofs { random_roof }
 
 fn heights(roof: Roof, style: Style) -> List<(Orientation, Int)> {
-  Choices(roof, style).best_rows([]).map(row => (row.orientation, row.y))
+  Choices(roof).only(style).best_rows([]).map(row => (row.orientation, row.y))
 }
 
 test "mixing the two ways can fill a height that neither fills alone" {
@@ -55,7 +55,7 @@ fn slow_most(roof: Roof, style: Style, lane: Rect) -> Int {
 test "no other rows hold more panels" (seed: u32, style: Style, x: u8) {
   set_time_limit(120s)
   (roof, lane) = (random_roof(seed), Rect(Int(x) % 100, 30, 15, 200))
-  rows = Choices(roof, style).best_rows([lane])
+  rows = Choices(roof).only(style).best_rows([lane])
   count = rows.sum(row => row.stretches.sum(it => capacity(roof.hardware, row.orientation, it)))
   expect count == slow_most(roof, style, lane)
 }

@@ -1,0 +1,59 @@
+// Fits a face: tries each likely walkway, and keeps the one that leaves room for the most panels.
+import ../rules/geometry { Point }
+import ../rules/layout { Layout }
+import ../rules/roof { Roof }
+import ./columns { place_panels }
+import ./refusals { Refusal, clashing_pins, why_no_walkway }
+import ./routes { find_walkway, straight_walkways }
+import ./rows { Choices, Style }
+import ../rules/settings { Panel }
+
+pub type Outcome = offered(Layout) | refused(Refusal)
+
+pub fn Outcome.panel_count(self) -> Int {
+  if self is :offered(layout) { layout.panels.size } else { 0 }
+}
+
+pub fn fit(roof: Roof, style: Style) -> Outcome {
+  // A layout keeps the rules of this very roof, with all of its marks and pins.
+  claim if result is :offered(layout) { layout.roof == roof }
+
+  if clashing_pins(roof).first() is some((_, clash)) { return :refused(:pin_clashes(clash)) }
+  (panels, walkway) = propose(roof, style) else return :refused(why_no_walkway(roof))
+  :offered(Layout.checked(roof, panels, walkway) else panic("the fitter broke a rule"))
+}
+
+fn propose(roof: Roof, style: Style) -> (List<Panel>, List<Point>)? {
+  all = Choices(roof)
+  choices = all.only(style)
+
+  // A mix also tries the other styles' walkways, so that it never does worse than they do. The
+  // straight ones come first, so that they win a tie.
+  tried = Style.all.filter(other => style == :mixed or style == other)
+  walkways =
+    straight_walkways(roof) + tried.filter_map(other => winding_walkway(roof, all.only(other)))
+  best = try walkways.min_by(walkway => -choices.score(roof.legs(walkway)))
+
+  // The panels seldom use every inch, so there may now be a way with fewer turns.
+  panels = place_panels(roof, choices.best_rows(roof.legs(best)))
+  (panels, find_walkway(roof, panels) else best)
+}
+
+// The way that least disturbs the panels that would fit if no walkway were needed.
+fn winding_walkway(roof: Roof, choices: Choices) -> List<Point>? {
+  fullest = place_panels(roof, choices.best_rows([]))
+  find_walkway(roof, fullest) else find_walkway(roof, roof.pins, sparing: fullest)
+}
+
+// What would be gained by taking one mark away.
+pub data Cost { key name: Text, panels: Int, opens_the_face: Bool }
+
+// `now` is the outcome with the mark. Its layout would still do without it, so no cost is negative.
+pub fn cost_of(roof: Roof, style: Style, now: Outcome, name: Str) -> Cost {
+  without = fit(Roof { ..roof, marks: roof.marks.filter(mark => mark.name() != name) }, style)
+  Cost {
+    name,
+    panels: max(without.panel_count() - now.panel_count(), 0),
+    opens_the_face: now is :refused(_) and without is :offered(_),
+  }
+}

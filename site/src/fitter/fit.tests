@@ -1,0 +1,88 @@
+import ../rules/geometry { Rect }
+import ../rules/helpers { gable, plain_roof, polygon, sideways, upright }
+import ../rules/marks { MarkKind }
+import ./random_roofs { random_roof }
+
+test "the walkway takes its width out of each row" {
+  (width, count) = each((236, 10), (235, 8))
+  expect fit(plain_roof(gable(width, 120)), :upright).panel_count() == count
+}
+
+test "the walkway goes where it costs nothing, such as through shade" {
+  roof = plain_roof(gable(236, 120), marks: [(:shade, Rect(85, 0, 20, 120))])
+  :offered(layout) = fit(roof, :upright) else panic("it was refused")
+  expect layout.panels.size == 10
+  expect layout.walkway == [Point(80, 0), Point(80, 84)]
+}
+
+test "a face that leans gets a walkway in steps" {
+  roof = plain_roof(polygon([(0, 0), (200, 0), (400, 200), (200, 200)]))
+  :offered(layout) = fit(roof, :sideways) else panic("it was refused")
+  expect layout.walkway.size > 2 and layout.panels.size >= 5
+}
+
+test "with no walkway there's no layout, and it says how wide a one would fit" {
+  wall = [(MarkKind.chimney, Rect(0, 50, 170, 10))]
+  expect fit(plain_roof(gable(200, 120), marks: wall), :mixed) == :refused(:too_narrow(30))
+  expect fit(plain_roof(gable(175, 120), marks: wall), :mixed) == :refused(:too_narrow(none))
+  expect fit(plain_roof(polygon([(0, 0), (300, 0), (150, 200)])), :mixed)
+    == :refused(:lacks_level(:ridge))
+}
+
+test "a pin that clashes is never moved or dropped" {
+  roof = plain_roof(gable(200, 120), marks: [(:vent, Rect(150, 70, 10, 10))])
+  expect fit(Roof { ..roof, pins: [upright(140, 50)] }, :mixed)
+    == :refused(:pin_clashes(:mark("Vent 1")))
+  expect fit(Roof { ..roof, pins: [upright(40, 61)] }, :mixed)
+    == :refused(:pin_clashes(:setback(:ridge)))
+  expect fit(Roof { ..roof, pins: [upright(400, 0)] }, :mixed)
+    == :refused(:pin_clashes(:off_the_roof))
+  expect fit(Roof { ..roof, pins: [upright(40, 0), upright(50, 0)] }, :mixed)
+    == :refused(:pin_clashes(:another_pin))
+  expect fit(Roof { ..roof, pins: [sideways(30, 0), sideways(110, 0)] }, :mixed)
+    == :refused(:pins_block_walkway)
+}
+
+test "a mark costs the panels that would be gained without it" {
+  marks = [
+    (MarkKind.shade, Rect(36, 60, 120, 60)),
+    (MarkKind.vent, Rect(200, 10, 4, 4)),
+    (MarkKind.vent, Rect(300, 10, 4, 4)),
+  ]
+  roof = plain_roof(gable(236, 120), marks: marks)
+  now = fit(roof, :upright)
+  expect now.panel_count() == 6
+  expect roof.marks.map(mark => cost_of(roof, :upright, now, mark.name()).panels) == [3, 1, 0]
+}
+
+test "a mark that blocks the walkway costs the whole face" {
+  roof = plain_roof(gable(236, 120), marks: [(:chimney, Rect(10, 50, 220, 10))])
+  cost = cost_of(roof, :upright, fit(roof, :upright), "Chimney 1")
+  expect cost == Cost { name: "Chimney 1", panels: 10, opens_the_face: true }
+}
+
+test "any roof with a walkway gets a layout, and keeps it when panels are pinned" (
+  seed: u32,
+  style: Style,
+  later: Style,
+  picks: List<u8>,
+) {
+  var roof = random_roof(seed)
+  :offered(layout) = fit(roof, style) else {
+    expect find_walkway(roof, []) is none and straight_walkways(roof).is_empty()
+    return
+  }
+
+  roof.pins =
+    layout.panels.filter(panel => picks.any(pick => layout.panels.get(Int(pick) % 12) == panel))
+  expect fit(roof, later) is :offered(_)
+}
+
+test "the best mix is never worse than one way alone" (seed: u32) {
+  roof = random_roof(seed)
+  expect fit(roof, :mixed).panel_count() >= fit(roof, each(Style.upright, :sideways)).panel_count()
+}
+
+test "a mix can use the winding walkway that suits upright panels" {
+  expect fit(random_roof(24), each(Style.upright, :mixed)).panel_count() == 7
+}

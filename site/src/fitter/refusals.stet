@@ -1,0 +1,72 @@
+// Why a face has no layout, or why a panel can't be pinned somewhere.
+import ../rules/layout { is_covered }
+import ../rules/outline { EdgeKind }
+import ../rules/roof { Roof }
+import ../rules/settings { Clearances, Panel, WalkwayWidth }
+import ./routes { find_walkway }
+
+pub type Clash = setback(EdgeKind) | mark(name: Text) | off_the_roof | another_pin
+
+pub type Refusal =
+  | pin_clashes(Clash)
+  | pins_block_walkway
+  | lacks_level(EdgeKind)
+  | too_narrow(widest: WalkwayWidth?)
+
+// What a pinned panel would run into.
+pub fn clash_of(roof: Roof, panel: Panel, other_pins: [Panel]) -> Clash? {
+  rect = roof.hardware.rect(panel)
+  for edge in roof.edges {
+    if not rect.is_clear_of(edge.segment, roof.clearances.from_edge(edge.kind)) {
+      return :setback(edge.kind)
+    }
+  }
+
+  for mark in roof.marks {
+    if not roof.keeps_clear_of(mark, rect) { return :mark(mark.name()) }
+  }
+
+  if not roof.allows(panel) { return :off_the_roof }
+  if is_covered(roof, other_pins, rect) { :another_pin } else { none }
+}
+
+// Where two pins overlap, the later one gets the blame.
+pub fn clashing_pins(roof: Roof) -> List<(Panel, Clash)> {
+  var sound = List<Panel>(), clashing = List<(Panel, Clash)>()
+  for pin in roof.pins {
+    if clash_of(roof, pin, sound) is some(clash) {
+      clashing.push((pin, clash))
+    } else {
+      sound.push(pin)
+    }
+  }
+
+  clashing
+}
+
+// Call this only for a roof on which no walkway was found.
+pub fn why_no_walkway(roof: Roof) -> Refusal {
+  for kind in [EdgeKind.eave, :ridge] {
+    if not roof.edges.any(edge => edge.kind == kind and edge.segment.from.y == edge.segment.to.y) {
+      return :lacks_level(kind)
+    }
+  }
+
+  if find_walkway(roof, []) is none {
+    :too_narrow(widest_walkway(roof))
+  } else {
+    :pins_block_walkway
+  }
+}
+
+fn widest_walkway(roof: Roof) -> WalkwayWidth? {
+  narrower = List
+    .filled_by(roof.clearances.walkway, width => width)
+    .filter_map(width => WalkwayWidth.of(width))
+  fitting = narrower.partition_point(walkway => {
+    find_walkway(Roof { ..roof, clearances: Clearances { ..roof.clearances, walkway } }, [])
+      is not none
+  })
+
+  narrower[..fitting].max()
+}
