@@ -60,13 +60,12 @@ pub fn why_no_walkway(roof: Roof) -> Refusal {
 }
 
 fn widest_walkway(roof: Roof) -> WalkwayWidth? {
-  narrower = List
-    .filled_by(roof.clearances.walkway, width => width)
-    .filter_map(width => WalkwayWidth.of(width))
-  fitting = narrower.partition_point(walkway => {
-    find_walkway(Roof { ..roof, clearances: Clearances { ..roof.clearances, walkway } }, [])
-      is not none
-  })
+  inches = List.filled_by(roof.clearances.walkway, width => width)
+  narrower = inches.filter_map(width => WalkwayWidth.of(width))
+  narrower[..narrower.partition_point(width => has_way_through(roof, width))].max()
+}
 
-  narrower[..fitting].max()
+fn has_way_through(roof: Roof, walkway: WalkwayWidth) -> Bool {
+  clearances = Clearances { ..roof.clearances, walkway }
+  find_walkway(Roof { ..roof, clearances }, []) is not none
 }

@@ -1,6 +1,7 @@
 // Finds walkways from the eave to the ridge. They run square to the eave, and turn at right angles.
 import ../rules/geometry { Point, Rect }
 import ../rules/layout { is_covered }
+import ../rules/marks { Mark }
 import ../rules/roof { Roof }
 import ../rules/settings { Panel }
 
@@ -51,11 +52,7 @@ pub fn straight_walkways(roof: Roof) -> List<List<Point>> {
       (bottom, top) = (eave.segment, ridge.segment)
       for x in max(bottom.from.x, top.to.x)..min(bottom.to.x, top.from.x) {
         (from, to) = (Point(x, bottom.from.y), Point(x, top.from.y - roof.clearances.walkway))
-        if roof.is_at_eave(from)
-            and roof.is_at_ridge(to)
-            and is_open(roof, roof.pins, roof.leg(from, to)) {
-          found.push([from, to])
-        }
+        if goes_straight(roof, from, to) { found.push([from, to]) }
       }
     }
   }
@@ -63,8 +60,12 @@ pub fn straight_walkways(roof: Roof) -> List<List<Point>> {
   found
 }
 
-fn is_open(roof: Roof, panels: [Panel], rect: Rect) -> Bool {
-  not is_covered(roof, panels, rect) and roof.is_walkable(rect)
+fn goes_straight(roof: Roof, from: Point, to: Point) -> Bool {
+  leg = roof.leg(from, to)
+  not is_covered(roof, roof.pins, leg)
+    and roof.is_walkable(leg)
+    and roof.is_at_eave(from)
+    and roof.is_at_ridge(to)
 }
 
 fn is_cheaper(a: Walk, b: Walk) -> Bool {
@@ -128,8 +129,17 @@ fn Grid.new(roof: Roof, panels: [Panel], sparing: [Panel]) -> Grid {
     roof.bounds.top,
     width,
   )
-  tolls = ys.flat_map(y => xs.map(x => toll_at(roof, panels, sparing, roof.square_at(Point(x, y)))))
+  tolls = ys.flat_map(y => {
+    band = roof.leg(Point(roof.bounds.left, y), Point(roof.bounds.right, y))
+    (in_way, to_spare) = (panels_in(roof, panels, band), panels_in(roof, sparing, band))
+    xs.map(x => toll_at(roof, in_way, to_spare, roof.square_at(Point(x, y))))
+  })
+
   Grid { xs, ys, tolls }
+}
+
+fn panels_in(roof: Roof, panels: [Panel], band: Rect) -> List<Rect> {
+  panels.map(panel => roof.hardware.rect(panel)).filter(rect => rect.overlaps(band))
 }
 
 fn grid_lines(sides: [Int], from: Int, to: Int, width: Int) -> List<Int> {
@@ -144,18 +154,15 @@ fn grid_lines(sides: [Int], from: Int, to: Int, width: Int) -> List<Int> {
   lines
 }
 
-fn toll_at(roof: Roof, panels: [Panel], sparing: [Panel], square: Rect) -> Int? {
-  if not is_open(roof, panels, square) { return none }
-  area = square.shared_area(square)
-  painted = roof.marks.sum(mark => if mark.kind == :walkway {
-    mark.bounds().shared_area(square)
-  } else {
-    0
-  })
+fn toll_at(roof: Roof, panels: [Rect], sparing: [Rect], square: Rect) -> Int? {
+  if panels.any(panel => panel.overlaps(square)) or not roof.is_walkable(square) { return none }
+  area = square.width() * square.height()
+  if roof.marks.sum(mark => painted_area(mark, square)) >= area { return painted_toll }
+  bare_toll + panel_toll * sparing.sum(panel => panel.shared_area(square)) / area
+}
 
-  if painted >= area { return painted_toll }
-  bare_toll
-    + panel_toll * sparing.sum(panel => roof.hardware.rect(panel).shared_area(square)) / area
+fn painted_area(mark: Mark, square: Rect) -> Int {
+  if mark.kind == :walkway { mark.parts.sum(part => part.shared_area(square)) } else { 0 }
 }
 
 fn Grid.point(self, stop: Int) -> Point { Point(@xs[stop % @xs.size], @ys[stop / @xs.size]) }

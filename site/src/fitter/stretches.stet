@@ -69,7 +69,7 @@ fn edge_blockage(roof: Roof, edge: Edge, panel: Rect) -> (Int, Int)? {
 fn first_clear(
   panel: Rect,
   segment: Segment,
-  setback: Int,
+  setback: Size,
   take blocked: Int,
   take clear: Int,
 ) -> Int {

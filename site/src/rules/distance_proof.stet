@@ -29,7 +29,7 @@ spec fn up(pair: Pair, segment: Segment) -> Int {
 spec fn square(n: Int) -> Int { n * n }
 
 // No two points are nearer than the distance. Even at no distance, they meet only on the border.
-pub proof fn clear_means_far(rect: Rect, segment: Segment, distance: Int, pair: Pair) {
+pub proof fn clear_means_far(rect: Rect, segment: Segment, distance: Size, pair: Pair) {
   require rect.is_clear_of(segment, distance) and is_in(pair, rect)
   claim square(across(pair, segment)) + square(up(pair, segment)) >= square(distance * pair.scale)
   claim if across(pair, segment) == 0 and up(pair, segment) == 0 { is_on_border(pair, rect) }

@@ -78,14 +78,19 @@ pub fn Rect.is_parted_from(self, segment: Segment, direction: Point, distance: I
 }
 
 // A direction in which the two are parted, if there is one.
-pub fn Rect.parting_from(self, segment: Segment, distance: Int) -> Point? {
+pub fn Rect.parting_from(self, segment: Segment, distance: Size) -> Point? {
   claim if result is some(direction) { @is_parted_from(segment, direction, distance) }
 
-  // The shortest way from a segment to a rectangle is always in one of these directions.
+  // Nearly always, the rectangle is well to one side.
+  if @bottom - max(segment.from.y, segment.to.y) >= distance { return Point(0, 1) }
+  if min(segment.from.y, segment.to.y) - @top >= distance { return Point(0, -1) }
+  if @left - max(segment.from.x, segment.to.x) >= distance { return Point(1, 0) }
+  if min(segment.from.x, segment.to.x) - @right >= distance { return Point(-1, 0) }
+
+  // Otherwise the shortest way between them is square to the segment, or from one of its ends.
   along = segment.to.minus(segment.from)
   directions = [
     Point(-along.y, along.x), Point(along.y, -along.x),
-    Point(0, 1), Point(0, -1), Point(1, 0), Point(-1, 0),
     @step_from(segment.from), @step_from(segment.to),
   ]
 
@@ -97,6 +102,6 @@ pub fn Rect.parting_from(self, segment: Segment, distance: Int) -> Point? {
 }
 
 // Whether the segment stays out of the rectangle, and at least `distance` away from it.
-pub fn Rect.is_clear_of(self, segment: Segment, distance: Int) -> Bool {
+pub fn Rect.is_clear_of(self, segment: Segment, distance: Size) -> Bool {
   @parting_from(segment, distance) is not none
 }
