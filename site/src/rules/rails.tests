@@ -1,0 +1,38 @@
+import ./helpers { gable, plain_roof, sideways, upright }
+
+// A run of three with a run of two right above it, and a sideways panel by itself.
+fn example(rows_share_rails: Bool = false) -> Layout {
+  var roof = plain_roof(gable(400, 130))
+  roof.hardware = Hardware { ..roof.hardware, gap: 2, watts: 400, rows_share_rails }
+  panels = [
+    upright(124, 62), upright(40, 0), sideways(166, 0), upright(124, 0), upright(82, 0),
+    upright(166, 62),
+  ]
+  Layout.checked(roof, panels, [Point(0, 0), Point(0, 94)]) else panic("the example breaks a rule")
+}
+
+test "a run is panels that face one way and follow each other" {
+  expect runs_of(example()) == [
+    Run { first: upright(40, 0), count: 3 },
+    Run { first: sideways(166, 0), count: 1 },
+    Run { first: upright(124, 62), count: 2 },
+  ]
+}
+
+test "each run has two rails, as long as itself" {
+  rails = rails_of(example()).map(rail => (rail.y, rail.from, rail.to))
+  expect rails == [
+    (8, 166, 226), (12, 40, 164), (32, 166, 226), (48, 40, 164), (74, 124, 206), (110, 124, 206),
+  ]
+}
+
+test "a shared rail is counted once, and reaches under both rows" {
+  rails = rails_of(example(rows_share_rails: true)).map(rail => (rail.y, rail.from, rail.to))
+  expect rails == [(-1, 40, 164), (-1, 166, 226), (41, 166, 226), (61, 40, 206), (123, 124, 206)]
+}
+
+test "a tally adds up every face" {
+  expect tally_of([]) == Tally {}
+  expect tally_of([example(), example()])
+    == Tally { panels: 12, watts: 4800, rails: 12, rail_inches: 1064 }
+}
