@@ -11,6 +11,11 @@ pub fn Point.plus(self, other: Point) -> Point { Point(@x + other.x, @y + other.
 pub fn Point.minus(self, other: Point) -> Point { Point(@x - other.x, @y - other.y) }
 pub fn Point.dot(self, other: Point) -> Int { @x * other.x + @y * other.y }
 
+// The nearest point on a grid.
+pub fn Point.snapped(self, step: Int) -> Point {
+  Point((@x + step / 2).floor_div(step) * step, (@y + step / 2).floor_div(step) * step)
+}
+
 pub fn Rect.new(left: Int, bottom: Int, width: Int, height: Int) -> Rect {
   Rect { left, bottom, right: left + width, top: bottom + height }
 }

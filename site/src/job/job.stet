@@ -1,0 +1,53 @@
+// A job is everything that the clerk has entered for one permit. Layouts are worked out from it.
+import json { Json }
+import ../fitter/rows { Style }
+import ../rules/geometry { Rect }
+import ../rules/marks { Mark, MarkKind, are_parts, max_marks }
+import ../rules/outline { Outline, is_in_reach }
+import ../rules/roof { Roof }
+import ../rules/settings { Clearances, Hardware, Panel }
+
+pub data Face is Json {
+  name: Text,
+  outline: Outline,
+  marks: List<Mark> = [],
+  pins: List<Panel> = [],
+  style: Style = :mixed,
+} where are_named_apart(marks) and pins.all(pin => is_in_reach(pin.at))
+
+pub data Job is Json {
+  address: Text = "",
+  town: Text = "",
+  clearances: Clearances = Clearances {},
+  hardware: Hardware = Hardware {},
+  faces: List<Face>,
+} where faces.size >= 1
+
+fn are_named_apart(marks: [Mark]) -> Bool {
+  Set.of(marks.map(mark => mark.name())).size == marks.size
+}
+
+pub fn Job.roof(self, face: Face) -> Roof {
+  claim result.marks == face.marks and result.pins == face.pins
+  claim result.clearances == @clearances and result.hardware == @hardware
+
+  Roof { ..Roof.bare(face.outline, @clearances, @hardware), marks: face.marks, pins: face.pins }
+}
+
+pub fn Job.add_face(edit self, outline: Outline) {
+  var number = @faces.size + 1
+  while @faces.any(face => face.name == "Face {number}") { number += 1 }
+  @faces.push(Face { name: "Face {number}", outline })
+}
+
+pub fn Face.mark(self, name: Str) -> Mark? { @marks.first_where(mark => mark.name() == name) }
+
+// Gives the new mark's name, or none if it can't be added.
+pub fn Face.add_mark(edit self, kind: MarkKind, parts: [Rect]) -> ignorable Text? {
+  var number = 1
+  while @marks.any(mark => mark.kind == kind and mark.number == number) { number += 1 }
+  if number > max_marks or not are_parts(parts) { return none }
+  mark = Mark { kind, number, parts }
+  @marks.push(mark)
+  mark.name()
+}

@@ -1,0 +1,32 @@
+import json
+import ./starters { Shape, blank_job, sample_job }
+
+test "a new mark takes the lowest number that's free for its kind" {
+  var face = copy sample_job().faces[0]
+  face.marks.retain(mark => mark.name() != "Vent 1")
+  expect face.add_mark(:vent, [Rect(0, 0, 9, 9)]) == "Vent 1"
+  expect face.add_mark(:vent, [Rect(0, 0, 9, 9)]) == "Vent 3"
+  expect face.add_mark(:chimney, [Rect(0, 0, 9, 9)]) == "Chimney 2"
+  expect face.add_mark(:vent, [each(Rect(0, 0, 0, 9), Rect(9000, 0, 9, 9))]) is none
+}
+
+test "a new face gets a name of its own" {
+  var job = blank_job()
+  job.faces[0].name = "Face 2"
+  job.add_face(each(Shape.all).outline())
+  expect job.faces.map(face => face.name) == ["Face 2", "Face 3"]
+}
+
+test "a job reads back from its file, and a damaged one doesn't" {
+  text = json.encode(sample_job())
+  expect json.try_decode<Job>(text) == sample_job()
+
+  (good, bad) = each(
+    (`"walkway":36`, `"walkway":0`),
+    (`"number":2`, `"number":1`),
+    (`"x":528`, `"x":-528`),
+    (`"right":366`, `"right":0`),
+  )
+  expect json.try_decode<Job>(text.replace(good, bad)) is none
+  expect json.try_decode<Job>(`{"faces":[]}`) is none
+}
