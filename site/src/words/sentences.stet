@@ -1,0 +1,46 @@
+// How the page words what the fitter has found.
+import ../fitter/refusals { Clash, Refusal }
+import ../rules/layout { Layout }
+
+pub fn kilowatts(watts: Int) -> Text {
+  hundredths = (watts + 5) / 10
+  "{hundredths / 100}.{(hundredths % 100).zero_pad(2)} kW"
+}
+
+// Rail is rounded up, so that enough of it is ordered.
+pub fn rail_feet(inches: Int) -> Text { "{inches.ceil_div(12)} ft" }
+
+pub fn about_walkway(layout: Layout) -> Text {
+  turns = layout.walkway.size - 2
+  course = if turns == 0 {
+    "straight from eave to ridge"
+  } else {
+    "from eave to ridge, with {turns.with_noun("turn", "turns")}"
+  }
+
+  "A {layout.roof.clearances.walkway} in walkway runs {course}."
+}
+
+// This goes after "is" or "would be".
+pub fn about_clash(clash: Clash) -> Text {
+  match clash {
+    :setback(kind) => "too close to the {kind.name}"
+    :mark(name) => "too close to {name}"
+    :off_the_roof => "off the roof"
+    :another_pin => "on top of another pinned panel"
+  }
+}
+
+pub fn about_refusal(refusal: Refusal, walkway: Int) -> Text {
+  match refusal {
+    :pin_clashes(clash) => "A pinned panel is {about_clash(clash)}."
+    :pins_block_walkway => "The pinned panels leave no room for a {walkway} in walkway."
+    :lacks_level(kind) => "This face has no level {kind.name} for a walkway to reach."
+    :too_narrow(none) => "No {walkway} in walkway was found from eave to ridge."
+    :too_narrow(some(widest)) =>
+      "The widest way found from eave to ridge is {widest} in, and the town requires {walkway} in."
+  }
+}
+
+expect kilowatts(9045) == "9.05 kW"
+expect rail_feet(121) == "11 ft"
