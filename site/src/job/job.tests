@@ -25,7 +25,7 @@ test "a job reads back from its file, and a damaged one doesn't" {
     (`"walkway":36`, `"walkway":0`),
     (`"number":2`, `"number":1`),
     (`"x":528`, `"x":-528`),
-    (`"right":366`, `"right":0`),
+    (`"right":372`, `"right":0`),
   )
   expect json.try_decode<Job>(text.replace(good, bad)) is none
   expect json.try_decode<Job>(`{"faces":[]}`) is none

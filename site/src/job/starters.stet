@@ -15,7 +15,7 @@ pub table Shape  | label: Str {
 pub fn Shape.outline(self) -> Outline {
   feet: List<(Int, Int)> = match self {
     :gable => [(0, 0), (32, 0), (32, 16), (0, 16)]
-    :hip => [(0, 0), (44, 0), (36, 20), (8, 20)]
+    :hip => [(0, 0), (44, 0), (38, 24), (6, 24)]
     :hip_and_valley => [(0, 0), (24, 0), (34, 15), (10, 15)]
     :cross_gable => [(0, 0), (13, 0), (20, 9), (27, 0), (40, 0), (40, 19), (0, 19)]
     :ell => [(0, 0), (18, 0), (18, 7), (34, 7), (34, 18), (0, 18)]
@@ -30,10 +30,10 @@ pub fn blank_job() -> Job {
 
 pub fn sample_job() -> Job {
   var house = Face { name: "South", outline: Shape.hip.outline() }
-  house.add_mark(:chimney, [Rect(330, 150, 36, 27)])
-  house.add_mark(:skylight, [Rect(177, 93, 27, 42)])
-  house.add_mark(:vent, [Rect(264, 216, 9, 9)])
-  house.add_mark(:vent, [Rect(108, 45, 9, 9)])
+  house.add_mark(:chimney, [Rect(336, 207, 36, 27)])
+  house.add_mark(:skylight, [Rect(201, 93, 24, 42)])
+  house.add_mark(:vent, [Rect(240, 273, 9, 9)])
+  house.add_mark(:vent, [Rect(57, 141, 9, 9)])
   house.add_mark(:shade, maple_shade())
 
   var garage = Face { name: "Garage", outline: Shape.ell.outline(), style: :upright }

@@ -1,0 +1,34 @@
+// How a face is placed in a picture. A picture's coordinates are inches too, but its y runs down.
+import ../rules/geometry { Point, Rect }
+
+// `unit` is how many inches make a thousandth of the picture's width. Text and handles are sized by
+// it, so that they look the same on a shed as on a barn.
+pub data Frame { area: Rect, unit: F64 }
+
+const margin = 64.0
+const tallest = 560.0
+
+pub fn Frame.around(bounds: Rect) -> Frame {
+  (width, height) = (F64(max(bounds.width(), 120)), F64(bounds.height()))
+  unit = max(width / (1000.0 - 2.0 * margin), height / (tallest - 2.0 * margin))
+  beside = whole((1000.0 * unit - F64(bounds.width())) / 2.0)
+  area = Rect {
+    ..bounds.grown(whole(margin * unit)),
+    left: bounds.left - beside,
+    right: bounds.right + beside,
+  }
+
+  Frame { area, unit }
+}
+
+pub fn Frame.view_box(self) -> Text { "{@area.left} {-@area.top} {@area.width()} {@area.height()}" }
+
+fn whole(inches: F64) -> Int { inches.round().to_int_clamped(-9999, 9999) }
+
+pub fn points_text(points: [Point]) -> Text {
+  points.map(point => "{point.x},{-point.y}").join(" ")
+}
+
+pub fn path_text(rects: [Rect]) -> Text {
+  rects.map(rect => "M{rect.left} {-rect.bottom}H{rect.right}V{-rect.top}H{rect.left}Z").join("")
+}

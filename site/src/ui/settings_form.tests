@@ -1,0 +1,70 @@
+import test_tabs { css }
+import ../rules/geometry { Rect }
+import ./pages { drawn, enter, open_job, panel_count, refusal, shed }
+
+with test_tabs
+
+test "the shed's panels, walkway and figures are as worked out by hand" {
+  tab = open_job(shed())
+  expect drawn(tab, ".panel")
+    == [0, 60].flat_map(y => [38, 78, 118, 158, 198].map(x => Rect(x, y, 40, 60)))
+  expect tab.attribute(css("#plan .walkway"), "d") == "M0 0H36V-120H0Z"
+  expect tab.count(css("#plan .rail")) == 4
+  expect tab.texts(css(".summary p")) == [
+    "10 panels 4.20 kW",
+    "on 4 rails, 67 ft in all",
+    "A 36 in walkway runs straight from eave to ridge.",
+  ]
+}
+
+test "typing a clearance grows its margin, and the panels make way" {
+  tab = open_job(shed(marks: [(:vent, Rect(200, 10, 4, 4))]))
+  expect panel_count(tab) == 10
+  enter(tab, "From vents in", "5")
+  expect tab.attribute(css("#plan .margin"), "d") == "M195 -5H209V-19H195Z"
+  expect panel_count(tab) == 9
+  enter(tab, "From ridges in", "7")
+  expect tab.attribute(css(`.setback[points="240,-120 0,-120"]`), "stroke-width") == "14"
+  expect panel_count(tab) == 5
+}
+
+test "each field sets its own number" {
+  tab = open_job(shed())
+  fields = [
+    ("Walkway width in", "walkway"), ("From eaves in", "eave"), ("From ridges in", "ridge"),
+    ("From rakes in", "rake"), ("From hips in", "hip"), ("From valleys in", "valley"),
+    ("From vents in", "vent"), ("From chimneys in", "chimney"), ("From skylights in", "skylight"),
+    ("Panel length in", "length"), ("Panel width in", "width"), ("Panel power W", "watts"),
+  ]
+  for index, (label, _) in fields { enter(tab, label, "{30 + index}") }
+  for index, (label, name) in fields {
+    expect tab.value(label) == "{30 + index}"
+    expect (tab.stored(:local, "job") else "").contains("\"{name}\":{30 + index}")
+  }
+}
+
+test "the gap, shared rails and the shortest run change the counts" {
+  tab = open_job(shed())
+  tab.click("Rows share a rail")
+  expect tab.is_visible("on 3 rails, 50 ft in all")
+  enter(tab, "Gap between in", "2")
+  expect panel_count(tab) == 4
+  enter(tab, "Fewest on a rail", "5")
+  expect panel_count(tab) == 0 and tab.is_visible("There's no room for a run of panels.")
+}
+
+test "a walkway that's too wide for the gap withdraws the layout" {
+  tab = open_job(shed(marks: [(:chimney, Rect(40, 70, 200, 10))]))
+  enter(tab, "Walkway width in", "40")
+  expect panel_count(tab) == 5
+  enter(tab, "Walkway width in", "41")
+  expect refusal(tab)
+    == "The widest way found from eave to ridge is 40 in, and the town requires 41 in."
+}
+
+test "an entry that isn't allowed changes nothing" {
+  tab = open_job(shed())
+  tab.type("Walkway width in", each("", "3", "-40", "40.5", "999"))
+  tab.focus("From eaves in")
+  expect tab.value("Walkway width in") == "36" and tab.is_disabled("Undo")
+}

@@ -1,0 +1,40 @@
+// What the face holds, or why it holds nothing.
+import icons { Icon }
+import ../fitter/refusals { Refusal }
+import ../rules/layout { Layout }
+import ../rules/rails { tally_of }
+import ../words/sentences { about_refusal, about_walkway, kilowatts, rail_feet }
+import ./workspace
+
+pub view Summary() {
+  <section class="summary" aria-label="This face" aria-live="polite">
+    match workspace.outcome {
+      :offered(layout) => <Figures layout={layout}/>
+      :refused(refusal) => <Refused refusal={refusal}/>
+    }
+  </section>
+}
+
+view Figures(layout: Layout) {
+  tally = tally_of([layout])
+
+  <p class="headline">
+    <strong>{tally.panels.with_noun("panel", "panels")}</strong> " "
+    <span>{kilowatts(tally.watts)}</span>
+  </p>
+  <p class="muted">
+    if tally.panels == 0 {
+      "There's no room for a run of panels."
+    } else {
+      "on {tally.rails.with_noun("rail", "rails")}, {rail_feet(tally.rail_inches)} in all"
+    }
+  </p>
+  <p class="verdict passed"><Icon name={icons.footprints}/>{about_walkway(layout)}</p>
+}
+
+view Refused(refusal: Refusal) {
+  <p class="headline"><strong>"No layout"</strong></p>
+  <p class="verdict failed">
+    <Icon name={icons.triangle_alert}/>{about_refusal(refusal, workspace.job.clearances.walkway)}
+  </p>
+}

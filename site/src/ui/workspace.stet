@@ -1,0 +1,51 @@
+// The job that's open, its history, and what has been worked out from it.
+import storage
+import extra/undo
+import ../fitter/fit { fit }
+import ../job/job { Face, Job }
+import ../job/starters { sample_job }
+
+// Undo goes back to the face where the change was made, so that it can be seen.
+type Step { job: Job, face_index: Size }
+
+var history = undo.History<Step>.new(max_steps: 200)
+var chosen_index: Size = 0
+
+// Undoing past another tab's change would erase that change.
+live store = storage.slot("job", sample_job(), on.outside_change: @history.clear())
+
+pub live job = @store.value
+pub live face_index: Size = min(@chosen_index, @job.faces.size - 1)
+pub live face = @job.faces[@face_index]
+pub live roof = @job.roof(@face)
+pub live outcome = fit(@roof, @face.style)
+pub live can_undo = @history.can_undo()
+pub live can_redo = @history.can_redo()
+
+// Makes one step of the history, unless it changes nothing.
+pub fn change(make_change: fn(edit Job)) {
+  var changed = copy @job
+  make_change(edit changed)
+  if changed == @job { return }
+  @history.record(Step { job: @job, face_index: @face_index })
+  @store.set(changed)
+}
+
+pub fn change_face(make_change: fn(edit Face)) {
+  change(it => make_change(edit it.faces[@face_index]))
+}
+
+pub fn step_back() {
+  var step = Step { job: @job, face_index: @face_index }
+  if @history.undo(edit step) { restore(step) }
+}
+
+pub fn step_forward() {
+  var step = Step { job: @job, face_index: @face_index }
+  if @history.redo(edit step) { restore(step) }
+}
+
+fn restore(step: Step) {
+  @store.set(step.job)
+  @chosen_index = step.face_index
+}
