@@ -1,5 +1,7 @@
 import widgets/tooltips { Tooltips }
 import ./drawing/roof_art { Patterns }
+import ./ui/costs { Costs }
+import ./ui/offers { Offers }
 import ./ui/plan { Plan }
 import ./ui/settings_form { ClearancesForm, HardwareForm }
 import ./ui/summary { Summary }
@@ -18,8 +20,9 @@ view Bench() {
   <main class="bench">
     <div class="board">
       <div class="easel"><Plan/></div>
+      <Offers/>
     </div>
-    <aside class="sidebar findings" aria-label="Findings"><Summary/></aside>
+    <aside class="sidebar findings" aria-label="Findings"><Summary/><Costs/></aside>
     <aside class="sidebar settings" aria-label="Settings"><ClearancesForm/><HardwareForm/></aside>
   </main>
 }

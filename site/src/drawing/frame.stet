@@ -21,7 +21,7 @@ pub fn Frame.around(bounds: Rect) -> Frame {
   Frame { area, unit }
 }
 
-pub fn Frame.view_box(self) -> Text { "{@area.left} {-@area.top} {@area.width()} {@area.height()}" }
+pub fn view_box(area: Rect) -> Text { "{area.left} {-area.top} {area.width()} {area.height()}" }
 
 fn whole(inches: F64) -> Int { inches.round().to_int_clamped(-9999, 9999) }
 

@@ -1,0 +1,29 @@
+import test_tabs { css, wait }
+import ../rules/geometry { Rect }
+import ./pages { enter, open_job, refusal, shed }
+
+with test_tabs
+
+test "marks are ranked by their cost, and an old cost is never shown" {
+  tab = open_job(shed(marks: [
+    (:vent, Rect(0, 10, 2, 2)), (:vent, Rect(200, 10, 6, 6)), (:shade, Rect(0, 60, 160, 60)),
+  ]))
+  wait(1s)
+  expect tab.texts(css(".cost"))
+    == ["Shade 1 costs 3 panels", "Vent 2 costs 1 panel", "Vent 1 costs nothing"]
+  expect tab.texts(css(".cost-tag")) == ["-3", "-1"]
+  expect tab.texts(css(".costliest")) == ["-3", "Shade 1 costs 3 panels"]
+
+  // Now only one row fits, and wherever it goes the shade leaves room for just two panels.
+  enter(tab, "From eaves in", "20")
+  expect tab.texts(css(".price")) == ["…", "…", "…"] and tab.count(css(".cost-tag")) == 0
+  wait(1s)
+  expect tab.texts(css(".price")) == ["costs 3 panels", "costs nothing", "costs nothing"]
+}
+
+test "the mark that blocks the walkway is named" {
+  tab = open_job(shed(marks: [(:vent, Rect(0, 10, 2, 2)), (:skylight, Rect(5, 50, 230, 10))]))
+  wait(1s)
+  expect refusal(tab) == "No 36 in walkway was found from eave to ridge."
+  expect tab.texts(css(".cost")) == ["Skylight 1 blocks the layout", "Vent 1 no gain by itself"]
+}

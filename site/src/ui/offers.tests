@@ -1,0 +1,23 @@
+import test_tabs { css }
+import ../rules/geometry { Rect }
+import ./pages { drawn, enter, open_job, panel_count, shed }
+
+with test_tabs
+
+test "each offer gives its own counts, and choosing one draws it" {
+  tab = open_job(shed())
+  enter(tab, "From ridges in", "20")
+  expect tab.texts(css(".offer"))
+    == ["Upright 5 panels, 2 rails", "Sideways 6 panels, 4 rails", "Best mix 8 panels, 4 rails"]
+  expect (tab.attribute(css(".offer-mixed .glass"), "d") else "").bytes.count(byte => byte == 'Z')
+    == 8
+  tab.click(css(".offer-sideways"))
+  expect drawn(tab, ".panel").map(panel => panel.width()) == [60; 6]
+  tab.click(css(".offer-mixed"))
+  expect panel_count(tab) == 8
+}
+
+test "nothing is offered without a walkway" {
+  tab = open_job(shed(marks: [(:chimney, Rect(35, 50, 170, 10))]))
+  expect tab.texts(css(".offer:disabled span")) == ["not offered", "not offered", "not offered"]
+}
