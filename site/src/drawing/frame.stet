@@ -6,7 +6,7 @@ import ../rules/geometry { Point, Rect }
 pub data Frame { area: Rect, unit: F64 }
 
 const margin = 64.0
-const tallest = 560.0
+const tallest = 640.0
 
 pub fn Frame.around(bounds: Rect) -> Frame {
   (width, height) = (F64(max(bounds.width(), 120)), F64(bounds.height()))
