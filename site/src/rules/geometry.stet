@@ -37,6 +37,14 @@ pub fn Rect.grown(self, margin: Int) -> Rect {
   }
 }
 
+pub fn Rect.moved(self, offset: Point) -> Rect {
+  Rect(@left + offset.x, @bottom + offset.y, @width(), @height())
+}
+
+pub fn Rect.holds(self, point: Point) -> Bool {
+  @left <= point.x <= @right and @bottom <= point.y <= @top
+}
+
 // The smallest rectangle that holds both.
 pub fn Rect.joined(self, other: Rect) -> Rect {
   Rect {

@@ -38,3 +38,7 @@ pub fn Mark.bounds(self) -> Rect {
   for part in @parts { bounds = bounds.joined(part) }
   bounds
 }
+
+pub fn Mark.overlaps(self, rects: [Rect]) -> Bool {
+  @parts.any(part => rects.any(rect => rect.overlaps(part)))
+}

@@ -1,6 +1,7 @@
 import test_tabs { css, wait }
 import ../rules/geometry { Rect }
-import ./pages { enter, open_job, refusal, shed }
+import ../job/sheds { shed }
+import ./pages { enter, open_job, refusal }
 
 with test_tabs
 

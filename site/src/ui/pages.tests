@@ -1,18 +1,8 @@
 // What the page tests share.
 import json
 import test_tabs { BrowserTab, css, open_blank_tab }
-import ../job/job { Face, Job }
+import ../job/job { Job }
 import ../rules/geometry { Rect }
-import ../rules/helpers { gable, no_clearances, plain_hardware }
-import ../rules/marks { MarkKind }
-
-// It's 240 by 120 inches, with no clearances. So beside the walkway, it holds two rows of five
-// panels, each 40 by 60 inches.
-pub fn shed(marks: [(MarkKind, Rect)] = []) -> Job {
-  var face = Face { name: "Shed", outline: gable(240, 120), style: :upright }
-  for (kind, part) in marks { face.add_mark(kind, [part]) }
-  Job { clearances: no_clearances, hardware: plain_hardware, faces: [face] }
-}
 
 pub fn open_job(job: Job) -> BrowserTab {
   tab = open_blank_tab()

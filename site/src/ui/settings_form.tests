@@ -1,6 +1,7 @@
 import test_tabs { css }
 import ../rules/geometry { Rect }
-import ./pages { drawn, enter, open_job, panel_count, refusal, shed }
+import ../job/sheds { shed }
+import ./pages { drawn, enter, open_job, panel_count, refusal }
 
 with test_tabs
 

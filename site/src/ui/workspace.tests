@@ -1,5 +1,6 @@
 import test_tabs { open_tab }
-import ./pages { enter, open_job, panel_count, shed }
+import ../job/sheds { shed }
+import ./pages { enter, open_job, panel_count }
 
 with test_tabs
 
