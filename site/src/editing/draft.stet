@@ -12,7 +12,7 @@ import ./targets { Target }
 // A face that's being changed. The selection goes with it, since a panel is known by its place.
 pub data Draft { face: Face, selected: Target? = none }
 
-pub type Refused = bad_outline | bad_mark | clash(panel: Panel, with_what: Clash)
+pub type Refused = bad_outline | bad_mark | off_the_face | clash(panel: Panel, with_what: Clash)
 
 pub fn Draft.move_selected(edit self, roof: Roof, offset: Point) {
   target = @selected else return

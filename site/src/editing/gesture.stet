@@ -1,0 +1,123 @@
+// One press of the pointer on the plan, from when it goes down until it's let go.
+import ../fitter/refusals { clash_of }
+import ../job/job { Face }
+import ../job/shade { merged, stroke }
+import ../rules/geometry { Point, Rect, Segment }
+import ../rules/marks { MarkKind }
+import ../rules/roof { Roof }
+import ../rules/settings { Orientation, Panel }
+import ./draft { Draft, Refused }
+import ./painting { brush_shade, dragged_block, erase, paint, stamp }
+import ./placing { centered_on, drawn_to, eased_in, lined_up }
+import ./targets { Target, panel_at, target_at }
+
+// Whatever is drawn by hand lands on a grid of this many inches.
+const grid = 3
+
+pub type Tool = select | paint(MarkKind) | pin | erase
+
+// How things stood at the press. `slack` is how many inches an aim may be off by.
+pub data Press { tool: Tool, face: Face, roof: Roof, panels: List<Panel>, at: Point, slack: Size }
+
+pub type Gesture {
+  pub readonly press: Press,
+  // What letting go now would leave, and why that isn't what was asked for, if it isn't.
+  pub readonly draft: Draft,
+  pub readonly refused: Refused? = none,
+  latest: Point,
+  is_drag: Bool = false,
+  brushed: List<Rect> = [],
+}
+
+pub fn Gesture.new(press: Press) -> Gesture {
+  var gesture = Gesture { press, draft: press.untouched(), latest: press.at }
+  gesture.move_to(press.at)
+  gesture
+}
+
+pub fn Gesture.move_to(edit self, point: Point) {
+  swipe = Segment { from: replace(edit @latest, point), to: point }
+  if not Rect.between(point, point).grown(@press.slack / 2).holds(@press.at) { @is_drag = true }
+  if @press.tool == :erase { return erase(edit @draft, swipe, @press.slack) }
+  if @press.tool == :paint(:shade) { @brushed = merged(@brushed + stroke(swipe.from, swipe.to)) }
+
+  // An outline or a mark waits at its last good place, but a panel goes back to where it was.
+  @refused = none
+  @draft = @attempt() catch reason {
+    @refused = reason
+    if reason is :clash(_, _) { @press.untouched() } else { return }
+  }
+}
+
+fn Press.untouched(self) -> Draft {
+  selected = if @tool == :select { target_at(@roof, @panels, @at, @slack) } else { none }
+  Draft { face: @face, selected }
+}
+
+// This starts afresh from the press each time, so that a long drag gathers no rounding.
+fn Gesture.attempt(self) -> Draft {
+  var draft = @press.untouched()
+  (roof, from, to) = (@press.roof, @press.at.snapped(grid), @latest.snapped(grid))
+  match @press.tool {
+    :select if @is_drag => @carry(edit draft)
+    :paint(:shade) => brush_shade(edit draft, @brushed)
+    :paint(kind) if @is_drag => paint(edit draft, kind, [dragged_block(roof, kind, from, to)])
+    :paint(kind) => paint(edit draft, kind, [stamp(roof, kind, from)])
+    :pin => draft.toggle_pin(roof, panel_at(roof, @press.panels, @press.at) else @new_panel())
+    :select | :erase => {}
+  }
+
+  draft
+}
+
+fn Gesture.carry(self, edit draft: Draft) {
+  target = copy draft.selected else return
+  draft.move_selected(@press.roof, @offset_for(target))
+  if target is :mark(name)
+      and draft.face.mark(name) is some(mark)
+      and not mark.overlaps([@press.roof.bounds]) {
+    fail Refused.off_the_face
+  }
+}
+
+fn Gesture.offset_for(self, target: Target) -> Point {
+  (roof, dragged) = (@press.roof, @latest.minus(@press.at))
+  match target {
+    :mark(_) => dragged.snapped(grid)
+    :edge(index) => across_edge(roof.edges[index].segment, dragged.snapped(grid))
+    :corner(index) => {
+      from = roof.edges[index].segment.from
+      squared_up(roof, from.plus(dragged).snapped(grid)).minus(from)
+    }
+    :panel(panel) => {
+      held = lined_up(roof, Panel { ..panel, at: panel.at.plus(dragged) }, @press.panels)
+      eased_in(roof, held, instead_of: panel).at.minus(panel.at)
+    }
+  }
+}
+
+// A steep edge moves only sideways, so that the eave and the ridge stay level.
+fn across_edge(segment: Segment, offset: Point) -> Point {
+  span = Rect.between(segment.from, segment.to)
+  if span.height() * 4 > span.width() { Point(offset.x, 0) } else { Point(0, offset.y) }
+}
+
+// A corner is drawn level with the other corners, or straight above them.
+fn squared_up(roof: Roof, point: Point) -> Point {
+  corners = roof.edges.map(edge => edge.segment.from)
+  Point(drawn_to(point.x, corners.map(it => it.x)), drawn_to(point.y, corners.map(it => it.y)))
+}
+
+// It faces the way that the layout does, unless only the other way fits.
+fn Gesture.new_panel(self) -> Panel {
+  roof = @press.roof
+  ways = if @press.face.style == :sideways {
+    [Orientation.sideways, :upright]
+  } else {
+    [Orientation.upright, :sideways]
+  }
+
+  tries =
+    ways.map(way => eased_in(roof, lined_up(roof, centered_on(roof, @latest, way), @press.panels)))
+  tries.first_where(panel => clash_of(roof, panel, roof.pins) is none) else tries[0]
+}
