@@ -1,3 +1,4 @@
+import widgets/toasts { ToastList }
 import widgets/tooltips { Tooltips }
 import ./drawing/roof_art { Patterns }
 import ./ui/costs { Costs }
@@ -5,6 +6,7 @@ import ./ui/offers { Offers }
 import ./ui/plan { Plan }
 import ./ui/settings_form { ClearancesForm, HardwareForm }
 import ./ui/summary { Summary }
+import ./ui/toolbar { Toolbar }
 import ./ui/top_bar { TopBar }
 
 view Page() {
@@ -13,12 +15,14 @@ view Page() {
     <Bench/>
     <Patterns/>
     <Tooltips/>
+    <ToastList/>
   </div>
 }
 
 view Bench() {
   <main class="bench">
     <div class="board">
+      <Toolbar/>
       <div class="easel"><Plan/></div>
       <Offers/>
     </div>

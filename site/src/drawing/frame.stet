@@ -23,6 +23,23 @@ pub fn Frame.around(bounds: Rect) -> Frame {
 
 pub fn view_box(area: Rect) -> Text { "{area.left} {-area.top} {area.width()} {area.height()}" }
 
+// Where on the roof the pointer is. The browser centers the picture in its element.
+pub fn Frame.point_of(self, event: PointerEvent) -> Point {
+  scale = @inches_per_pixel(event)
+  x = F64(@area.left + @area.right) / 2.0 + (event.x - event.width / 2.0) * scale
+  y = F64(@area.bottom + @area.top) / 2.0 - (event.y - event.height / 2.0) * scale
+  Point(whole(x), whole(y))
+}
+
+// How many inches the pointer may miss by. A finger is less exact than a mouse.
+pub fn Frame.slack_of(self, event: PointerEvent) -> Size {
+  max(whole(@inches_per_pixel(event) * (if event.touch { 12.0 } else { 7.0 })), 2)
+}
+
+fn Frame.inches_per_pixel(self, event: PointerEvent) -> F64 {
+  max(F64(@area.width()) / event.width, F64(@area.height()) / event.height)
+}
+
 fn whole(inches: F64) -> Int { inches.round().to_int_clamped(-9999, 9999) }
 
 pub fn points_text(points: [Point]) -> Text {

@@ -12,7 +12,7 @@ import ./placing { centered_on, drawn_to, eased_in, lined_up }
 import ./targets { Target, panel_at, target_at }
 
 // Whatever is drawn by hand lands on a grid of this many inches.
-const grid = 3
+pub const grid = 3
 
 pub type Tool = select | paint(MarkKind) | pin | erase
 

@@ -3,29 +3,29 @@ import ../fitter/fit { Cost, cost_of }
 import ../fitter/rows { Style }
 import ../rules/marks { Mark }
 import ../rules/roof { Roof }
-import ./workspace
+import ./editor
 
 var latest: List<Cost> = []
 var priced_for: (Roof, Style)? = none
 
 // Old costs keep the list in order while the new ones are worked out, but aren't shown as numbers.
-live is_fresh = @priced_for == some((workspace.roof, workspace.face.style))
+live is_fresh = @priced_for == some((editor.roof, editor.face.style))
 live most = @latest.map(cost => cost.panels).max() else 0
-live ranked = workspace.roof.marks.sorted_by(mark => -panels_lost(mark))
+live ranked = editor.roof.marks.sorted_by(mark => -panels_lost(mark))
 
 // Each mark takes a whole fit, so this waits for a pause, and lets the page respond between them.
 task price_marks {
-  restart on workspace.roof, workspace.face.style
+  restart on editor.roof, editor.face.style
 
   await sleep(100ms)
   var costs = List<Cost>()
-  for name in workspace.roof.marks.map(mark => mark.name()) {
+  for name in editor.roof.marks.map(mark => mark.name()) {
     await sleep(1ms)
-    costs.push(cost_of(workspace.roof, workspace.face.style, workspace.outcome, name))
+    costs.push(cost_of(editor.roof, editor.face.style, editor.outcome, name))
   }
 
   @latest = costs
-  @priced_for = (workspace.roof, workspace.face.style)
+  @priced_for = (editor.roof, editor.face.style)
 }
 
 fn cost_for(mark: Mark) -> Cost? { @latest.first_where(cost => cost.name == mark.name()) }
@@ -35,7 +35,7 @@ fn is_costliest(mark: Mark) -> Bool { @is_fresh and @most > 0 and panels_lost(ma
 fn price_text(mark: Mark) -> Text {
   if not @is_fresh { return "…" }
   if cost_for(mark) is some(cost) and cost.opens_the_face { return "blocks the layout" }
-  if workspace.outcome is :refused(_) { return "no gain by itself" }
+  if editor.outcome is :refused(_) { return "no gain by itself" }
   lost = panels_lost(mark)
   if lost == 0 { "costs nothing" } else { "costs {lost.with_noun("panel", "panels")}" }
 }

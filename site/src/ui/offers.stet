@@ -3,6 +3,7 @@ import ../drawing/frame { path_text, points_text, view_box }
 import ../fitter/fit { Outcome, fit }
 import ../fitter/rows { Style }
 import ../rules/rails { tally_of }
+import ./editor
 import ./workspace
 
 pub view Offers() {
@@ -13,7 +14,7 @@ pub view Offers() {
 
 view Offer(style: Style) {
   live is_chosen = workspace.face.style == style
-  live outcome = if @is_chosen { workspace.outcome } else { fit(workspace.roof, style) }
+  live outcome = if @is_chosen { editor.outcome } else { fit(workspace.roof, style) }
 
   <button
     class="plain offer offer-{style.name}"

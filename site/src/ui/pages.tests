@@ -43,3 +43,23 @@ pub fn refusal(tab: BrowserTab) -> Text {
   expect tab.count(css("#plan .panel, #plan .walkway")) == 0
   tab.texts(css(".verdict.failed")).join("")
 }
+
+// These take places on the roof, in inches.
+pub fn point_at(tab: BrowserTab, x: Int, y: Int) { tab.point_at(css("#plan"), F64(x), F64(-y)) }
+
+pub fn hold(tab: BrowserTab, path: [(Int, Int)]) {
+  for index, (x, y) in path {
+    point_at(tab, x, y)
+    if index == 0 { tab.pointer_down() }
+  }
+}
+
+pub fn use_tool(tab: BrowserTab, tool: Str, path: [(Int, Int)]) {
+  tab.click(tool)
+  hold(tab, path)
+  tab.pointer_up()
+}
+
+pub fn outline_of(tab: BrowserTab, kind: Str) -> Text? {
+  tab.attribute(css("#plan .mark-{kind} path"), "d")
+}

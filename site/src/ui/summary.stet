@@ -4,11 +4,11 @@ import ../fitter/refusals { Refusal }
 import ../rules/layout { Layout }
 import ../rules/rails { tally_of }
 import ../words/sentences { about_refusal, about_walkway, kilowatts, rail_feet }
-import ./workspace
+import ./editor
 
 pub view Summary() {
   <section class="summary" aria-label="This face" aria-live="polite">
-    match workspace.outcome {
+    match editor.outcome {
       :offered(layout) => <Figures layout={layout}/>
       :refused(refusal) => <Refused refusal={refusal}/>
     }
@@ -35,6 +35,6 @@ view Figures(layout: Layout) {
 view Refused(refusal: Refusal) {
   <p class="headline"><strong>"No layout"</strong></p>
   <p class="verdict failed">
-    <Icon name={icons.triangle_alert}/>{about_refusal(refusal, workspace.job.clearances.walkway)}
+    <Icon name={icons.triangle_alert}/>{about_refusal(refusal, editor.roof.clearances.walkway)}
   </p>
 }

@@ -1,7 +1,6 @@
-// The job that's open, its history, and what has been worked out from it.
+// The job that's open, as it's saved in the browser, and its history.
 import storage
 import extra/undo
-import ../fitter/fit { fit }
 import ../job/job { Face, Job }
 import ../job/starters { sample_job }
 
@@ -18,7 +17,6 @@ pub live job = @store.value
 pub live face_index: Size = min(@chosen_index, @job.faces.size - 1)
 pub live face = @job.faces[@face_index]
 pub live roof = @job.roof(@face)
-pub live outcome = fit(@roof, @face.style)
 pub live can_undo = @history.can_undo()
 pub live can_redo = @history.can_redo()
 

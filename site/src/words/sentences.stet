@@ -1,6 +1,9 @@
 // How the page words what the fitter has found.
+import ../editing/draft { Refused }
 import ../fitter/refusals { Clash, Refusal }
 import ../rules/layout { Layout }
+import ../rules/marks { max_marks }
+import ../rules/outline { max_corners, max_height, max_width }
 
 pub fn kilowatts(watts: Int) -> Text {
   hundredths = (watts + 5) / 10
@@ -39,6 +42,16 @@ pub fn about_refusal(refusal: Refusal, walkway: Int) -> Text {
     :too_narrow(none) => "No {walkway} in walkway was found from eave to ridge."
     :too_narrow(some(widest)) =>
       "The widest way found from eave to ridge is {widest} in, and the town requires {walkway} in."
+  }
+}
+
+pub fn about_refused_edit(reason: Refused) -> Text {
+  match reason {
+    :bad_outline => "A face needs 3 to {max_corners} corners and edges that don't cross, and can be up to {max_width / 12} by {max_height / 12} feet."
+    :bad_mark =>
+      "A mark needs some width and height, near the face. There can be {max_marks} of each kind."
+    :off_the_face => "That would be off the roof."
+    :clash(_, clash) => "That panel would be {about_clash(clash)}."
   }
 }
 

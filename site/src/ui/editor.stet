@@ -1,0 +1,81 @@
+// The face as it's shown, which includes whatever is being painted or dragged right now.
+import widgets/toasts
+import ../editing/draft { Draft, Refused }
+import ../editing/gesture { Gesture, Press, Tool }
+import ../editing/targets { Target }
+import ../fitter/fit { fit }
+import ../rules/geometry { Point }
+import ../words/sentences { about_refused_edit }
+import ./workspace
+
+pub var tool = Tool.select
+
+// What was last selected, and on which face.
+var picked: (Size, Target)? = none
+var begun: Gesture? = none
+
+// A gesture is dropped if the face changes under it, as by Undo or from another tab.
+pub live gesture: Gesture? = if @begun is some(it) and is_current(it.press) { it } else { none }
+
+pub live face = @gesture?.draft.face else workspace.face
+pub live roof = workspace.job.roof(@face)
+pub live outcome = fit(@roof, @face.style)
+
+// With no layout, the pins are still there to be moved or unpinned.
+pub live panels = if @outcome is :offered(layout) { layout.panels } else { @face.pins }
+
+pub live selected: Target? = if @gesture is some(it) {
+  it.draft.selected
+} else if @picked is some((index, target))
+    and index == workspace.face_index
+    and target.is_on(@face, @panels) {
+  target
+} else {
+  none
+}
+
+fn is_current(press: Press) -> Bool {
+  press.face == workspace.face and press.roof == workspace.roof
+}
+
+pub fn select(target: Target?) { @picked = target.map(it => (workspace.face_index, it)) }
+
+pub fn take_tool(chosen: Tool) {
+  @begun = none
+  @tool = chosen
+}
+
+pub fn press_at(at: Point, slack: Size) {
+  @begun = none
+  @begun = Gesture(Press { tool: @tool, face: @face, roof: @roof, panels: @panels, at, slack })
+}
+
+pub fn drag_to(point: Point) {
+  if edit @begun is some(it) { it.move_to(point) }
+}
+
+pub fn cancel() { @begun = none }
+
+pub fn release() {
+  finished = copy @gesture
+  @begun = none
+  if finished is some(it) {
+    keep(it.draft)
+    if it.refused is some(reason) { explain(reason) }
+  }
+}
+
+// Makes an edit that comes from a key, a button or a field.
+pub fn apply(make_change: fn(edit Draft) fails Refused) {
+  @begun = none
+  var draft = Draft { face: @face, selected: @selected }
+  make_change(edit draft) catch reason { return explain(reason) }
+  keep(draft)
+}
+
+fn keep(draft: Draft) {
+  workspace.change_face(saved => saved = draft.face)
+  select(draft.selected)
+}
+
+fn explain(reason: Refused) { toasts.show(about_refused_edit(reason), kind: :warning) }

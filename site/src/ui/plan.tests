@@ -1,0 +1,89 @@
+import json
+import test_tabs { css }
+import ../job/sheds { shed }
+import ../rules/geometry { Rect }
+import ./pages {
+  drawn, enter, hold, open_job, outline_of, panel_count, point_at, refusal, use_tool,
+}
+
+with test_tabs
+
+test "panels make way while a chimney is being drawn, and it's one step to undo" {
+  tab = open_job(shed())
+  tab.click("Chimney")
+  hold(tab, [(120, 15), (150, 30), (240, 45)])
+  expect panel_count(tab) == 7
+  tab.pointer_up()
+  expect outline_of(tab, "chimney") == "M120 -15H240V-45H120Z"
+  tab.click("Undo")
+  expect panel_count(tab) == 10 and tab.is_disabled("Undo")
+}
+
+test "shade is brushed on and rubbed out" {
+  tab = open_job(shed())
+  use_tool(tab, "Shade", [(0, 90), (240, 90)])
+  expect panel_count(tab) == 5
+  use_tool(tab, "Erase", [(0, 90), (108, 90)])
+  expect panel_count(tab) == 8
+}
+
+test "the walkway goes where one is painted" {
+  tab = open_job(shed())
+  use_tool(tab, "Walkway", [(99, 60)])
+  expect tab.attribute(css("#plan .walkway"), "d") == "M81 0H117V-120H81Z"
+  expect panel_count(tab) == 10
+}
+
+test "a pinned panel stays put through other layouts, clearances and a reload" {
+  tab = open_job(shed())
+  use_tool(tab, "Move", [(138, 30), (150, 60)])
+  tab.click(css(".offer-sideways"))
+  enter(tab, "From eaves in", "30")
+  tab.reload()
+  expect drawn(tab, ".panel").has(Rect(130, 30, 40, 60)) and tab.count(css(".pin")) == 1
+
+  enter(tab, "From eaves in", "31")
+  expect refusal(tab) == "A pinned panel is too close to the eave."
+  expect drawn(tab, ".clashing") == [Rect(130, 30, 40, 60)]
+}
+
+test "the pin tool pins and unpins, without disturbing the other panels" {
+  tab = open_job(shed())
+  before = drawn(tab, ".panel")
+  use_tool(tab, "Pin", [(100, 90)])
+  expect tab.count(css(".pin")) == 1 and drawn(tab, ".panel") == before
+  use_tool(tab, "Pin", [(100, 90)])
+  expect tab.count(css(".pin")) == 0
+}
+
+test "a panel that's dropped off the roof goes back, with a reason" {
+  tab = open_job(shed())
+  use_tool(tab, "Move", [(138, 30), (138, 125)])
+  expect tab.is_visible("That panel would be too close to the ridge.") and tab.is_disabled("Undo")
+}
+
+test "dragging an edge changes its label and the count" {
+  tab = open_job(shed())
+  use_tool(tab, "Move", [(240, 60), (180, 60)])
+  expect tab.texts(css(".edge-label"))[0] == `Eave 15'-0"` and panel_count(tab) == 6
+}
+
+test "a drag is dropped if another tab changes the face meanwhile" {
+  tab = open_job(shed())
+  hold(tab, [(240, 60), (180, 60)])
+  tab.store(:local, "job", json.encode(shed(marks: [(:vent, Rect(0, 0, 4, 4))])))
+  point_at(tab, 150, 60)
+  tab.pointer_up()
+  expect panel_count(tab) == 10 and tab.count(css(".mark-vent")) == 1
+}
+
+test "a second finger is ignored, and an interrupted touch paints nothing" {
+  tab = open_job(shed())
+  tab.click("Vent")
+  tab.finger_down(css("#plan"), 60.0, -60.0)
+  tab.finger_down(css("#plan"), 180.0, -30.0, finger: 2)
+  tab.finger_up(finger: 2)
+  expect outline_of(tab, "vent") == "M54 -54H66V-66H54Z"
+  tab.cancel_touch()
+  expect tab.count(css(".mark-vent")) == 0 and tab.is_disabled("Undo")
+}
