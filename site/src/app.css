@@ -8,6 +8,6 @@
   .app { display: grid; grid-template-rows: auto minmax(0, 1fr); height: 100dvh }
   .bench { grid-template: "settings board findings" minmax(0, 1fr) / 13.5rem minmax(0, 1fr) 17.5rem }
   .easel { min-height: 10rem }
-  .sidebar { overflow-y: auto }
+  .sidebar { display: flex; flex-direction: column; overflow-y: auto }
   .board { border-inline: 1px solid var(--border) }
 }

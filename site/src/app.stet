@@ -2,6 +2,8 @@ import widgets/toasts { ToastList }
 import widgets/tooltips { Tooltips }
 import ./drawing/roof_art { Patterns }
 import ./ui/costs { Costs }
+import ./ui/inspector { Inspector }
+import ./ui/keys
 import ./ui/offers { Offers }
 import ./ui/plan { Plan }
 import ./ui/settings_form { ClearancesForm, HardwareForm }
@@ -10,7 +12,7 @@ import ./ui/toolbar { Toolbar }
 import ./ui/top_bar { TopBar }
 
 view Page() {
-  <div class="app">
+  <div class="app" on.keydown={keys.press_anywhere(event)}>
     <TopBar/>
     <Bench/>
     <Patterns/>
@@ -26,7 +28,7 @@ view Bench() {
       <div class="easel"><Plan/></div>
       <Offers/>
     </div>
-    <aside class="sidebar findings" aria-label="Findings"><Summary/><Costs/></aside>
+    <aside class="sidebar findings" aria-label="Findings"><Summary/><Costs/><Inspector/></aside>
     <aside class="sidebar settings" aria-label="Settings"><ClearancesForm/><HardwareForm/></aside>
   </main>
 }

@@ -16,6 +16,12 @@ pub fn Target.is_on(self, face: Face, panels: [Panel]) -> Bool {
   }
 }
 
+pub fn targets_on(face: Face, panels: [Panel]) -> List<Target> {
+  var targets = face.marks.map(mark => Target.mark(mark.name()))
+  for index in 0..face.outline.corners.size { targets.extend([Target.corner(index), :edge(index)]) }
+  targets + panels.map(panel => Target.panel(panel))
+}
+
 // Small things come first, and may be missed by `slack` inches, since they're the hardest to hit.
 pub fn target_at(roof: Roof, panels: [Panel], point: Point, slack: Size) -> Target? {
   near = Rect.between(point, point).grown(slack)

@@ -16,3 +16,8 @@
   text { fill: #563a02; font-size: 16px; font-weight: 700 }
   &.costliest { rect { fill: #c42f21; stroke: white } text { fill: white } }
 }
+
+/* A long list scrolls by itself, so that the measurements below it stay in sight. */
+@media (min-width: 1000px) {
+  .ranking { flex: 1; align-content: start; min-height: 8rem; overflow-y: auto }
+}

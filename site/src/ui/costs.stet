@@ -41,7 +41,7 @@ fn price_text(mark: Mark) -> Text {
 }
 
 pub view Costs() {
-  <section>
+  <section class="ranking">
     <h2>"What costs the most"</h2>
     if @ranked.is_empty() {
       <p class="muted">
@@ -57,13 +57,24 @@ pub view Costs() {
 }
 
 view CostRow(mark: Mark) {
-  <div class="plain cost" class.costliest={is_costliest(mark)}>
+  // The plan takes the focus, so that the arrow keys move the mark.
+  fn pick() {
+    editor.select(:mark(mark.name()))
+    Window.focus("plan")
+  }
+
+  <button
+    class="plain cost"
+    class.costliest={is_costliest(mark)}
+    aria-pressed={editor.selected == some(:mark(mark.name()))}
+    on.click={pick()}
+  >
     <span>"{mark.name()} "</span>
     <span class="price">{price_text(mark)}</span>
     <span class="track">
       <span style.width="{100 * panels_lost(mark) / max(@most, 1)}%"></span>
     </span>
-  </div>
+  </button>
 }
 
 // The same costs on the plan, each on a corner of its mark.

@@ -2,7 +2,7 @@
 import widgets/toasts
 import ../editing/draft { Draft, Refused }
 import ../editing/gesture { Gesture, Press, Tool }
-import ../editing/targets { Target }
+import ../editing/targets { Target, targets_on }
 import ../fitter/fit { fit }
 import ../rules/geometry { Point }
 import ../words/sentences { about_refused_edit }
@@ -39,6 +39,13 @@ fn is_current(press: Press) -> Bool {
 }
 
 pub fn select(target: Target?) { @picked = target.map(it => (workspace.face_index, it)) }
+
+// `step` is 1 to go forward, or -1 to go back.
+pub fn select_next(step: Int) {
+  targets = targets_on(@face, @panels)
+  now = targets.find_where(target => some(target) == @selected) else min(-step, 0)
+  select(targets[(now + step).floor_mod(targets.size)])
+}
 
 pub fn take_tool(chosen: Tool) {
   @begun = none

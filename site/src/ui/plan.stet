@@ -6,6 +6,7 @@ import ../editing/targets { target_at }
 import ../rules/geometry { Point }
 import ./costs { CostTags }
 import ./editor
+import ./keys
 import ./overlays { Corners, Footprint, Highlight, Pins }
 import ./workspace
 
@@ -46,6 +47,7 @@ pub view Plan() {
     on.pointermove={follow(event)}
     on.pointerup={if event.id == @pointer_id { editor.release() }}
     on.pointercancel={if event.id == @pointer_id { editor.cancel() }}
+    on.keydown={keys.press_on_plan(event)}
     on.pointerleave={@hover = none}
   >
     <Deck roof={editor.roof} number={0}/>

@@ -11,3 +11,4 @@
 }
 .passed { color: var(--walkway-ink) }
 .failed { color: var(--alarm) }
+.pinned { display: flex; justify-content: space-between; margin-top: 0.3rem }

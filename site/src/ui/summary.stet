@@ -1,6 +1,6 @@
 // What the face holds, or why it holds nothing.
 import icons { Icon }
-import ../fitter/refusals { Refusal }
+import ../fitter/refusals { Refusal, clashing_pins }
 import ../rules/layout { Layout }
 import ../rules/rails { tally_of }
 import ../words/sentences { about_refusal, about_walkway, kilowatts, rail_feet }
@@ -12,6 +12,7 @@ pub view Summary() {
       :offered(layout) => <Figures layout={layout}/>
       :refused(refusal) => <Refused refusal={refusal}/>
     }
+    if not editor.face.pins.is_empty() { <PinControls/> }
   </section>
 }
 
@@ -36,5 +37,23 @@ view Refused(refusal: Refusal) {
   <p class="headline"><strong>"No layout"</strong></p>
   <p class="verdict failed">
     <Icon name={icons.triangle_alert}/>{about_refusal(refusal, editor.roof.clearances.walkway)}
+  </p>
+}
+
+view PinControls() {
+  live clashing = clashing_pins(editor.roof).map(((pin, _)) => pin)
+
+  if not @clashing.is_empty() {
+    <button on.click={editor.apply(draft => draft.face.pins.retain(pin => not @clashing.has(pin)))}>
+      "Unpin the {@clashing.size.with_noun("panel", "panels")} in red"
+    </button>
+  }
+  <p class="pinned">
+    <span class="muted">
+      {editor.face.pins.size.with_noun("panel is pinned", "panels are pinned")}
+    </span>
+    <button class="link" on.click={editor.apply(draft => draft.face.pins.clear())}>
+      "Unpin all"
+    </button>
   </p>
 }
