@@ -1,5 +1,6 @@
 .bench { display: grid; grid-template: "board" "findings" "settings" / minmax(0, 1fr) }
 .board { grid-area: board; display: flex; flex-direction: column; background: var(--paper) }
+.face { display: flex; flex: 1; flex-direction: column; margin: 0; padding: 0 }
 .easel { position: relative; flex: 1; min-height: min(62vw, 26rem) }
 .findings { grid-area: findings }
 .settings { grid-area: settings }

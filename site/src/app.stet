@@ -1,7 +1,9 @@
+import widgets/tabs
 import widgets/toasts { ToastList }
 import widgets/tooltips { Tooltips }
 import ./drawing/roof_art { Patterns }
 import ./ui/costs { Costs }
+import ./ui/face_bar { FaceBar }
 import ./ui/inspector { Inspector }
 import ./ui/keys
 import ./ui/offers { Offers }
@@ -24,9 +26,12 @@ view Page() {
 view Bench() {
   <main class="bench">
     <div class="board">
-      <Toolbar/>
-      <div class="easel"><Plan/></div>
-      <Offers/>
+      <FaceBar/>
+      <tabs.Panel id="faces" class="face">
+        <Toolbar/>
+        <div class="easel"><Plan/></div>
+        <Offers/>
+      </tabs.Panel>
     </div>
     <aside class="sidebar findings" aria-label="Findings"><Summary/><Costs/><Inspector/></aside>
     <aside class="sidebar settings" aria-label="Settings"><ClearancesForm/><HardwareForm/></aside>

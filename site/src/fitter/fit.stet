@@ -10,9 +10,11 @@ import ../rules/settings { Panel }
 
 pub type Outcome = offered(Layout) | refused(Refusal)
 
-pub fn Outcome.panel_count(self) -> Int {
-  if self is :offered(layout) { layout.panels.size } else { 0 }
+pub fn Outcome.layout(self) -> Layout? {
+  if self is :offered(layout) { layout } else { none }
 }
+
+pub fn Outcome.panel_count(self) -> Int { @layout()?.panels.size else 0 }
 
 pub fn fit(roof: Roof, style: Style) -> Outcome {
   // A layout keeps the rules of this very roof, with all of its marks and pins.

@@ -23,6 +23,15 @@ pub view Inspector() {
 }
 
 view FaceFields() {
+  fn rename(name: Str) {
+    if not name.is_blank() { workspace.change_face(face => face.name = name.trim()) }
+  }
+
+  fn remove() {
+    editor.select(none)
+    workspace.change(job => _ = job.faces.remove(workspace.face_index))
+  }
+
   bounds = editor.roof.bounds
 
   <h2>"This face, {editor.face.outline.square_feet().with_commas()} sq ft"</h2>
@@ -36,6 +45,8 @@ view FaceFields() {
     inches={bounds.height()}
     on.set={apply(draft => draft.resize(bounds.width(), value))}
   />
+  <label>"Name" <input maxlength="24" value={editor.face.name} on.change={rename(value)}/></label>
+  <button disabled={workspace.job.faces.size == 1} on.click={remove()}>"Remove face"</button>
 }
 
 view MarkFields(mark: Mark) {

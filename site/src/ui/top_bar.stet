@@ -1,9 +1,11 @@
 import icons { Icon }
+import ./job_files { JobButtons }
 import ./workspace
 
 pub view TopBar() {
   <header class="top">
     <h1><Icon name={icons.sun}/>"Solar Roof Fitter"</h1>
+    <JobButtons/>
     <button
       class="ghost icon"
       aria-label="Undo"

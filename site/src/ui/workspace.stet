@@ -20,6 +20,8 @@ pub live roof = @job.roof(@face)
 pub live can_undo = @history.can_undo()
 pub live can_redo = @history.can_redo()
 
+pub fn show_face(index: Size) { @chosen_index = index }
+
 // Makes one step of the history, unless it changes nothing.
 pub fn change(make_change: fn(edit Job)) {
   var changed = copy @job
