@@ -34,3 +34,5 @@ h1, h2, h3, p, dl, ol, ul { margin: 0 }
 }
 :where(.sidebar > section) { display: grid; gap: 0.5rem; padding: 0.9rem 1rem }
 .sidebar > section + section { border-top: 1px solid var(--border) }
+
+@page { size: landscape; margin: 0.4in }

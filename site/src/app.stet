@@ -2,6 +2,7 @@ import widgets/tabs
 import widgets/toasts { ToastList }
 import widgets/tooltips { Tooltips }
 import ./drawing/roof_art { Patterns }
+import ./sheet/sheets { Sheets }
 import ./ui/costs { Costs }
 import ./ui/face_bar { FaceBar }
 import ./ui/inspector { Inspector }
@@ -14,9 +15,11 @@ import ./ui/toolbar { Toolbar }
 import ./ui/top_bar { TopBar }
 
 view Page() {
+  var shows_sheets = false
+
   <div class="app" on.keydown={keys.press_anywhere(event)}>
-    <TopBar/>
-    <Bench/>
+    <TopBar shows_sheets={edit @shows_sheets}/>
+    if @shows_sheets { <Sheets/> } else { <Bench/> }
     <Patterns/>
     <Tooltips/>
     <ToastList/>

@@ -5,10 +5,10 @@ import ../rules/geometry { Point, Rect }
 // it, so that they look the same on a shed as on a barn.
 pub data Frame { area: Rect, unit: F64 }
 
-const margin = 64.0
 const tallest = 640.0
 
-pub fn Frame.around(bounds: Rect) -> Frame {
+// The margin is in units.
+pub fn Frame.around(bounds: Rect, margin: F64 = 64.0) -> Frame {
   (width, height) = (F64(max(bounds.width(), 120)), F64(bounds.height()))
   unit = max(width / (1000.0 - 2.0 * margin), height / (tallest - 2.0 * margin))
   beside = whole((1000.0 * unit - F64(bounds.width())) / 2.0)

@@ -8,8 +8,8 @@
 
 .deck { fill: var(--deck, url(#shingles)) }
 .border { fill: none; stroke: var(--ink); stroke-width: 2; stroke-linejoin: round }
-.setback { fill: none; stroke: url(#keep-clear); stroke-linecap: round }
-.margin { fill: url(#keep-clear); stroke: var(--keep-clear-line) }
+.setback { fill: none; stroke-linecap: round }
+.margin { stroke: var(--keep-clear-line) }
 
 .mark-vent { fill: #d5d9de; stroke: #3c434d; .inset { fill: #3c434d } }
 .mark-chimney { fill: #b5533c; stroke: #5e2517; .inset { fill: #38201a } }

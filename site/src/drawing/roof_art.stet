@@ -14,16 +14,6 @@ pub view Patterns() {
         <rect class="shingle" width="24" height="12"/>
         <path class="shingle-line" d="M0 0H24M0 6H24M0 12H24M6 0V6M18 6V12"/>
       </pattern>
-      <pattern
-        id="keep-clear"
-        width="5"
-        height="5"
-        patternUnits="userSpaceOnUse"
-        patternTransform="rotate(45)"
-      >
-        <rect class="hatch" width="5" height="5"/>
-        <rect class="hatch-line" width="1" height="5"/>
-      </pattern>
       <linearGradient id="glass" x1="0" y1="0" x2="1" y2="1">
         <stop offset="0" stop-color="#3564ad"/>
         <stop offset="1" stop-color="#152c5b"/>
@@ -41,8 +31,13 @@ pub view Deck(roof: Roof, number: Int) {
   corners = points_text(roof.edges.map(edge => edge.segment.from))
 
   <clipPath id="face-{number}"><polygon points={corners}/></clipPath>
+  <Hatching number={number}/>
   <polygon class="deck" points={corners}/>
-  <g clip-path="url(#face-{number})">
+  <g
+    clip-path="url(#face-{number})"
+    fill="url(#hatching-{number})"
+    stroke="url(#hatching-{number})"
+  >
     for index, edge in roof.edges key index {
       <polyline
         class="setback"
@@ -61,6 +56,20 @@ pub view Deck(roof: Roof, number: Int) {
     <MarkArt mark={mark}/>
   }
   <polygon class="border" points={corners}/>
+}
+
+// Each picture has its own, since a sheet stays light on a dark page.
+view Hatching(number: Int) {
+  <pattern
+    id="hatching-{number}"
+    width="5"
+    height="5"
+    patternUnits="userSpaceOnUse"
+    patternTransform="rotate(45)"
+  >
+    <rect class="hatch" width="5" height="5"/>
+    <rect class="hatch-line" width="1" height="5"/>
+  </pattern>
 }
 
 view MarkArt(mark: Mark) {

@@ -1,10 +1,25 @@
 import icons { Icon }
+import ./editor
 import ./job_files { JobButtons }
 import ./workspace
 
-pub view TopBar() {
+pub view TopBar(edit shows_sheets: Bool) {
+  // Delete would otherwise remove something that can't be seen to be selected.
+  fn show_sheets() {
+    editor.select(none)
+    @shows_sheets = true
+  }
+
   <header class="top">
     <h1><Icon name={icons.sun}/>"Solar Roof Fitter"</h1>
+    <div class="segmented" role="group" aria-label="View">
+      <button aria-pressed={not @shows_sheets} on.click={@shows_sheets = false}>
+        <Icon name={icons.paintbrush}/>"Paint and fit"
+      </button>
+      <button aria-pressed={@shows_sheets} on.click={show_sheets()}>
+        <Icon name={icons.ruler}/>"Permit sheets"
+      </button>
+    </div>
     <JobButtons/>
     <button
       class="ghost icon"

@@ -1,0 +1,68 @@
+import test_tabs { BrowserTab, css }
+import ../job/job { Face, Job }
+import ../job/sheds { shed }
+import ../rules/geometry { Rect }
+import ../rules/helpers { gable, polygon }
+import ../ui/pages { enter, open_job }
+
+with test_tabs
+
+fn open_sheets(job: Job) -> BrowserTab {
+  tab = open_job(job)
+  tab.click("Permit sheets")
+  tab
+}
+
+// The face doesn't start at the origin, so that a position that's measured from there shows.
+fn barn() -> Job {
+  var job = shed(marks: [(:vent, Rect(300, 60, 4, 6))])
+  job.faces[0].outline = polygon([(100, 50), (336, 50), (336, 170), (100, 170)])
+  job.clearances.vent = 4
+  job
+}
+
+test "a sheet's tables, rulers and counts are as worked out by hand" {
+  tab = open_sheets(barn())
+  expect tab.count(css(".sheet .panel")) == 9 and tab.count(css(".sheet .rail")) == 4
+  expect tab.texts(css(".this-face p, .this-face li"))
+    == ["9 panels, 3.78 kW", "4 rails, 60 ft", `2 at 16'-8"`, `2 at 13'-4"`]
+  expect tab.texts(css(".runs tbody tr:has(td + td)"))
+    == [`R1 4 upright 3'-0" 0'-0" 13'-4" × 5'-0"`, `R2 5 upright 3'-0" 5'-0" 16'-8" × 5'-0"`]
+  expect tab.texts(css(".kept-clear tbody tr:has(td + td)"))
+    == [`Way to ridge 0'-0" 0'-0" 3'-0" × 10'-0"`, `Vent 1 4" 16'-8" 0'-10" 0'-4" × 0'-6"`]
+  expect tab.texts(css(".across text")) == [`0'-0"`, `3'-0"`, `16'-4"`, `19'-8"`]
+  expect tab.texts(css(".up text")) == [`0'-0"`, `5'-0"`, `10'-0"`]
+}
+
+test "the title block says what was typed" {
+  tab = open_sheets(barn())
+  enter(tab, "Address", "3 Mill Road")
+  enter(tab, "Town", "Ashby")
+  expect tab.texts(css(".address")) == ["3 Mill Road, Ashby"]
+  expect tab.texts(css(".hardware p")) == [`60" × 40", 420 W, 0" apart`, "Two rails under each run"]
+  expect tab.texts(css(".required li")).filter(line => not line.ends_with(` 0"`))
+    == [`Vent 4"`, `Walkway 36"`]
+}
+
+test "a face with no layout has a sheet that says why, and adds nothing to the total" {
+  var job = barn()
+  job.faces.push(Face { name: "End", outline: polygon([(0, 0), (300, 0), (150, 200)]) })
+  job.faces.push(shed().faces[0])
+  tab = open_sheets(job)
+  expect [1, 2, 3].map(n => tab.count(css(".sheet:nth-of-type({n}) .panel"))) == [9, 0, 10]
+  expect tab.texts(css(".sheet:last-child .whole-roof p"))
+    == ["19 panels, 7.98 kW", "8 rails, 127 ft"]
+  expect tab.texts(css(".refusal"))
+    == ["No layout is offered. This face has no level ridge for a walkway to reach."]
+}
+
+test "a printout has every row of a long table, and none of the controls" {
+  var job = shed()
+  job.faces[0] = Face { name: "Tall", outline: gable(100, 600), style: :sideways }
+  job.hardware.width = 20
+  tab = open_sheets(job)
+  expect tab.is_visible("Print") and tab.is_visible("Undo")
+  tab.set_printing(true)
+  expect tab.count(css(".runs tbody tr"), showing: "1 sideways") == 30
+  expect not tab.is_visible("Print") and not tab.is_visible("Undo")
+}
