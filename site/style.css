@@ -35,4 +35,7 @@ h1, h2, h3, p, dl, ol, ul { margin: 0 }
 :where(.sidebar > section) { display: grid; gap: 0.5rem; padding: 0.9rem 1rem }
 .sidebar > section + section { border-top: 1px solid var(--border) }
 
+/* In their usual corner, toasts would cover the fields that they're often about. */
+@media (min-width: 1000px) { .toasts { --toasts-inset: auto 18.5rem 1rem auto } }
+
 @page { size: landscape; margin: 0.4in }

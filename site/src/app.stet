@@ -13,6 +13,7 @@ import ./ui/settings_form { ClearancesForm, HardwareForm }
 import ./ui/summary { Summary }
 import ./ui/toolbar { Toolbar }
 import ./ui/top_bar { TopBar }
+import ./ui/workspace
 
 view Page() {
   var shows_sheets = false
@@ -29,6 +30,9 @@ view Page() {
 view Bench() {
   <main class="bench">
     <div class="board">
+      if workspace.is_unreadable {
+        <p class="alert warning">"Your saved job couldn't be read, so this is the sample house."</p>
+      }
       <FaceBar/>
       <tabs.Panel id="faces" class="face">
         <Toolbar/>

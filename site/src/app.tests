@@ -1,8 +1,61 @@
 import test_tabs { css, open_tab }
+import ./job/job { Face, Job }
+import ./rules/helpers { gable }
+import ./ui/pages { open_job, panel_count }
 
-test "the first visit shows a fitted house, and lists the panels that it draws" with test_tabs {
+with test_tabs
+
+test "the first visit shows a fitted house, and lists the panels that it draws" {
   tab = open_tab("/")
   expect tab.texts(css(".headline strong")) == ["{tab.count(css("#plan .panel"))} panels"]
   expect tab.texts(css(".edge-label"))
     == [`Eave 44'-0"`, `Hip 24'-9"`, `Ridge 32'-0"`, `Hip 24'-9"`]
+}
+
+test "a saved job that can't be read is reported, and isn't written over" {
+  tab = open_tab("/")
+  tab.store(:local, "job", "damaged")
+  tab.reload()
+  expect tab.is_visible("Your saved job couldn't be read, so this is the sample house.")
+  expect tab.stored(:local, "job") == "damaged"
+}
+
+test "the largest face is fitted" {
+  set_time_limit(120s)
+  tab = open_job(Job { faces: [Face { name: "Barn", outline: gable(1200, 600), style: :upright }] })
+
+  // Beside the walkway and the setbacks, there are 1,152 by 570 inches.
+  expect panel_count(tab) == 25 * 8
+}
+
+test "the help opens and closes" {
+  tab = open_tab("/")
+  tab.click("Help")
+  expect tab.has_text(css("dialog"), "Remove or unpin")
+  tab.click("Close")
+  expect tab.count(css("dialog")) == 0
+}
+
+test "both views fit a phone" {
+  tab = open_tab("/")
+  tab.resize(390, 800)
+  expect not tab.overflows_horizontally(css("html"))
+  tab.click("Permit sheets")
+  expect not tab.overflows_horizontally(css("html"))
+}
+
+test "each of the sample's sheets fits on one page, of Letter or A4" {
+  tab = open_tab("/")
+  tab.click("Permit sheets")
+  tab.resize(979, 717)
+  tab.set_printing(true)
+  expect tab.bounding_boxes(css(".sheet")).all(sheet => sheet.height <= 717.0)
+}
+
+test "clicking about at random breaks nothing" {
+  set_time_limit(120s)
+  tab = open_tab("/")
+  tab.run_random_steps(60)
+  tab.reload()
+  expect tab.is_visible("Solar Roof Fitter")
 }

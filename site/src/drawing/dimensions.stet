@@ -11,7 +11,7 @@ pub view EdgeLabel(edge: Edge, unit: F64) {
   inches = feet_and_inches(length.round().to_int_clamped(0, 9999))
 
   // Text that would be upside down is turned over, which puts the outside above it.
-  is_turned = across < 0.0
+  is_turned = to.x < from.x or (to.x == from.x and to.y < from.y)
   angle = down.atan2(across).to_degrees() + (if is_turned { 180.0 } else { 0.0 })
   (x, y) = (F64(from.x + to.x) / 2.0, F64(from.y + to.y) / -2.0)
 

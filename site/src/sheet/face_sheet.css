@@ -24,7 +24,7 @@ text { fill: var(--ink); stroke: white; stroke-width: 3; paint-order: stroke }
 .tables {
   display: flex; flex-wrap: wrap; align-content: start; gap: 0.6rem 1.5rem;
   padding: 0.5rem 1rem 0.75rem; border-top: 1px solid var(--ink);
-  > div { flex: 1 1 22rem; min-width: 0 }
+  > div { flex: 1 1 19rem; min-width: 0 }
   :global(table) { min-width: 0 !important; table-layout: auto }
   :global(:is(tr, th, td)) { background: none }
   :global(:is(th, td)) { height: auto; padding: 0.25em 0.5em; font-size: 0.8rem; white-space: nowrap }

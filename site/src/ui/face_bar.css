@@ -4,4 +4,4 @@
   :global([role=tablist]) { max-width: 100%; margin: 0; border: 0; box-shadow: none }
 }
 .job-total { margin-inline-start: auto; padding-block: 0.4rem; font-weight: 650; span { font-weight: 400 } }
-.shape { width: 2.6rem; height: 1.4rem; fill: var(--shingle-line) }
+.shape { width: 2.6rem; height: 1.4rem; fill: var(--muted-foreground); opacity: 0.6 }

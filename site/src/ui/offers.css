@@ -9,3 +9,5 @@ svg { width: 100%; height: clamp(2.5rem, min(10vh, 12vw), 6.5rem); margin-bottom
 polygon { fill: var(--shingle) }
 .way { fill: var(--walkway) }
 .glass { fill: light-dark(#23488a, #7ba4ea) }
+
+@media (max-width: 620px) { .offer { padding-inline: 0.4rem; span { font-size: 0.7rem } } }

@@ -52,6 +52,7 @@ pub view ClearancesForm() {
       inches={now.skylight}
       on.set={change(job => job.clearances.skylight = value)}
     />
+    <small class="muted">"These start as examples. Type what your town requires."</small>
   </section>
 }
 
@@ -114,6 +115,7 @@ pub view HardwareForm() {
       />
       "Rows share a rail"
     </label>
+    <small class="muted">"Round sizes up to whole inches."</small>
   </section>
 }
 

@@ -1,5 +1,6 @@
 import icons { Icon }
 import ./editor
+import ./help { HelpButton }
 import ./job_files { JobButtons }
 import ./workspace
 
@@ -20,7 +21,7 @@ pub view TopBar(edit shows_sheets: Bool) {
         <Icon name={icons.ruler}/>"Permit sheets"
       </button>
     </div>
-    <JobButtons/>
+    <div class="files"><JobButtons/></div>
     <button
       class="ghost icon"
       aria-label="Undo"
@@ -39,5 +40,6 @@ pub view TopBar(edit shows_sheets: Bool) {
     >
       <Icon name={icons.redo_2}/>
     </button>
+    <HelpButton/>
   </header>
 }

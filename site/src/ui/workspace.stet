@@ -17,6 +17,7 @@ pub live job = @store.value
 pub live face_index: Size = min(@chosen_index, @job.faces.size - 1)
 pub live face = @job.faces[@face_index]
 pub live roof = @job.roof(@face)
+pub live is_unreadable = @store.is_unreadable
 pub live can_undo = @history.can_undo()
 pub live can_redo = @history.can_redo()
 
