@@ -1,6 +1,9 @@
 import ../rules/geometry { Rect }
-import ../rules/helpers { gable, plain_roof, polygon, sideways, upright }
+import ../rules/helpers { corners_at, gable, plain_roof, polygon, sideways, upright }
 import ../rules/marks { MarkKind }
+import ../rules/outline { Outline }
+import ../rules/rails { runs_of }
+import ../rules/settings { Hardware, WalkwayWidth }
 import ./random_roofs { random_roof }
 
 test "the walkway takes its width out of each row" {
@@ -85,4 +88,43 @@ test "the best mix is never worse than one way alone" (seed: u32) {
 
 test "a mix can use the winding walkway that suits upright panels" {
   expect fit(random_roof(24), each(Style.upright, :mixed)).panel_count() == 7
+}
+
+// `fit` panics if what it proposes breaks a rule.
+test "odd outlines, hardware and pins are fitted, and the runs list just the panels" (
+  dents: [(u8, u8); 3],
+  hardware: Hardware,
+  walkway: WalkwayWidth,
+  pins: [(u8, u8); 2],
+  seed: u32,
+) {
+  set_time_limit(120s)
+  [a, b, c] = dents.map(((x, y)) => (Int(x) / 2, Int(y) / 2 + 1)) else panic("there are three")
+  corners = [
+    (0, 0),
+    (150, 0),
+    (160 + a.0, a.1),
+    (300, 0),
+    (420, 0),
+    (420 - b.0 * 9 / 10, b.1),
+    (420, 190),
+    (0, 190),
+    c,
+  ]
+  outline = Outline.through(corners_at(corners)) else panic("the dents never meet")
+  var roof = Roof {
+    ..random_roof(seed),
+    edges: outline.edges(),
+    bounds: outline.bounds(),
+    hardware,
+  }
+
+  roof.clearances.walkway = walkway
+  roof.pins =
+    pins.map(((x, y)) => upright(Int(x) + 60, 160 - Int(y))).filter(pin => roof.allows(pin))
+
+  layout = fit(roof, :mixed).layout() else return
+  listed =
+    runs_of(layout).flat_map(run => List.filled_by(run.count, index => run.panel(hardware, index)))
+  expect listed == layout.panels
 }

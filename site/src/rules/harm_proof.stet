@@ -1,6 +1,8 @@
 // What must never happen to an inspector or a firefighter, said without the rules' own helpers.
-import ./geometry { Point }
+import ./geometry { Point, Rect }
 import ./layout { Layout }
+import ./marks { Mark }
+import ./outline { Edge }
 import ./roof { Roof }
 import ./settings { Panel }
 
@@ -19,33 +21,55 @@ pub proof fn no_inch_is_under_two_panels(layout: Layout, i: Size, j: Size, x: In
     and covers(layout.roof, layout.panels[j], x, y))
 }
 
-pub proof fn no_panel_is_too_near_a_chimney(layout: Layout, panel: Panel, x: Int, y: Int) {
-  require layout.panels.has(panel) and covers(layout.roof, panel, x, y)
+pub proof fn no_panel_is_in_a_margin(layout: Layout, panel: Panel, mark: Mark, x: Int, y: Int) {
+  require layout.panels.has(panel) and layout.roof.marks.has(mark)
+  require covers(layout.roof, panel, x, y)
 
-  spec margin = layout.roof.clearances.chimney
-  claim every mark in layout.roof.marks {
-    every part in mark.parts {
-      mark.kind != :chimney
-        or not (part.left - margin <= x < part.right + margin
-          and part.bottom - margin <= y < part.top + margin)
-    }
+  spec town = layout.roof.clearances
+  spec margin = match mark.kind {
+    :vent => town.vent
+    :chimney => town.chimney
+    :skylight => town.skylight
+    else => 0
   }
+
+  claim every part in mark.parts { not is_within(part, margin, x, y) }
 }
 
-// Someone who's as wide and as deep as the town's walkway can stand anywhere between two stops.
-pub proof fn a_walker_never_steps_on_a_panel(
-  layout: Layout,
-  i: Size,
-  walker: Point,
-  x: Int,
-  y: Int,
-) {
-  require 1 <= i < layout.walkway.size
-  require is_between(walker.x, layout.walkway[i - 1].x, layout.walkway[i].x)
-  require is_between(walker.y, layout.walkway[i - 1].y, layout.walkway[i].y)
-  require 0 <= x - walker.x < layout.roof.clearances.walkway
-  require 0 <= y - walker.y < layout.roof.clearances.walkway
+spec fn is_within(part: Rect, margin: Int, x: Int, y: Int) -> Bool {
+  part.left - margin <= x < part.right + margin and part.bottom - margin <= y < part.top + margin
+}
+
+// This uses `is_clear_of`, whose meaning is proved in distance_proof.stet.
+pub proof fn no_panel_is_in_a_setback(layout: Layout, panel: Panel, edge: Edge) {
+  require layout.panels.has(panel) and layout.roof.edges.has(edge)
+
+  spec town = layout.roof.clearances
+  spec setback = match edge.kind {
+    :eave => town.eave
+    :ridge => town.ridge
+    :rake => town.rake
+    :hip => town.hip
+    :valley => town.valley
+  }
+
+  claim layout.roof.hardware.rect(panel).is_clear_of(edge.segment, setback)
+}
+
+// Whether this square inch is under someone who's as wide and as deep as the town's walkway, at
+// some moment on their way to stop `i`.
+spec fn is_trodden(layout: Layout, i: Int, x: Int, y: Int) -> Bool {
+  width = layout.roof.clearances.walkway
+  1 <= i < layout.walkway.size
+    and is_swept(x, layout.walkway[i - 1].x, layout.walkway[i].x, width)
+    and is_swept(y, layout.walkway[i - 1].y, layout.walkway[i].y, width)
+}
+
+spec fn is_swept(inch: Int, from: Int, to: Int, width: Int) -> Bool {
+  min(from, to) <= inch < max(from, to) + width
+}
+
+pub proof fn a_walker_never_steps_on_a_panel(layout: Layout, i: Int, x: Int, y: Int) {
+  require is_trodden(layout, i, x, y)
   claim every panel in layout.panels { not covers(layout.roof, panel, x, y) }
 }
-
-spec fn is_between(n: Int, a: Int, b: Int) -> Bool { a <= n <= b or b <= n <= a }

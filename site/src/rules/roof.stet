@@ -42,6 +42,16 @@ pub fn Roof.allows(self, panel: Panel) -> Bool {
 
 // Clearances are for panels. A person may walk right up to an edge or a chimney.
 pub fn Roof.is_walkable(self, rect: Rect) -> Bool {
+  claim if result {
+    every edge in @edges { rect.is_clear_of(edge.segment, 0) }
+  }
+
+  claim every mark in @marks {
+    if result and mark.kind is :vent | :chimney | :skylight {
+      every part in mark.parts { not rect.overlaps(part) }
+    }
+  }
+
   @marks.all(mark => not mark.kind.is_solid or mark.parts.all(part => not rect.overlaps(part)))
     and encloses(@edges, rect.center())
     and @edges.all(edge => rect.is_clear_of(edge.segment, 0))
