@@ -115,7 +115,7 @@ fn row_score(hardware: Hardware, row: Row, bare: [Rect]) -> Int {
   score
 }
 
-// How many panels go in a stretch. It's none if they'd make too short a run.
+// How many panels go in a stretch. It's zero if they'd make too short a run.
 pub fn capacity(hardware: Hardware, orientation: Orientation, stretch: Stretch) -> Int {
   count = (stretch.to - stretch.from + hardware.gap) / hardware.pitch(orientation)
   if count >= hardware.shortest_run or stretch.has_pin() { count } else { 0 }

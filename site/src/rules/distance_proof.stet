@@ -85,6 +85,8 @@ proof fn long_enough(x: Int, y: Int, direction: Point, gap: Int, distance: Int, 
     == square(spanned) + square(x * direction.y - y * direction.x)
   mul_monotonic(gap * scale, spanned, spanned + gap * scale)
   prove square(spanned) >= square(gap * scale)
+
+  // The gap is still wide enough once both it and the distance are scaled.
   mul_monotonic(square(distance) * norm, square(gap), square(scale))
   prove square(gap * scale) >= square(distance * scale) * norm
 }

@@ -24,6 +24,7 @@ pub fn runs_of(layout: Layout) -> List<Run> {
 
   var runs = List<Run>()
   for done, panel in layout.panels.sorted_by(it => (it.at.y, it.at.x)) {
+    // Each panel so far is counted in exactly one run.
     invariant runs.sum(run => run.count) == done
 
     if runs.last() is some(run) and run.panel(layout.roof.hardware, run.count) == panel {

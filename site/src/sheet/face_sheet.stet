@@ -50,7 +50,7 @@ pub view FaceSheet(job: Job, index: Size, outcome: Outcome, whole_roof: Tally) {
 view Drawing(roof: Roof, layout: Layout?, number: Int) {
   frame = Frame.around(roof.bounds, margin: 105.0)
 
-  // The rulers need room only below and to the left.
+  // The wide margin is for the rulers, and there isn't one above.
   area = Rect { ..frame.area, top: (2 * roof.bounds.top + frame.area.top) / 3 }
 
   <svg class="drawing" viewBox={view_box(area)} role="img" aria-label="Roof plan">
