@@ -30,6 +30,7 @@ test "a sheet's tables, rulers and counts are as worked out by hand" {
     == [`R1 4 upright 3'-0" 0'-0" 13'-4" × 5'-0"`, `R2 5 upright 3'-0" 5'-0" 16'-8" × 5'-0"`]
   expect tab.texts(css(".kept-clear tbody tr:has(td + td)"))
     == [`Way to ridge 0'-0" 0'-0" 3'-0" × 10'-0"`, `Vent 1 4" 16'-8" 0'-10" 0'-4" × 0'-6"`]
+  expect tab.texts(css(".run-name[transform^='translate(156 -80)']")) == ["R1"]
   expect tab.texts(css(".across text")) == [`0'-0"`, `3'-0"`, `16'-4"`, `19'-8"`]
   expect tab.texts(css(".up text")) == [`0'-0"`, `5'-0"`, `10'-0"`]
 }

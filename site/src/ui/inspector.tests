@@ -57,3 +57,11 @@ test "pins that are in trouble can be let go, and the others stay" {
   tab.click("Unpin all")
   expect tab.count(css(".pin")) == 0
 }
+
+test "a position is measured from where the face's edges are now" {
+  tab = open_job(shed(marks: [(:vent, Rect(100, 60, 4, 4))]))
+  use_tool(tab, "Move", [(0, 60), (24, 60)])
+  use_tool(tab, "Move", [(150, 0), (150, 12)])
+  tab.click(css(".cost"))
+  expect tab.value("From the left") == `6'-4"` and tab.value("From the bottom") == `4'-0"`
+}

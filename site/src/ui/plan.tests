@@ -87,3 +87,29 @@ test "a second finger is ignored, and an interrupted touch paints nothing" {
   tab.cancel_touch()
   expect tab.count(css(".mark-vent")) == 0 and tab.is_disabled("Undo")
 }
+
+test "the pin tool adds a panel on bare roof, sideways if only that fits" {
+  tab = open_job(shed())
+  enter(tab, "Fewest on a rail", "12")
+  use_tool(tab, "Pin", [(100, 50)])
+
+  // A run that has a pin in it may be of any length, so a row grows from this one.
+  expect drawn(tab, ".panel") == [40, 80, 120, 160, 200].map(x => Rect(x, 20, 40, 60))
+  for y in [32, 68] {
+    expect tab.count(css(".rail[x1='40'][x2='240'][y1='-{y}'][y2='-{y}']")) == 1
+  }
+
+  tab.click("Undo")
+  enter(tab, "From ridges in", "70")
+  use_tool(tab, "Pin", [(100, 25)])
+  expect drawn(tab, ".panel") == [Rect(70, 5, 60, 40)]
+}
+
+test "a winding walkway is drawn and described at its full width" {
+  tab = open_job(shed(marks: [(:chimney, Rect(0, 35, 210, 10)), (:chimney, Rect(30, 75, 210, 10))]))
+  enter(tab, "Walkway width in", "30")
+  legs = ["M210 0H240V-75H210Z", "M0 -45H240V-75H0Z", "M0 -45H30V-120H0Z"]
+  expect tab.attribute(css("#plan .walkway"), "d") == legs.join("")
+  expect tab.texts(css(".walkway-width")) == [`30"`, `30"`]
+  expect tab.is_visible("A 30 in walkway runs from eave to ridge, with 2 turns.")
+}
