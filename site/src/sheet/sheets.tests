@@ -3,7 +3,7 @@ import ../job/job { Face, Job }
 import ../job/sheds { shed }
 import ../rules/geometry { Rect }
 import ../rules/helpers { gable, polygon }
-import ../ui/pages { enter, open_job }
+import ../ui/pages { drawn, enter, hold, open_job }
 
 with test_tabs
 
@@ -66,4 +66,14 @@ test "a printout has every row of a long table, and none of the controls" {
   tab.set_printing(true)
   expect tab.count(css(".runs tbody tr"), showing: "1 sideways") == 30
   expect not tab.is_visible("Print") and not tab.is_visible("Undo")
+}
+
+test "a drag that's still under way doesn't reach the sheet" {
+  tab = open_job(shed(marks: [(:chimney, Rect(100, 10, 30, 30))]))
+  saved = drawn(tab, ".panel")
+  hold(tab, [(115, 25), (200, 90)])
+  expect drawn(tab, ".panel") != saved
+  tab.press_in("Permit sheets", "enter")
+  expect tab.attribute(css(".sheet .mark-chimney path"), "d") == "M100 -10H130V-40H100Z"
+  expect drawn(tab, ".panel", within: ".sheet") == saved
 }

@@ -5,8 +5,11 @@ import ./job_files { JobButtons }
 import ./workspace
 
 pub view TopBar(edit shows_sheets: Bool) {
-  // Delete would otherwise remove something that can't be seen to be selected.
   fn show_sheets() {
+    // A drag can't end once the plan has gone, and its layout isn't that of the saved face.
+    editor.cancel()
+
+    // Delete would otherwise remove something that can't be seen to be selected.
     editor.select(none)
     @shows_sheets = true
   }
