@@ -1,17 +1,12 @@
-import test_tabs { BrowserTab, css }
+import test_tabs { css }
 import ../job/job { Face, Job }
 import ../job/sheds { shed }
 import ../rules/geometry { Rect }
 import ../rules/helpers { gable, polygon }
-import ../ui/pages { drawn, enter, hold, open_job }
+import ../rules/settings { Clearances, Hardware }
+import ../ui/pages { drawn, enter, hold, open_job, open_sheets }
 
 with test_tabs
-
-fn open_sheets(job: Job) -> BrowserTab {
-  tab = open_job(job)
-  tab.click("Permit sheets")
-  tab
-}
 
 // The face doesn't start at the origin, so that a position that's measured from there shows.
 fn barn() -> Job {
@@ -26,6 +21,8 @@ test "a sheet's tables, rulers and counts are as worked out by hand" {
   expect tab.count(css(".sheet .panel")) == 9 and tab.count(css(".sheet .rail")) == 4
   expect tab.texts(css(".this-face p, .this-face li"))
     == ["9 panels, 3.78 kW", "4 rails, 60 ft", `2 at 16'-8"`, `2 at 13'-4"`]
+  expect tab.texts(css("thead tr"))
+    == ["Run Panels Left Bottom Size", "Kept clear Margin Left Bottom Size"]
   expect tab.texts(css(".runs tbody tr:has(td + td)"))
     == [`R1 4 upright 3'-0" 0'-0" 13'-4" × 5'-0"`, `R2 5 upright 3'-0" 5'-0" 16'-8" × 5'-0"`]
   expect tab.texts(css(".kept-clear tbody tr:has(td + td)"))
@@ -43,6 +40,56 @@ test "the title block says what was typed" {
   expect tab.texts(css(".hardware p")) == [`60" × 40", 420 W, 0" apart`, "Two rails under each run"]
   expect tab.texts(css(".required li")).filter(line => not line.ends_with(` 0"`))
     == [`Vent 4"`, `Walkway 36"`]
+}
+
+// No two numbers are alike, so one that's printed in another's place shows.
+test "each clearance and each size of the hardware is printed under its own name" {
+  var job = shed(marks: [
+    (:skylight, Rect(200, 100, 5, 6)), (:walkway, Rect(0, 0, 31, 120)), (:vent, Rect(90, 9, 1, 2)),
+    (:shade, Rect(60, 18, 12, 6)), (:chimney, Rect(150, 3, 3, 4)), (:vent, Rect(70, 5, 2, 1)),
+  ])
+  job.hardware = Hardware { length: 50, width: 33, gap: 2, watts: 375, rows_share_rails: true }
+  job.clearances = Clearances {
+    eave: 11,
+    ridge: 12,
+    rake: 13,
+    hip: 14,
+    valley: 15,
+    vent: 16,
+    chimney: 17,
+    skylight: 18,
+    walkway: 31,
+  }
+
+  tab = open_sheets(job)
+  expect tab.texts(css(".required li")) == [
+    `Eave 11"`, `Ridge 12"`, `Rake 13"`, `Hip 14"`, `Valley 15"`, `Vent 16"`, `Chimney 17"`,
+    `Skylight 18"`, `Walkway 31"`,
+  ]
+  expect tab.texts(css(".hardware p"))
+    == [`50" × 33", 375 W, 2" apart`, "Rows that meet share a rail"]
+  expect tab.texts(css(".kept-clear tbody tr:has(td + td)")) == [
+    `Way to ridge 0'-0" 0'-0" 2'-7" × 10'-0"`,
+    `Vent 1 16" 7'-6" 0'-9" 0'-1" × 0'-2"`,
+    `Vent 2 16" 5'-10" 0'-5" 0'-2" × 0'-1"`,
+    `Chimney 1 17" 12'-6" 0'-3" 0'-3" × 0'-4"`,
+    `Skylight 1 18" 16'-8" 8'-4" 0'-5" × 0'-6"`,
+    `Shade 1 5'-0" 1'-6" 1'-0" × 0'-6"`,
+    `Walkway 1 0'-0" 0'-0" 2'-7" × 10'-0"`,
+  ]
+}
+
+test "each leg of a winding walkway has its own position and size" {
+  var job = shed(marks: [(:chimney, Rect(0, 30, 210, 10)), (:chimney, Rect(30, 70, 210, 10))])
+  job.clearances.walkway = 30
+  tab = open_sheets(job)
+  expect tab.texts(css(".kept-clear tbody tr", showing: "Way to ridge")) == [
+    `Way to ridge, leg 1 17'-6" 0'-0" 2'-6" × 5'-10"`,
+    `Way to ridge, leg 2 0'-0" 3'-4" 20'-0" × 2'-6"`,
+    `Way to ridge, leg 3 0'-0" 3'-4" 2'-6" × 6'-8"`,
+  ]
+  expect tab.texts(css(".note"))[0]
+    .starts_with("A 30 in walkway runs from eave to ridge, with 2 turns.")
 }
 
 test "a face with no layout has a sheet that says why, and adds nothing to the total" {

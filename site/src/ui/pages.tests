@@ -11,6 +11,12 @@ pub fn open_job(job: Job) -> BrowserTab {
   tab
 }
 
+pub fn open_sheets(job: Job) -> BrowserTab {
+  tab = open_job(job)
+  tab.click("Permit sheets")
+  tab
+}
+
 pub fn enter(tab: BrowserTab, field: Str, text: Str) {
   tab.type(field, text)
   tab.press("enter")
@@ -18,15 +24,22 @@ pub fn enter(tab: BrowserTab, field: Str, text: Str) {
 
 // Where each matching <rect> is on the roof.
 pub fn drawn(tab: BrowserTab, selector: Str, within: Str = "#plan") -> List<Rect> {
-  List.filled_by(tab.count(css("{within} {selector}")), index => {
-    target = css("{within} :nth-child({index + 1} of {selector})")
+  each_match(tab, selector, within).map(target => {
     [x, y, width, height] = ["x", "y", "width", "height"].map(name => number(tab, target, name))
       else panic("there are four")
     Rect(x, -y - height, width, height)
   })
 }
 
-fn number(tab: BrowserTab, target: Str, name: Str) -> Int {
+// A target for each of some siblings.
+pub fn each_match(tab: BrowserTab, selector: Str, within: Str) -> List<Text> {
+  List.filled_by(
+    tab.count(css("{within} {selector}")),
+    index => css("{within} :nth-child({index + 1} of {selector})"),
+  )
+}
+
+pub fn number(tab: BrowserTab, target: Str, name: Str) -> Int {
   (tab.attribute(target, name) else "").to_int() else panic("it isn't a whole number")
 }
 

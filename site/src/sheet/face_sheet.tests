@@ -1,0 +1,181 @@
+// Reads sheets back as a plan checker would, and compares the tables, the drawing and the job.
+import test_tabs { BrowserTab, css }
+import ../job/job { Face }
+import ../job/starters { Shape }
+import ../rules/marks { MarkKind }
+import ../rules/outline { Corner, Outline }
+import ../rules/settings { Clearances, Hardware, Panel }
+import ../ui/pages { drawn, each_match, number, open_sheets }
+
+with test_tabs
+
+// Each shape is a face, off the origin, with a mark of each kind and a pin.
+fn manor(rows_share_rails: Bool) -> Job {
+  faces = Shape.all.map(shape => {
+    corners = shape.outline().corners.map(it => Corner { at: it.at.plus(Point(-31, 17)) })
+    var face = Face { name: shape.label, outline: Outline { corners } }
+    for index, kind in MarkKind.all {
+      face.add_mark(kind, [Rect(20 + 50 * index + Int(shape), 30 + 9 * index, 7 + index, 9)])
+    }
+
+    face.pins = [Panel { at: Point(110, 125), orientation: :sideways }]
+    face
+  })
+
+  Job {
+    clearances: Clearances { eave: 5, ridge: 7, rake: 9, hip: 11, valley: 13, chimney: 8 },
+    hardware: Hardware { length: 77, width: 51, gap: 3, watts: 500, rows_share_rails },
+    faces,
+  }
+}
+
+fn numbers_in(text: Str) -> List<Int> {
+  spaced = text.bytes.map(byte => if byte.is_digit() or byte == '-' { byte } else { ' ' })
+  spaced.utf8_lossy().words().list().map(word => word.to_int() else panic("it isn't a number"))
+}
+
+// Reads each length such as 12'-6" in some text.
+fn inches_in(text: Str) -> List<Int> {
+  numbers_in(text.replace("'-", "'")).chunks(2).list().map(pair => 12 * pair[0] + pair[1])
+}
+
+data Sheet { tab: BrowserTab, selector: Text, origin: Point }
+data Line { name: Text, detail: Text, area: Rect }
+
+fn Sheet.texts(self, selector: Str) -> List<Text> { @tab.texts(css("{@selector} {selector}")) }
+
+fn Sheet.attribute(self, selector: Str, name: Str) -> Text {
+  @tab.attribute(css("{@selector} {selector}"), name) else panic("it has no such attribute")
+}
+
+fn Sheet.lines(self, table: Str) -> List<Line> {
+  @texts("{table} tbody tr:has(td + td) > *").chunks(5).list().map(cells => {
+    [left, bottom, width, height] = inches_in(cells[2..].join(" ")) else panic("there are four")
+    Line {
+      name: cells[0],
+      detail: cells[1],
+      area: Rect(left, bottom, width, height).moved(@origin),
+    }
+  })
+}
+
+fn Sheet.shapes(self, selector: Str) -> List<Rect> {
+  numbers_in(@attribute(selector, "d"))
+    .chunks(5)
+    .list()
+    .map(n => Rect { left: n[0], bottom: -n[1], right: n[2], top: -n[3] })
+}
+
+// The runs' table alone is enough to put every panel where it's drawn.
+fn check_panels(sheet: Sheet, hardware: Hardware) -> Int {
+  var listed = List<Rect>()
+  for index, line in sheet.lines(".runs") {
+    (width, height) = if line.detail.ends_with("upright") {
+      (hardware.width, hardware.length)
+    } else {
+      (hardware.length, hardware.width)
+    }
+
+    panels = List.filled_by(
+      numbers_in(line.detail)[0],
+      n => Rect(line.area.left + n * (width + hardware.gap), line.area.bottom, width, height),
+    )
+    expect line.name == "R{index + 1}" and line.area == panels[0].joined(panels[panels.size - 1])
+    middle = panels[0].center()
+    expect sheet.texts(".run-name[transform^='translate({middle.x} {-middle.y})']") == [line.name]
+    listed.extend(panels)
+  }
+
+  expect listed == drawn(sheet.tab, ".panel", within: sheet.selector)
+  expect numbers_in(sheet.texts(".this-face p")[0])[0] == listed.size
+  listed.size
+}
+
+// Gives the length of each rail that's drawn.
+fn check_rails(sheet: Sheet) -> List<Int> {
+  rails = each_match(sheet.tab, ".rail", sheet.selector).map(target => {
+    n = ["x1", "y1", "x2", "y2"].map(name => number(sheet.tab, target, name))
+    Rect { left: n[0], bottom: -n[1], right: n[2], top: -n[3] }
+  })
+
+  for panel in drawn(sheet.tab, ".panel", within: sheet.selector) {
+    reach = Rect { ..panel, bottom: panel.bottom - 3, top: panel.top + 3 }
+    under = rails.filter(rail => rail.left <= panel.left and panel.right <= rail.right)
+    expect under.count(rail => reach.bottom <= rail.top <= reach.top) >= 2
+  }
+
+  lengths = rails.map(rail => rail.width())
+  cut = sheet.texts(".this-face li").flat_map(line => {
+    (count, some(length)) = line.cut_text(" at ") else panic("it isn't a cut")
+    List.filled(numbers_in(count)[0], inches_in(length)[0])
+  })
+
+  expect rails.all(rail => rail.height() == 0) and cut == lengths.sorted().reversed()
+  expect numbers_in(sheet.texts(".this-face p")[1]) == [lengths.size, (lengths.sum() + 11) / 12]
+  lengths
+}
+
+fn check_kept_clear(sheet: Sheet, face: Face) {
+  lines = sheet.lines(".kept-clear")
+  legs = lines.filter(line => line.name.starts_with("Way to ridge")).map(line => line.area)
+  expect legs == sheet.shapes("path.walkway") and lines.size == legs.size + face.marks.size
+  for mark in face.marks {
+    expect lines.any(line => line.name == mark.name() and line.area == mark.parts[0])
+    expect sheet.shapes(".mark-{mark.kind.name} path") == mark.parts
+  }
+
+  expect sheet.texts("svg > text:not([class])") == ["Vent 1", "Chimney 1", "Skylight 1", "Shade 1"]
+}
+
+// Each tick stands at the distance that's written on it, and the last one is the face's size.
+fn check_rulers(sheet: Sheet, size: Point) {
+  for (ruler, length) in [(".across", size.x), (".up", size.y)] {
+    written = inches_in(sheet.texts("{ruler} text").join(" "))
+    places = each_match(sheet.tab, "g", "{sheet.selector} {ruler}").map(target => {
+      words = (sheet.tab.attribute(target, "transform") else "").words().list()
+      if ruler == ".across" {
+        numbers_in(words[0])[0] - sheet.origin.x
+      } else {
+        -numbers_in(words[1])[0] - sheet.origin.y
+      }
+    })
+
+    expect written == places and written.size > 2 and written.last() == length
+  }
+}
+
+test "on every sheet, the tables, the counts and the drawing agree with each other and the job" {
+  set_time_limit(120s)
+  job = manor(each(false, true))
+  tab = open_sheets(job)
+  var panels = 0, rails = List<Int>()
+  for index, face in job.faces {
+    sheet = Sheet { tab, selector: ".sheet:nth-of-type({index + 1})", origin: Point(-31, 17) }
+    expect sheet.texts("header h3, {sheet.selector} h2")
+      == ["Solar layout, sheet {index + 1} of 5", face.name]
+    expect numbers_in(sheet.attribute(".border", "points"))
+      == face.outline.corners.flat_map(corner => [corner.at.x, -corner.at.y])
+    panels += check_panels(sheet, job.hardware)
+    rails.extend(check_rails(sheet))
+    check_kept_clear(sheet, face)
+    check_rulers(sheet, Point(face.outline.bounds().width(), face.outline.bounds().height()))
+  }
+
+  expect tab.texts(css(".whole-roof p")) == job.faces.flat_map(_ => [
+    "{panels} panels, {(F64(panels) / 2.0).to_fixed(2)} kW",
+    "{rails.size} rails, {(rails.sum() + 11) / 12} ft",
+  ])
+}
+
+test "each edge is labeled with its kind and length, and hatched to its own setback" {
+  tab = open_sheets(manor(false))
+  sheet = Sheet { tab, selector: ".sheet:nth-of-type(3)", origin: Point(-31, 17) }
+
+  // The slanted edges rise 180 inches in 120, so they're 216 long.
+  expect sheet.texts(".edge-label")
+    == [`Eave 24'-0"`, `Valley 18'-0"`, `Ridge 24'-0"`, `Hip 18'-0"`]
+  expect each_match(tab, ".setback", sheet.selector).map(it => number(tab, it, "stroke-width"))
+    == [2 * 5, 2 * 13, 2 * 7, 2 * 11]
+  expect [1, 2, 3].flat_map(n => sheet.shapes(":nth-child({n} of .margin)"))
+    == [Rect(22, 30, 7, 9).grown(6), Rect(72, 39, 8, 9).grown(8), Rect(122, 48, 9, 9).grown(12)]
+}
