@@ -1,5 +1,5 @@
 import ../rules/geometry { Rect }
-import ../rules/helpers { corners_at, gable, plain_roof, polygon, sideways, upright }
+import ../rules/helpers { corners_at, crooked, gable, plain_roof, polygon, sideways, upright }
 import ../rules/marks { MarkKind }
 import ../rules/outline { Outline }
 import ../rules/rails { runs_of }
@@ -127,4 +127,15 @@ test "odd outlines, hardware and pins are fitted, and the runs list just the pan
   listed =
     runs_of(layout).flat_map(run => List.filled_by(run.count, index => run.panel(hardware, index)))
   expect listed == layout.panels
+}
+
+// `fit` panics if what it proposes breaks a rule.
+test "a face with any number of notches and spikes is fitted, unless it has no walkway" (
+  seed: u32,
+  style: Style,
+) {
+  set_time_limit(120s)
+  outline = crooked(seed)
+  roof = Roof { ..random_roof(seed), edges: outline.edges(), bounds: outline.bounds() }
+  expect fit(roof, style) is :offered(_) or find_walkway(roof, []) is none
 }

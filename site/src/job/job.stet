@@ -3,7 +3,7 @@ import json { Json }
 import ../fitter/rows { Style }
 import ../rules/geometry { Rect }
 import ../rules/marks { Mark, MarkKind, are_parts, max_marks }
-import ../rules/outline { Outline, is_in_reach }
+import ../rules/outline { Outline, are_edges_of, is_bounded_by, is_in_reach }
 import ../rules/roof { Roof }
 import ../rules/settings { Clearances, Hardware, Panel }
 
@@ -28,6 +28,8 @@ fn are_named_apart(marks: [Mark]) -> Bool {
 }
 
 pub fn Job.roof(self, face: Face) -> Roof {
+  claim are_edges_of(result.edges, face.outline.corners)
+  claim is_bounded_by(face.outline.corners, result.bounds)
   claim result.marks == face.marks and result.pins == face.pins
   claim result.clearances == @clearances and result.hardware == @hardware
 

@@ -42,7 +42,7 @@ pub proof fn clear_means_far(rect: Rect, segment: Segment, distance: Size, pair:
   long_enough(across(pair, segment), up(pair, segment), direction, gap, distance, pair.scale)
 }
 
-spec fn gap_from(rect: Rect, point: Point, direction: Point) -> Int {
+pub spec fn gap_from(rect: Rect, point: Point, direction: Point) -> Int {
   x = if direction.x > 0 { rect.left } else { rect.right }
   y = if direction.y > 0 { rect.bottom } else { rect.top }
   (x - point.x) * direction.x + (y - point.y) * direction.y

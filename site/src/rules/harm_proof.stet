@@ -1,8 +1,8 @@
 // What must never happen to an inspector or a firefighter, said without the rules' own helpers.
-import ./geometry { Point, Rect }
+import ./geometry { Rect }
 import ./layout { Layout }
 import ./marks { Mark }
-import ./outline { Edge }
+import ./outline { Edge, EdgeKind }
 import ./roof { Roof }
 import ./settings { Panel }
 
@@ -72,4 +72,27 @@ spec fn is_swept(inch: Int, from: Int, to: Int, width: Int) -> Bool {
 pub proof fn a_walker_never_steps_on_a_panel(layout: Layout, i: Int, x: Int, y: Int) {
   require is_trodden(layout, i, x, y)
   claim every panel in layout.panels { not covers(layout.roof, panel, x, y) }
+}
+
+// Whether the line from (x, y) to (x + 1, y) is part of an edge of this kind.
+spec fn is_along(roof: Roof, kind: EdgeKind, x: Int, y: Int) -> Bool {
+  any edge in roof.edges {
+    (from, to) = (edge.segment.from, edge.segment.to)
+    edge.kind == kind and from.y == y and to.y == y and (from.x <= x) != (to.x <= x)
+  }
+}
+
+// The walker starts with their heels on an eave, and ends with their toes on a ridge.
+pub proof fn a_walker_goes_from_eave_to_ridge(layout: Layout, inch: Int) {
+  spec width = layout.roof.clearances.walkway
+
+  require 0 <= inch < width
+
+  spec (first, last) = (layout.walkway[0], layout.walkway[layout.walkway.size - 1])
+  claim is_along(layout.roof, :eave, first.x + inch, first.y)
+  claim is_along(layout.roof, :ridge, last.x + inch, last.y + width)
+
+  prove layout.roof.is_at_eave(first) and layout.roof.is_at_ridge(last)
+  prove layout.roof.has_inch_of(:eave, first.x + inch, first.y)
+  prove layout.roof.has_inch_of(:ridge, last.x + inch, last.y + width)
 }

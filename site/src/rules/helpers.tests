@@ -1,3 +1,4 @@
+import random
 import ./geometry { Point, Rect }
 import ./marks { Mark, MarkKind }
 import ./outline { Corner, Outline }
@@ -12,6 +13,21 @@ pub fn polygon(points: [(Int, Int)]) -> Outline { Outline { corners: corners_at(
 
 pub fn gable(width: Int, height: Int) -> Outline {
   polygon([(0, 0), (width, 0), (width, height), (0, height)])
+}
+
+// A gable with up to twenty more corners, which may make notches, spikes and overhangs.
+pub fn crooked(seed: u32) -> Outline {
+  var dice = random.new(seed), outline = gable(300, 180)
+  step = [1, 15, 30][dice.below(3)]
+  for _ in 0..dice.below(60) {
+    var corners = copy outline.corners
+    index = dice.below(corners.size)
+    offset = Point(dice.below(181) - 90, dice.below(3) * (dice.below(91) - 45)).snapped(step)
+    corners.insert(index + dice.below(2), Corner { at: corners[index].at.plus(offset) })
+    if Outline.through(corners) is some(changed) { outline = changed }
+  }
+
+  outline
 }
 
 // Round numbers, so that answers can be worked out by hand.

@@ -35,22 +35,77 @@ pub fn is_in_reach(point: Point) -> Bool {
   -reach <= point.x <= reach and -reach <= point.y <= reach
 }
 
-pub fn Outline.bounds(self) -> Rect { bounds_of(@corners) }
+pub fn Outline.bounds(self) -> Rect {
+  claim is_bounded_by(@corners, result)
+
+  bounds_of(@corners)
+}
+
+// The rectangle holds every corner, and has one on each of its sides.
+pub spec fn is_bounded_by(corners: [Corner], bounds: Rect) -> Bool {
+  (every corner in corners { bounds.holds(corner.at) })
+    and (any corner in corners { corner.at.x == bounds.left })
+    and (any corner in corners { corner.at.x == bounds.right })
+    and (any corner in corners { corner.at.y == bounds.bottom })
+    and (any corner in corners { corner.at.y == bounds.top })
+}
+
 pub fn Outline.square_feet(self) -> Int { (twice_area(@corners) + 144) / 288 }
 
 pub fn Outline.edges(self) -> List<Edge> {
+  claim are_edges_of(result, @corners)
+
   List.filled_by(@corners.size, index => {
     segment = side(@corners, index)
     Edge { segment, kind: @corners[index].kind else usual_kind(segment) }
   })
 }
 
+// One edge goes from each corner to the next, and the last goes back to the first.
+pub spec fn are_edges_of(edges: [Edge], corners: [Corner]) -> Bool {
+  edges.size == corners.size
+    and (every i in 0..corners.size {
+      is_edge_between(edges[i], corners[i], corners[if i == corners.size - 1 { 0 } else { i + 1 }])
+    })
+}
+
+spec fn is_edge_between(edge: Edge, from: Corner, to: Corner) -> Bool {
+  (right, up) = (to.at.x - from.at.x, to.at.y - from.at.y)
+  suits_its_slope = match edge.kind {
+    :eave => up == 0 and right > 0
+    :ridge => up == 0 and right < 0
+    :rake => right == 0
+    :valley => up != 0 and right > 0
+    :hip => up != 0 and right < 0
+  }
+
+  edge.segment.from == from.at
+    and edge.segment.to == to.at
+    and (if from.kind is some(chosen) { edge.kind == chosen } else { suits_its_slope })
+}
+
 // A point is inside if a line from it to the right crosses the edges an odd number of times.
+// inside_proof.stet proves that this finds the roof.
 pub fn encloses(edges: [Edge], point: Point) -> Bool {
+  claim result == (edges.count(edge => is_met_going_right(edge.segment, point)) % 2 == 1)
+
   edges.count(edge => passes_right_of(edge.segment, point)) % 2 == 1
 }
 
+pub spec fn is_met_going_right(segment: Segment, point: Point) -> Bool {
+  (low, high) = if segment.from.y < segment.to.y {
+    (segment.from, segment.to)
+  } else {
+    (segment.to, segment.from)
+  }
+
+  low.y <= point.y < high.y
+    and low.x * (high.y - point.y) + high.x * (point.y - low.y) > point.x * (high.y - low.y)
+}
+
 fn passes_right_of(segment: Segment, point: Point) -> Bool {
+  claim result == is_met_going_right(segment, point)
+
   if segment.from.y <= point.y < segment.to.y { return turn(segment, point) > 0 }
   segment.to.y <= point.y < segment.from.y and turn(segment, point) < 0
 }
@@ -110,6 +165,8 @@ fn twice_area(corners: [Corner]) -> Int {
 }
 
 fn bounds_of(corners: [Corner]) -> Rect {
+  claim is_bounded_by(corners, result)
+
   var bounds = Rect.between(corners[0].at, corners[0].at)
   for corner in corners { bounds = bounds.joined(Rect.between(corner.at, corner.at)) }
   bounds

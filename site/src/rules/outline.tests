@@ -1,4 +1,5 @@
-import ./helpers { corners_at, gable, polygon }
+import random
+import ./helpers { corners_at, crooked, gable, polygon }
 
 // It has a hip on the left, and a dormer's notch in the eave.
 fn notched() -> Outline {
@@ -40,4 +41,56 @@ test "what isn't an outline is refused" {
   )
 
   expect Outline.through(corners_at(points)) is none
+}
+
+// How many times someone at the point turns round, as they watch a walk along the outline.
+fn turns_about(outline: Outline, point: Point) -> Int {
+  var degrees = 0.0
+  for index, corner in outline.corners {
+    a = corner.at.minus(point)
+    b = outline.corners[(index + 1) % outline.corners.size].at.minus(point)
+    degrees += F64(a.x * b.y - a.y * b.x).atan2(F64(a.x * b.x + a.y * b.y)).to_degrees()
+  }
+
+  (degrees / 360.0).round().to_int_clamped(-9, 9)
+}
+
+// The grid's lines pass through many corners, which is where counting crossings can go wrong.
+test "a point is on the face just if the outline goes round it" (seed: u32) {
+  outline = crooked(seed)
+  edges = outline.edges()
+  for x in -60..=360 by 15 {
+    for y in -60..=240 by 15 {
+      near = Rect(x - 1, y - 1, 2, 2)
+      if edges.all(edge => near.is_clear_of(edge.segment, 0)) {
+        expect turns_about(outline, Point(x, y)) == Int(encloses(edges, Point(x, y)))
+      }
+    }
+  }
+}
+
+// On a grid of three by three points, sides can only meet at whole 840ths of their length.
+const parts = 840
+
+fn meets_itself(points: [(Int, Int)]) -> Bool {
+  var passed = Set<(Int, Int)>()
+  for index, (x, y) in points {
+    (to_x, to_y) = points[(index + 1) % points.size]
+    for n in 0..parts {
+      passed.add((x * (parts - n) + to_x * n, y * (parts - n) + to_y * n))
+    }
+  }
+
+  passed.size < points.size * parts
+}
+
+test "corners are an outline, one way round, just if a walk along them never meets itself" (
+  seed: u32,
+) {
+  var dice = random.new(seed)
+  for _ in 0..5 {
+    points = List.filled_by(3 + dice.below(4), _ => (dice.below(3), dice.below(3)))
+    accepted = [points, points.reversed()].count(it => Outline.through(corners_at(it)) is not none)
+    expect accepted == if meets_itself(points) { 0 } else { 1 }
+  }
 }

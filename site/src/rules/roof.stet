@@ -89,7 +89,7 @@ fn Roof.has_walkway_width_of(self, kind: EdgeKind, start: Point) -> Bool {
 }
 
 // Whether a level edge of this kind runs from (x, y) to (x + 1, y).
-fn Roof.has_inch_of(self, kind: EdgeKind, x: Int, y: Int) -> Bool {
+pub fn Roof.has_inch_of(self, kind: EdgeKind, x: Int, y: Int) -> Bool {
   @edges.any(edge => {
     (from, to) = (edge.segment.from, edge.segment.to)
     edge.kind == kind and from.y == y and to.y == y and min(from.x, to.x) <= x < max(from.x, to.x)
