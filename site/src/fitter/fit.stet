@@ -1,5 +1,5 @@
 // Fits a face: tries each likely walkway, and keeps the one that leaves room for the most panels.
-import ../rules/geometry { Point }
+import ../rules/geometry { Point, Rect }
 import ../rules/layout { Layout }
 import ../rules/roof { Roof }
 import ./columns { place_panels }
@@ -34,11 +34,15 @@ fn propose(roof: Roof, style: Style) -> (List<Panel>, List<Point>)? {
   tried = Style.all.filter(other => style == :mixed or style == other)
   walkways =
     straight_walkways(roof) + tried.filter_map(other => winding_walkway(roof, all.only(other)))
-  best = try walkways.min_by(walkway => -choices.score(roof.legs(walkway)))
+  best = try walkways.min_by(walkway => -choices.score(berths(roof, walkway)))
 
   // The panels seldom use every inch, so there may now be a way with fewer turns.
-  panels = place_panels(roof, choices.best_rows(roof.legs(best)))
+  panels = place_panels(roof, choices.best_rows(berths(roof, best)))
   (panels, find_walkway(roof, panels) else best)
+}
+
+fn berths(roof: Roof, walkway: [Point]) -> List<Rect> {
+  roof.legs(walkway).map(leg => roof.hardware.berth(leg))
 }
 
 // The way that least disturbs the panels that would fit if no walkway were needed.

@@ -2,8 +2,8 @@ import ../rules/geometry { Rect }
 import ../rules/helpers { corners_at, crooked, gable, plain_roof, polygon, sideways, upright }
 import ../rules/marks { MarkKind }
 import ../rules/outline { Outline }
-import ../rules/rails { runs_of }
-import ../rules/settings { Hardware, WalkwayWidth }
+import ../rules/rails { rails_of, runs_of }
+import ../rules/settings { Hardware, PanelGap, WalkwayWidth }
 import ./random_roofs { random_roof }
 
 test "the walkway takes its width out of each row" {
@@ -138,4 +138,32 @@ test "a face with any number of notches and spikes is fitted, unless it has no w
   outline = crooked(seed)
   roof = Roof { ..random_roof(seed), edges: outline.edges(), bounds: outline.bounds() }
   expect fit(roof, style) is :offered(_) or find_walkway(roof, []) is none
+}
+
+fn has_rail_in_walkway(layout: Layout) -> Bool {
+  legs = layout.roof.legs(layout.walkway)
+  rails_of(layout)
+    .any(rail => legs.any(leg => leg.overlaps(Rect(rail.from, rail.y, rail.to - rail.from, 0))))
+}
+
+// The only way up crosses the roof between two pinned rows, whose rails are just 36 inches apart.
+test "a shared rail, which lies outside its panels, doesn't narrow the walkway" {
+  walls = [(MarkKind.vent, Rect(0, 0, 240, 1)), (MarkKind.vent, Rect(36, 160, 240, 1))]
+  var roof = plain_roof(gable(276, 161), marks: walls)
+  roof.hardware = Hardware { ..roof.hardware, length: 59, gap: 5, rows_share_rails: true }
+
+  // The middle panel of each row is left for the fitter.
+  roof.pins = [0, 1, 3, 4].flat_map(n => [upright(20 + 45 * n, 1), upright(36 + 45 * n, 101)])
+  :offered(layout) = fit(roof, :upright) else panic("it was refused")
+  expect layout.walkway == [Point(240, 0), Point(240, 63), Point(0, 63), Point(0, 125)]
+  expect layout.panels.size == 10 and not has_rail_in_walkway(layout)
+
+  roof.pins = layout.panels.map(panel => upright(panel.at.x, min(panel.at.y, 100)))
+  expect fit(roof, :upright) == :refused(:pins_block_walkway)
+}
+
+test "no rail lies in the walkway of any roof" (seed: u32, gap: PanelGap, style: Style) {
+  var roof = random_roof(seed)
+  roof.hardware = Hardware { ..roof.hardware, gap, rows_share_rails: true }
+  expect not has_rail_in_walkway(fit(roof, style).layout() else return)
 }

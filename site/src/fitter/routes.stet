@@ -1,6 +1,6 @@
 // Finds walkways from the eave to the ridge. They run square to the eave, and turn at right angles.
 import ../rules/geometry { Point, Rect }
-import ../rules/layout { is_covered }
+import ../rules/layout { is_blocked }
 import ../rules/marks { Mark }
 import ../rules/roof { Roof }
 import ../rules/settings { Panel }
@@ -62,7 +62,7 @@ pub fn straight_walkways(roof: Roof) -> List<List<Point>> {
 
 fn goes_straight(roof: Roof, from: Point, to: Point) -> Bool {
   leg = roof.leg(from, to)
-  not is_covered(roof, roof.pins, leg)
+  not is_blocked(roof, roof.pins, leg)
     and roof.is_walkable(leg)
     and roof.is_at_eave(from)
     and roof.is_at_ridge(to)
@@ -114,7 +114,7 @@ fn turns_of(grid: Grid, walks: [Walk]) -> List<Point> {
 fn Grid.new(roof: Roof, panels: [Panel], sparing: [Panel]) -> Grid {
   things = roof.edges.map(edge => Rect.between(edge.segment.from, edge.segment.to))
     + roof.marks.filter(mark => mark.kind != :shade).flat_map(mark => mark.parts)
-    + (panels.list() + sparing.list()).map(panel => roof.hardware.rect(panel))
+    + (panels.list() + sparing.list()).map(panel => roof.hardware.footprint(panel))
 
   width = roof.clearances.walkway
   xs = grid_lines(
@@ -139,7 +139,7 @@ fn Grid.new(roof: Roof, panels: [Panel], sparing: [Panel]) -> Grid {
 }
 
 fn panels_in(roof: Roof, panels: [Panel], band: Rect) -> List<Rect> {
-  panels.map(panel => roof.hardware.rect(panel)).filter(rect => rect.overlaps(band))
+  panels.map(panel => roof.hardware.footprint(panel)).filter(rect => rect.overlaps(band))
 }
 
 fn grid_lines(sides: [Int], from: Int, to: Int, width: Int) -> List<Int> {

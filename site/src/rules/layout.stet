@@ -2,7 +2,7 @@
 // to get one. So the fitter can be as clever as it likes, and still can't break these rules.
 import ./geometry { Point, Rect }
 import ./roof { Roof }
-import ./settings { Panel }
+import ./settings { Hardware, Panel }
 
 pub type Layout {
   pub readonly roof: Roof,
@@ -35,7 +35,16 @@ spec fn is_walkway(roof: Roof, panels: [Panel], stops: [Point]) -> Bool {
 
 spec fn is_open(roof: Roof, panels: [Panel], from: Point, to: Point) -> Bool {
   roof.is_walkable(roof.leg(from, to))
-    and (every panel in panels { not roof.hardware.rect(panel).overlaps(roof.leg(from, to)) })
+    and (every panel in panels { not is_in_the_way(roof.hardware, panel, roof.leg(from, to)) })
+}
+
+// Whether the leg meets the panel, or a shared rail in the gap below it or above it.
+spec fn is_in_the_way(hardware: Hardware, panel: Panel, leg: Rect) -> Bool {
+  gap = if hardware.rows_share_rails { Int(hardware.gap) } else { 0 }
+  panel.at.x < leg.right
+    and leg.left < panel.at.x + hardware.across(panel.orientation)
+    and panel.at.y - gap / 2 < leg.top
+    and leg.bottom < panel.at.y + hardware.up(panel.orientation) + gap - gap / 2
 }
 
 pub fn Layout.checked(roof: Roof, panels: [Panel], walkway: [Point]) -> Layout? {
@@ -67,10 +76,16 @@ fn can_walk(roof: Roof, panels: [Panel], stops: [Point]) -> Bool {
   if stops.size < 2 { return false }
   for i in 1..stops.size {
     leg = roof.leg(stops[i - 1], stops[i])
-    if not roof.is_walkable(leg) or is_covered(roof, panels, leg) { return false }
+    if not roof.is_walkable(leg) or is_blocked(roof, panels, leg) { return false }
   }
 
   roof.is_at_eave(stops[0]) and roof.is_at_ridge(stops[stops.size - 1])
+}
+
+pub fn is_blocked(roof: Roof, panels: [Panel], leg: Rect) -> Bool {
+  claim result == (any panel in panels { is_in_the_way(roof.hardware, panel, leg) })
+
+  panels.any(panel => roof.hardware.footprint(panel).overlaps(leg))
 }
 
 pub fn is_covered(roof: Roof, panels: [Panel], rect: Rect) -> Bool {

@@ -32,6 +32,16 @@ test "a walkway may bend round a vent, but not clip it" {
   expect accepts([], walkway: bent) == (x == 114)
 }
 
+test "a walkway that crosses the roof keeps off a shared rail, above a panel or below it" {
+  var roof = plain_roof(gable(200, 200))
+  roof.hardware.gap = 5
+  roof.hardware.rows_share_rails = each(false, true)
+  (y, is_clear_of_rails) = each((32, true), (33, false), (132, false), (133, true))
+  crossing = [Point(0, 0), Point(0, y), Point(164, y), Point(164, 164)]
+  expect (Layout.checked(roof, [upright(80, 70)], crossing) is not none)
+    == (is_clear_of_rails or not roof.hardware.rows_share_rails)
+}
+
 test "a pinned panel can't be moved or left out" {
   pins = [upright(50, 5)]
   expect accepts(pins, pins: pins)

@@ -51,11 +51,10 @@ pub fn rails_of(layout: Layout) -> List<Rail> {
   rails
 }
 
-// A shared rail lies in the gap between two rows, so that one's upper rail is the other's lower.
 fn rails_under(run: Run, hardware: Hardware) -> List<Rail> {
   rect = run.rect(hardware)
   heights = if hardware.rows_share_rails {
-    [rect.bottom - hardware.gap / 2, rect.top + hardware.gap - hardware.gap / 2]
+    [hardware.footprint(run.first).bottom, hardware.footprint(run.first).top]
   } else {
     [rect.bottom + rect.height() / 5, rect.top - rect.height() / 5]
   }

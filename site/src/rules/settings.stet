@@ -75,3 +75,21 @@ pub fn Hardware.pitch(self, orientation: Orientation) -> Int { @across(orientati
 pub fn Hardware.rect(self, panel: Panel) -> Rect {
   Rect(panel.at.x, panel.at.y, @across(panel.orientation), @up(panel.orientation))
 }
+
+// How far a panel's rails lie below and above it. A shared rail is in the gap between two rows, so
+// that one's upper rail is the other's lower. Any other is under its panel.
+fn Hardware.rail_reach(self) -> (PanelGap, PanelGap) {
+  if @rows_share_rails { (@gap / 2, @gap - @gap / 2) } else { (0, 0) }
+}
+
+// A panel together with its rails, which is what a walkway has to keep off.
+pub fn Hardware.footprint(self, panel: Panel) -> Rect {
+  (rect, (below, above)) = (@rect(panel), @rail_reach())
+  Rect { ..rect, bottom: rect.bottom - below, top: rect.top + above }
+}
+
+// What a panel has to keep off, for its footprint to keep off this leg of a walkway.
+pub fn Hardware.berth(self, leg: Rect) -> Rect {
+  (below, above) = @rail_reach()
+  Rect { ..leg, bottom: leg.bottom - above, top: leg.top + below }
+}
