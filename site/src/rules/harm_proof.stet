@@ -3,6 +3,7 @@ import ./geometry { Rect }
 import ./layout { Layout }
 import ./marks { Mark }
 import ./outline { Edge, EdgeKind }
+import ./rails { rails_of }
 import ./roof { Roof }
 import ./settings { Panel }
 
@@ -95,4 +96,24 @@ pub proof fn a_walker_goes_from_eave_to_ridge(layout: Layout, inch: Int) {
   prove layout.roof.is_at_eave(first) and layout.roof.is_at_ridge(last)
   prove layout.roof.has_inch_of(:eave, first.x + inch, first.y)
   prove layout.roof.has_inch_of(:ridge, last.x + inch, last.y + width)
+}
+
+// One is near the panel's bottom and the other is near its top, and neither stops short.
+pub proof fn no_panel_lacks_a_rail(layout: Layout, panel: Panel, x: Int, y: Int) {
+  require layout.panels.has(panel) and covers(layout.roof, panel, x, y)
+
+  spec (bottom, height) = (panel.at.y, layout.roof.hardware.up(panel.orientation))
+  claim any rail in rails_of(layout) {
+    rail.from <= x < rail.to and bottom - 3 <= rail.y <= bottom + height / 4
+  }
+
+  claim any rail in rails_of(layout) {
+    rail.from <= x < rail.to and bottom + height - height / 4 <= rail.y <= bottom + height + 3
+  }
+}
+
+// A rail at height y runs between the square inches at y - 1 and y.
+pub proof fn a_walker_never_trips_on_a_rail(layout: Layout, i: Int, x: Int, y: Int) {
+  require is_trodden(layout, i, x, y - 1) and is_trodden(layout, i, x, y)
+  claim every rail in rails_of(layout) { not (rail.y == y and rail.from <= x < rail.to) }
 }

@@ -1,7 +1,13 @@
 // Groups a layout's panels into runs, and works out the rails that carry them.
 import ./geometry { Point, Rect }
 import ./layout { Layout }
+import ./rail_rules {
+  are_apart, is_all_needed, is_carried, is_in_run, is_made_of, is_needed, is_nth, is_whole,
+  rail_heights, share_rails, spans,
+}
 import ./settings { Hardware, Panel }
+
+part rails_proof
 
 // Panels that stand side by side on one pair of rails.
 pub data Run { first: Panel, count: Int }
@@ -20,12 +26,32 @@ pub fn Run.rect(self, hardware: Hardware) -> Rect {
 
 // From the eave up, and from left to right.
 pub fn runs_of(layout: Layout) -> List<Run> {
+  spec hardware = layout.roof.hardware
+
   claim result.sum(run => run.count) == layout.panels.size
+  claim every panel in layout.panels {
+    any run in result { is_in_run(hardware, run, panel) }
+  }
+
+  claim every run in result { is_made_of(hardware, run, layout.panels) }
+  claim every run in result { is_whole(hardware, run, layout.panels) }
 
   var runs = List<Run>()
-  for done, panel in layout.panels.sorted_by(it => (it.at.y, it.at.x)) {
+  in_order = layout.panels.sorted_by(it => (it.at.y, it.at.x))
+  prove are_in_order(hardware, in_order)
+  for done, panel in in_order {
     // Each panel so far is counted in exactly one run.
     invariant runs.sum(run => run.count) == done
+    invariant every it in in_order[..done] {
+      any run in runs { is_in_run(hardware, run, it) }
+    }
+
+    invariant every run in runs { is_made_of(hardware, run, layout.panels) }
+    invariant every i in 0..runs.size - 1 { is_whole(hardware, runs[i], in_order) }
+    invariant (done == 0) == runs.is_empty()
+    invariant if runs.last() is some(run) {
+      is_nth(hardware, run, run.count - 1, in_order[done - 1])
+    }
 
     if runs.last() is some(run) and run.panel(layout.roof.hardware, run.count) == panel {
       runs[runs.size - 1].count += 1
@@ -38,9 +64,61 @@ pub fn runs_of(layout: Layout) -> List<Run> {
 }
 
 pub fn rails_of(layout: Layout) -> List<Rail> {
-  pieces = runs_of(layout).flat_map(run => rails_under(run, layout.roof.hardware))
+  spec hardware = layout.roof.hardware
+
+  claim every panel in layout.panels { is_carried(hardware, panel, result) }
+  claim every a in layout.panels {
+    every b in layout.panels { share_rails(hardware, a, b, result) }
+  }
+
+  claim every rail in result { is_all_needed(hardware, layout.panels, rail) }
+  claim are_apart(result)
+
+  var pieces = List<Rail>()
+  runs = runs_of(layout)
+  for done, run in runs {
+    invariant every panel in layout.panels {
+      if any it in runs[..done] { is_in_run(hardware, it, panel) } {
+        is_carried(hardware, panel, pieces)
+      }
+    }
+
+    invariant every a in layout.panels {
+      every b in layout.panels {
+        if any it in runs[..done] { is_in_run(hardware, it, a) } {
+          share_rails(hardware, a, b, pieces)
+        }
+      }
+    }
+
+    under = rails_under(run, layout.roof.hardware)
+    proof carries_its_panels(hardware, run, layout.panels, under)
+    proof joins_its_panels(hardware, run, layout.panels, under)
+    proof is_needed_by_its_panels(hardware, run, layout.panels, under)
+    pieces.extend(under)
+  }
+
+  joined(pieces)
+}
+
+// Makes one rail of any pieces that overlap.
+fn joined(pieces: [Rail]) -> List<Rail> {
+  claim every piece in pieces { spans(result, piece.y, piece.from, piece.to) }
+  claim every rail in result {
+    every x in rail.from..rail.to { spans(pieces, rail.y, x, x + 1) }
+  }
+
+  claim if pieces.all(it => it.from < it.to) { result.all(it => it.from < it.to) }
+  claim are_apart(result)
+
   var rails = List<Rail>()
-  for piece in pieces.sorted_by(it => (it.y, it.from)) {
+  in_order = pieces.sorted_by(it => (it.y, it.from))
+  for done, piece in in_order {
+    invariant every it in in_order[..done] { spans(rails, it.y, it.from, it.to) }
+    invariant every rail in rails {
+      every it in in_order[done..] { rail.y < it.y or (rail.y == it.y and rail.from <= it.from) }
+    }
+
     if edit rails.last() is some(rail) and rail.y == piece.y and piece.from < rail.to {
       rail.to = max(rail.to, piece.to)
     } else {
@@ -52,6 +130,8 @@ pub fn rails_of(layout: Layout) -> List<Rail> {
 }
 
 fn rails_under(run: Run, hardware: Hardware) -> List<Rail> {
+  claim if run.count >= 1 { are_under(hardware, run, result) }
+
   rect = run.rect(hardware)
   heights = if hardware.rows_share_rails {
     [hardware.footprint(run.first).bottom, hardware.footprint(run.first).top]
@@ -64,6 +144,9 @@ fn rails_under(run: Run, hardware: Hardware) -> List<Rail> {
 
 pub fn tally_of(layouts: [Layout]) -> Tally {
   claim result.panels == layouts.sum(layout => layout.panels.size)
+  claim result.watts == layouts.sum(layout => layout.panels.size * layout.roof.hardware.watts)
+  claim result.rails == layouts.flat_map(rails_of).size
+  claim result.rail_inches == layouts.flat_map(rails_of).sum(rail => rail.to - rail.from)
 
   rails = layouts.flat_map(rails_of)
   Tally {
