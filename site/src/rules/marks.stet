@@ -34,6 +34,9 @@ fn is_part(part: Rect) -> Bool {
 pub fn Mark.name(self) -> Text { "{@kind.label} {@number}" }
 
 pub fn Mark.bounds(self) -> Rect {
+  claim every part in @parts { result.joined(part) == result }
+  claim if @parts.size == 1 { result == @parts[0] }
+
   var bounds = @parts[0]
   for part in @parts { bounds = bounds.joined(part) }
   bounds

@@ -13,6 +13,9 @@ part rails_proof
 pub data Run { first: Panel, count: Int }
 pub data Rail { y: Int, from: Int, to: Int }
 
+// So many rails of one length.
+pub data Cut { inches: Int, count: Int }
+
 // What has to be ordered.
 pub data Tally { panels: Int = 0, watts: Int = 0, rails: Int = 0, rail_inches: Int = 0 }
 
@@ -140,6 +143,41 @@ fn rails_under(run: Run, hardware: Hardware) -> List<Rail> {
   }
 
   heights.map(y => Rail { y, from: rect.left, to: rect.right })
+}
+
+// Longest first.
+pub fn cuts_of(rails: [Rail]) -> List<Cut> {
+  claim result.sum(cut => cut.count) == rails.size
+  claim result.sum(cut => cut.count * cut.inches) == rails.sum(rail => rail.to - rail.from)
+  claim every cut in result {
+    cut.count >= 1 and cut.count == rails.count(rail => rail.to - rail.from == cut.inches)
+  }
+
+  claim every i in 1..result.size { result[i - 1].inches > result[i].inches }
+
+  var cuts = List<Cut>()
+  lengths = rails.map(rail => rail.to - rail.from).sorted_by(inches => -inches)
+  for done, inches in lengths {
+    invariant cuts.sum(cut => cut.count) == done
+    invariant cuts.sum(cut => cut.count * cut.inches) == lengths[..done].sum()
+    invariant every cut in cuts {
+      cut.count >= 1 and cut.count == lengths[..done].count(it => it == cut.inches)
+    }
+
+    invariant every j in 0..cuts.size {
+      every i in 0..j { cuts[i].inches > cuts[j].inches }
+    }
+
+    invariant if done > 0 { cuts.last()?.inches == lengths[done - 1] }
+
+    if cuts.last() is some(cut) and cut.inches == inches {
+      cuts[cuts.size - 1].count += 1
+    } else {
+      cuts.push(Cut { inches, count: 1 })
+    }
+  }
+
+  cuts
 }
 
 pub fn tally_of(layouts: [Layout]) -> Tally {

@@ -31,6 +31,12 @@ test "a shared rail is counted once, and reaches under both rows" {
   expect rails == [(-1, 40, 164), (-1, 166, 226), (41, 166, 226), (61, 40, 206), (123, 124, 206)]
 }
 
+test "the cut list has each length once, longest first" {
+  expect cuts_of([]) == []
+  expect cuts_of(rails_of(example(rows_share_rails: true))).map(cut => (cut.count, cut.inches))
+    == [(1, 166), (1, 124), (1, 82), (2, 60)]
+}
+
 test "a tally adds up every face" {
   expect tally_of([]) == Tally {}
   expect tally_of([example(), example()])

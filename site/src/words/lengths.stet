@@ -1,7 +1,14 @@
 // Lengths as a builder writes them.
 
+pub spec fn written(inches: Int) -> [u8] {
+  (sign, size) = if inches < 0 { ("-", -inches) } else { ("", inches) }
+  "{sign}{size / 12}'-{size - size / 12 * 12}\""
+}
+
 // As in 12'-6".
 pub fn feet_and_inches(inches: Int) -> Text {
+  claim result == written(inches)
+
   if inches < 0 { "-{feet_and_inches(-inches)}" } else { "{inches / 12}'-{inches % 12}\"" }
 }
 
