@@ -14,7 +14,19 @@ pub data Draft { face: Face, selected: Target? = none }
 
 pub type Refused = bad_outline | bad_mark | off_the_face | clash(panel: Panel, with_what: Clash)
 
+// An edit to a panel may move or unpin that one. An edit to anything else leaves the pins alone.
+pub spec fn spares_pins(before: [Panel], after: [Panel], edited: Target?) -> Bool {
+  if edited is some(:panel(panel)) {
+    every pin in before { pin == panel or after.has(pin) }
+  } else {
+    after == before
+  }
+}
+
 pub fn Draft.move_selected(edit self, roof: Roof, offset: Point) {
+  claim spares_pins(old @face.pins, @face.pins, old @selected)
+  claim if fails { @face == old @face }
+
   target = @selected else return
   match copy target {
     :mark(name) => @move_mark(name, offset)
@@ -26,6 +38,8 @@ pub fn Draft.move_selected(edit self, roof: Roof, offset: Point) {
 
 // A panel is only unpinned, since the fitter would put it back.
 pub fn Draft.remove_selected(edit self) {
+  claim spares_pins(old @face.pins, @face.pins, old @selected)
+
   target = @selected else return
   match copy target {
     :mark(name) => @face.marks.retain(mark => mark.name() != name)
@@ -48,6 +62,8 @@ fn Draft.move_mark(edit self, name: Str, offset: Point) {
 }
 
 pub fn Draft.set_parts(edit self, name: Str, parts: [Rect]) {
+  claim @face.pins == old @face.pins
+
   if not are_parts(parts) { fail Refused.bad_mark }
   index = @face.marks.find_where(mark => mark.name() == name) else return
   @face.marks[index].parts = parts
@@ -60,6 +76,8 @@ fn Draft.move_corners(edit self, indexes: [Size], offset: Point) {
 }
 
 pub fn Draft.split_edge(edit self, index: Size) {
+  claim @face.pins == old @face.pins
+
   segment = @face.outline.edges()[index].segment
   var corners = copy @face.outline.corners
   corners.insert(index + 1, Corner {
@@ -72,11 +90,15 @@ pub fn Draft.split_edge(edit self, index: Size) {
 }
 
 pub fn Draft.set_edge_kind(edit self, index: Size, kind: EdgeKind) {
+  claim @face.pins == old @face.pins
+
   @face.outline.corners[index].kind = kind
 }
 
 // Stretches the outline from its bottom left. Marks and pins stay where they were measured.
 pub fn Draft.resize(edit self, width: Int, height: Int) {
+  claim @face.pins == old @face.pins
+
   if width <= 0 or height <= 0 { fail Refused.bad_outline }
   was = @face.outline.bounds()
   @reshape(@face.outline.corners.map(corner => {
@@ -91,6 +113,12 @@ fn Draft.reshape(edit self, corners: List<Corner>) {
 }
 
 pub fn Draft.pin(edit self, roof: Roof, panel: Panel, instead_of: Panel? = none) {
+  claim if fails { @face == old @face } else { @face.pins.has(panel) }
+  claim every pin in old @face.pins { some(pin) == instead_of or @face.pins.has(pin) }
+  claim every pin in @face.pins {
+    fails or pin == panel or (some(pin) != instead_of and (old @face.pins).has(pin))
+  }
+
   others = @face.pins.filter(pin => some(pin) != instead_of)
   if clash_of(roof, panel, others) is some(clash) { fail Refused.clash(panel, clash) }
   @face.pins = others + [panel]
@@ -98,6 +126,9 @@ pub fn Draft.pin(edit self, roof: Roof, panel: Panel, instead_of: Panel? = none)
 }
 
 pub fn Draft.toggle_pin(edit self, roof: Roof, panel: Panel) {
+  claim spares_pins(old @face.pins, @face.pins, :panel(panel))
+  claim if succeeds { @face.pins.has(panel) != (old @face.pins).has(panel) }
+
   if @face.pins.has(panel) { @unpin(panel) } else { @pin(roof, panel) }
 }
 

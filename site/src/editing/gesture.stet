@@ -28,6 +28,22 @@ pub type Gesture {
   is_drag: Bool = false,
   brushed: List<Rect> = [],
 }
+  claim leaves_pins_put(@press, @draft, @is_drag)
+
+// Only the pin tool, or dragging a panel, changes a pin, and then it's the one that was pressed on.
+spec fn leaves_pins_put(press: Press, draft: Draft, is_drag: Bool) -> Bool {
+  moves_a_panel = press.tool == :select and is_drag and draft.selected is some(:panel(_))
+  if press.tool == :pin or moves_a_panel {
+    every pin in press.face.pins { draft.face.pins.has(pin) or is_pressed_on(press, pin) }
+  } else {
+    draft.face.pins == press.face.pins
+  }
+}
+
+spec fn is_pressed_on(press: Press, panel: Panel) -> Bool {
+  0 <= press.at.x - panel.at.x <= press.roof.hardware.across(panel.orientation)
+    and 0 <= press.at.y - panel.at.y <= press.roof.hardware.up(panel.orientation)
+}
 
 pub fn Gesture.new(press: Press) -> Gesture {
   var gesture = Gesture { press, draft: press.untouched(), latest: press.at }
@@ -63,7 +79,11 @@ fn Gesture.attempt(self) -> Draft {
     :paint(:shade) => brush_shade(edit draft, @brushed)
     :paint(kind) if @is_drag => paint(edit draft, kind, [dragged_block(roof, kind, from, to)])
     :paint(kind) => paint(edit draft, kind, [stamp(roof, kind, from)])
-    :pin => draft.toggle_pin(roof, panel_at(roof, @press.panels, @press.at) else @new_panel())
+    :pin => if panel_at(roof, @press.panels, @press.at) is some(panel) {
+      draft.toggle_pin(roof, panel)
+    } else {
+      draft.pin(roof, @new_panel())
+    }
     :select | :erase => {}
   }
 

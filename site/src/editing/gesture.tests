@@ -60,6 +60,13 @@ test "a panel is pinned where it's dropped, but not by a click or a bad drop" {
     == bare()
 }
 
+test "a new panel that's dropped right on a pinned one is refused, and doesn't unpin it" {
+  face = Face { ..bare(), pins: [upright(100, 30)] }
+  gesture = perform(face, :pin, [(20, 60), (120, 60)], panels: face.pins)
+  expect gesture.draft.face == face
+  expect gesture.refused == :clash(upright(100, 30), :another_pin)
+}
+
 type Swipe { tool: Tool, from: (u8, u8), to: (u8, u8) }
 
 // `fit` panics if what it proposes breaks a rule.

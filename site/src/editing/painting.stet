@@ -35,12 +35,16 @@ fn at_least(rect: Rect, width: Int, height: Int) -> Rect {
 }
 
 pub fn paint(edit draft: Draft, kind: MarkKind, parts: [Rect]) {
+  claim draft.face.pins == old draft.face.pins
+
   if not parts.any(part => part.overlaps(draft.face.outline.bounds())) { fail Refused.off_the_face }
   draft.selected = :mark(draft.face.add_mark(kind, parts) else fail Refused.bad_mark)
 }
 
 // Patches that the brush runs into become one patch with it, so that one tree has one cost.
 pub fn brush_shade(edit draft: Draft, strips: [Rect]) {
+  claim draft.face.pins == old draft.face.pins
+
   touched = draft.face.marks.filter(mark => mark.kind == :shade and mark.overlaps(strips))
   first = touched.first() else return paint(edit draft, :shade, strips)
   draft.set_parts(first.name(), merged(touched.flat_map(mark => mark.parts) + strips.list()))
@@ -49,6 +53,8 @@ pub fn brush_shade(edit draft: Draft, strips: [Rect]) {
 }
 
 pub fn erase(edit draft: Draft, swipe: Segment, slack: Size) {
+  claim draft.face.pins == old draft.face.pins
+
   draft.face.marks = draft.face.marks.filter_map(mark => left_after(mark, swipe, slack))
 }
 
