@@ -2,8 +2,11 @@ import widgets/tabs
 import widgets/toasts { ToastList }
 import widgets/tooltips { Tooltips }
 import ./drawing/roof_art { Patterns }
+import ./editing/draft { spares_pins }
+import ./job/job { keeps_pins }
 import ./sheet/sheets { Sheets }
 import ./ui/costs { Costs }
+import ./ui/editor
 import ./ui/face_bar { FaceBar }
 import ./ui/inspector { Inspector }
 import ./ui/keys
@@ -14,6 +17,23 @@ import ./ui/summary { Summary }
 import ./ui/toolbar { Toolbar }
 import ./ui/top_bar { TopBar }
 import ./ui/workspace
+
+// Pinned panels stay put, whatever any handler does. A setting, a name or a change of layout leaves
+// them all alone, and a key, a button or a field of the editor changes only the selected one.
+claim before workspace.amend(was, now) { keeps_pins(was, now) }
+
+claim before editor.keep_edit(was, now) { spares_pins(was.face.pins, now.face.pins, was.selected) }
+
+// The only other changes are a Gesture, which has its own claim, unpinning, and putting away a
+// whole face or job.
+claim never uses workspace.save except [
+  workspace.amend,
+  editor.keep_edit,
+  editor.release,
+  editor.unpin,
+  workspace.remove_face,
+  workspace.open,
+]
 
 view Page() {
   var shows_sheets = false

@@ -7,6 +7,7 @@ import ../rules/marks { are_parts }
 import ../rules/outline { Corner, EdgeKind, Outline }
 import ../rules/roof { Roof }
 import ../rules/settings { Panel }
+import ./placing { turned }
 import ./targets { Target }
 
 // A face that's being changed. The selection goes with it, since a panel is known by its place.
@@ -48,7 +49,7 @@ pub fn Draft.remove_selected(edit self) {
       @reshape(corners[..index].list() + corners[index + 1..].list())
     }
     :edge(_) => return
-    :panel(panel) => return @unpin(panel)
+    :panel(panel) => return @unpin([panel])
   }
 
   @selected = none
@@ -129,7 +130,19 @@ pub fn Draft.toggle_pin(edit self, roof: Roof, panel: Panel) {
   claim spares_pins(old @face.pins, @face.pins, :panel(panel))
   claim if succeeds { @face.pins.has(panel) != (old @face.pins).has(panel) }
 
-  if @face.pins.has(panel) { @unpin(panel) } else { @pin(roof, panel) }
+  if @face.pins.has(panel) { @unpin([panel]) } else { @pin(roof, panel) }
 }
 
-fn Draft.unpin(edit self, panel: Panel) { @face.pins.retain(pin => pin != panel) }
+pub fn Draft.toggle_selected_pin(edit self, roof: Roof) {
+  if copy @selected is some(:panel(panel)) { @toggle_pin(roof, panel) }
+}
+
+pub fn Draft.turn_selected(edit self, roof: Roof) {
+  if copy @selected is some(:panel(panel)) { @pin(roof, turned(roof, panel), instead_of: panel) }
+}
+
+pub fn Draft.unpin(edit self, chosen: [Panel]) {
+  claim @face.pins == (old @face.pins).filter(pin => not chosen.has(pin))
+
+  @face.pins.retain(pin => not chosen.has(pin))
+}

@@ -53,3 +53,9 @@ pub fn Face.add_mark(edit self, kind: MarkKind, parts: [Rect]) -> ignorable Text
   @marks.push(mark)
   mark.name()
 }
+
+// Each face that was there still has just the pins that it had.
+pub spec fn keeps_pins(was: Job, now: Job) -> Bool {
+  was.faces.size <= now.faces.size
+    and (every index, face in was.faces { now.faces[index].pins == face.pins })
+}

@@ -5,6 +5,7 @@ import ../editing/gesture { Gesture, Press, Tool }
 import ../editing/targets { Target, targets_on }
 import ../fitter/fit { fit }
 import ../rules/geometry { Point }
+import ../rules/settings { Panel }
 import ../words/sentences { about_refused_edit }
 import ./workspace
 
@@ -72,16 +73,29 @@ pub fn release() {
   }
 }
 
-// Makes an edit that comes from a key, a button or a field.
+// Makes an edit that comes from a key, a button or a field. It may change no pin but the selected
+// one, which app.stet claims of every caller.
 pub fn apply(make_change: fn(edit Draft) fails Refused) {
   @begun = none
-  var draft = Draft { face: @face, selected: @selected }
+  was = Draft { face: @face, selected: @selected }
+  var draft = copy was
   make_change(edit draft) catch reason { return explain(reason) }
+  keep_edit(was, draft)
+}
+
+pub fn unpin(chosen: [Panel]) {
+  @begun = none
+  var draft = Draft { face: @face, selected: @selected }
+  draft.unpin(chosen)
   keep(draft)
 }
 
+fn keep_edit(was: Draft, now: Draft) {
+  if now != was { keep(now) }
+}
+
 fn keep(draft: Draft) {
-  workspace.change_face(saved => saved = draft.face)
+  workspace.set_face(draft.face)
   select(draft.selected)
 }
 

@@ -1,5 +1,4 @@
 // Exact measurements for whatever is selected, or else for the face itself.
-import ../editing/placing { turned }
 import ../rules/geometry { Point, Rect }
 import ../rules/marks { Mark }
 import ../rules/outline { EdgeKind }
@@ -29,7 +28,7 @@ view FaceFields() {
 
   fn remove() {
     editor.select(none)
-    workspace.change(job => _ = job.faces.remove(workspace.face_index))
+    workspace.remove_face()
   }
 
   bounds = editor.roof.bounds
@@ -97,14 +96,10 @@ view CornerFields(index: Size) {
 view PanelFields(panel: Panel) {
   <Heading title="{panel.orientation.label} panel"/>
   <Position at={panel.at}/>
-  <button on.click={apply(draft => draft.toggle_pin(editor.roof, panel))}>
+  <button on.click={apply(draft => draft.toggle_selected_pin(editor.roof))}>
     if editor.face.pins.has(panel) { "Unpin" } else { "Pin here" }
   </button>
-  <button
-    on.click={apply(draft => draft.pin(editor.roof, turned(editor.roof, panel), instead_of: panel))}
-  >
-    "Turn"
-  </button>
+  <button on.click={apply(draft => draft.turn_selected(editor.roof))}>"Turn"</button>
 }
 
 view Heading(title: Str) {

@@ -35,8 +35,7 @@ fn start_blank() {
 
 fn replace_job(next: Job) {
   if next != workspace.job { toasts.show("Undo brings back the job that was here.") }
-  workspace.change(job => job = next)
-  workspace.show_face(0)
+  workspace.open(next)
   editor.select(none)
 }
 

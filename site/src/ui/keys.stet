@@ -30,8 +30,11 @@ fn tool_command(button: ToolButton) -> Command<Action> {
   Command { id: :take_tool(button.tool), label: button.label, keys: button.keys }
 }
 
+// This is apart so that the proofs about pins, which read `press_anywhere`, needn't parse the keys.
+fn action_for(event: KeyEvent) -> Action? { @listener.press(event, @commands + other_habits) }
+
 pub fn press_anywhere(event: KeyEvent) {
-  chosen = @listener.press(event, @commands + other_habits) else return
+  chosen = action_for(event) else return
   match chosen {
     :take_tool(tool) => editor.take_tool(tool)
     :cancel | :undo | :redo | :remove if editor.gesture is not none => editor.cancel()

@@ -1,6 +1,7 @@
 import test_tabs { css }
 import ../job/sheds { shed }
-import ./pages { enter, hold, open_job, outline_of, panel_count, point_at }
+import ../rules/helpers { sideways, upright }
+import ./pages { enter, hold, open_job, outline_of, panel_count, point_at, saved_job, use_tool }
 
 with test_tabs
 
@@ -33,4 +34,20 @@ test "Escape or Undo during a drag drops just the drag" {
   point_at(tab, 150, 60)
   tab.pointer_up()
   expect panel_count(tab) == 5
+}
+
+test "nudging, turning and deleting change the selected pin, and no other on any face" {
+  var job = shed()
+  job.faces[0].pins = [upright(40, 0), sideways(120, 10)]
+  job.faces.push(job.faces[0])
+  job.faces[1].name = "Twin"
+  tab = open_job(job)
+  tab.click("Twin")
+  use_tool(tab, "Move", [(150, 30)])
+  tab.press_in(css("#plan"), "shift+right")
+  tab.click("Turn")
+  expect saved_job(tab).faces.map(face => face.pins)
+    == [job.faces[0].pins, [upright(40, 0), upright(142, 0)]]
+  tab.press_in(css("#plan"), "delete")
+  expect saved_job(tab).faces.map(face => face.pins) == [job.faces[0].pins, [upright(40, 0)]]
 }

@@ -17,6 +17,10 @@ pub fn open_sheets(job: Job) -> BrowserTab {
   tab
 }
 
+pub fn saved_job(tab: BrowserTab) -> Job {
+  json.try_decode<Job>(tab.stored(:local, "job") else "") else panic("no job is saved")
+}
+
 pub fn enter(tab: BrowserTab, field: Str, text: Str) {
   tab.type(field, text)
   tab.press("enter")

@@ -44,7 +44,7 @@ view PinControls() {
   live clashing = clashing_pins(editor.roof).map(((pin, _)) => pin)
 
   if not @clashing.is_empty() {
-    <button on.click={editor.apply(draft => draft.face.pins.retain(pin => not @clashing.has(pin)))}>
+    <button on.click={editor.unpin(@clashing)}>
       "Unpin the {@clashing.size.with_noun("panel", "panels")} in red"
     </button>
   }
@@ -52,8 +52,6 @@ view PinControls() {
     <span class="muted">
       {editor.face.pins.size.with_noun("panel is pinned", "panels are pinned")}
     </span>
-    <button class="link" on.click={editor.apply(draft => draft.face.pins.clear())}>
-      "Unpin all"
-    </button>
+    <button class="link" on.click={editor.unpin(editor.face.pins)}>"Unpin all"</button>
   </p>
 }

@@ -23,17 +23,42 @@ pub live can_redo = @history.can_redo()
 
 pub fn show_face(index: Size) { @chosen_index = index }
 
-// Makes one step of the history, unless it changes nothing.
+// No change that's made this way may touch a pin. app.stet claims that of every caller.
 pub fn change(make_change: fn(edit Job)) {
   var changed = copy @job
   make_change(edit changed)
-  if changed == @job { return }
-  @history.record(Step { job: @job, face_index: @face_index })
-  @store.set(changed)
+  amend(@job, changed)
 }
 
 pub fn change_face(make_change: fn(edit Face)) {
   change(it => make_change(edit it.faces[@face_index]))
+}
+
+// This is for the editor, which may change the face's pins.
+pub fn set_face(edited: Face) {
+  var changed = copy @job
+  changed.faces[@face_index] = edited
+  save(@job, changed)
+}
+
+pub fn remove_face() {
+  var changed = copy @job
+  changed.faces.remove(@face_index)
+  save(@job, changed)
+}
+
+pub fn open(next: Job) {
+  save(@job, next)
+  @chosen_index = 0
+}
+
+fn amend(was: Job, now: Job) { save(was, now) }
+
+// Makes one step of the history, unless it changes nothing.
+fn save(was: Job, now: Job) {
+  if now == was { return }
+  @history.record(Step { job: was, face_index: @face_index })
+  @store.set(now)
 }
 
 pub fn step_back() {
