@@ -44,5 +44,8 @@ text { fill: var(--ink); stroke: white; stroke-width: 3; paint-order: stroke }
   .sheet + .sheet { break-before: page }
   .drawing { max-height: 4.7in }
   .figure :global(button) { display: none }
+
+  /* Paper gets the whole drawing, however it's zoomed on the screen. */
+  .figure :global(.zoomable-picture) { translate: none !important; scale: none !important; transition: none !important }
   .tables :global(:is(th, td)) { font-size: 0.68rem }
 }

@@ -1,7 +1,8 @@
 // Reads sheets back as a plan checker would, and compares the tables, the drawing and the job.
-import test_tabs { BrowserTab, css }
+import test_tabs { BrowserTab, css, wait }
 import ../job/job { Face }
 import ../job/starters { Shape }
+import ../rules/helpers { gable }
 import ../rules/marks { MarkKind }
 import ../rules/outline { Corner, Outline }
 import ../rules/settings { Clearances, Hardware, Panel }
@@ -46,6 +47,21 @@ fn Sheet.texts(self, selector: Str) -> List<Text> { @tab.texts(css("{@selector} 
 
 fn Sheet.attribute(self, selector: Str, name: Str) -> Text {
   @tab.attribute(css("{@selector} {selector}"), name) else panic("it has no such attribute")
+}
+
+// Where on the roof a label or a tick has been put, to the nearest inch.
+fn Sheet.place_of(self, target: Str) -> Point {
+  transform = @tab.attribute(target, "transform") else ""
+  [x, y] = transform.cut(')').0
+      .replace("translate(", "")
+      .words()
+      .list()
+      .map(
+        word => (word.to_float() else panic("it isn't a number")).round()
+          .to_int_clamped(-9999, 9999)
+      )
+    else panic("there are two")
+  Point(x, -y)
 }
 
 fn Sheet.lines(self, table: Str) -> List<Line> {
@@ -124,7 +140,22 @@ fn check_kept_clear(sheet: Sheet, face: Face) {
     expect sheet.shapes(".mark-{mark.kind.name} path") == mark.parts
   }
 
-  expect sheet.texts("svg > text:not([class])") == ["Vent 1", "Chimney 1", "Skylight 1", "Shade 1"]
+  for mark in face.marks.filter(it => it.kind != :walkway) {
+    label = css("{sheet.selector} svg > text", text: mark.name())
+    expect mark.parts[0].holds(sheet.place_of(label))
+  }
+}
+
+// The margins are cut off at the outline, by a shape that only this sheet may use.
+fn check_outline(sheet: Sheet, face: Face) {
+  corners = face.outline.corners.flat_map(corner => [corner.at.x, -corner.at.y])
+  for polygon in [".deck", ".border", "clipPath polygon"] {
+    expect numbers_in(sheet.attribute(polygon, "points")) == corners
+  }
+
+  id = sheet.attribute("clipPath", "id")
+  expect sheet.tab.count(css("#{id}")) == 1
+  expect sheet.attribute("g:has(> .setback)", "clip-path") == "url(#{id})"
 }
 
 // Each tick stands at the distance that's written on it, and the last one is the face's size.
@@ -132,12 +163,8 @@ fn check_rulers(sheet: Sheet, size: Point) {
   for (ruler, length) in [(".across", size.x), (".up", size.y)] {
     written = inches_in(sheet.texts("{ruler} text").join(" "))
     places = each_match(sheet.tab, "g", "{sheet.selector} {ruler}").map(target => {
-      words = (sheet.tab.attribute(target, "transform") else "").words().list()
-      if ruler == ".across" {
-        numbers_in(words[0])[0] - sheet.origin.x
-      } else {
-        -numbers_in(words[1])[0] - sheet.origin.y
-      }
+      place = sheet.place_of(target).minus(sheet.origin)
+      if ruler == ".across" { place.x } else { place.y }
     })
 
     expect written == places and written.size > 2 and written.last() == length
@@ -153,8 +180,7 @@ test "on every sheet, the tables, the counts and the drawing agree with each oth
     sheet = Sheet { tab, selector: ".sheet:nth-of-type({index + 1})", origin: Point(-31, 17) }
     expect sheet.texts("header h3, {sheet.selector} h2")
       == ["Solar layout, sheet {index + 1} of 5", face.name]
-    expect numbers_in(sheet.attribute(".border", "points"))
-      == face.outline.corners.flat_map(corner => [corner.at.x, -corner.at.y])
+    check_outline(sheet, face)
     panels += check_panels(sheet, job.hardware)
     rails.extend(check_rails(sheet))
     check_kept_clear(sheet, face)
@@ -174,8 +200,33 @@ test "each edge is labeled with its kind and length, and hatched to its own setb
   // The slanted edges rise 180 inches in 120, so they're 216 long.
   expect sheet.texts(".edge-label")
     == [`Eave 24'-0"`, `Valley 18'-0"`, `Ridge 24'-0"`, `Hip 18'-0"`]
+  expect each_match(tab, ".edge-label", sheet.selector).map(it => sheet.place_of(it))
+    == [Point(144, 0), Point(348, 90), Point(264, 180), Point(60, 90)].map(
+      it => it.plus(sheet.origin)
+    )
   expect each_match(tab, ".setback", sheet.selector).map(it => number(tab, it, "stroke-width"))
     == [2 * 5, 2 * 13, 2 * 7, 2 * 11]
   expect [1, 2, 3].flat_map(n => sheet.shapes(":nth-child({n} of .margin)"))
     == [Rect(22, 30, 7, 9).grown(6), Rect(72, 39, 8, 9).grown(8), Rect(122, 48, 9, 9).grown(12)]
+}
+
+test "nothing is cut off a printed drawing, even if it had been zoomed" {
+  set_time_limit(120s)
+  sizes = [(400, 200), (1200, 600), (1200, 60), (60, 600), (60, 60)]
+  faces = sizes.map(((width, height)) => Face { name: "Barn", outline: gable(width, height) })
+  tab = open_sheets(Job { faces })
+  tab.click(css(".sheet:first-of-type [aria-label='Zoom in']"))
+  tab.press_in(css(".sheet:first-of-type .figure [tabindex]"), "left")
+  wait(1s)
+  tab.resize(979, 717)
+  tab.set_printing(true)
+  for number in 1..=faces.size {
+    sheet = ".sheet:nth-of-type({number})"
+    for frame in [".figure", ".drawing"].map(it => tab.bounding_box(css("{sheet} {it}"))) {
+      for box in tab.bounding_boxes(css("{sheet} :is(.border, .ruler, .edge-label)")) {
+        expect frame.x <= box.x and box.x + box.width <= frame.x + frame.width
+        expect frame.y <= box.y and box.y + box.height <= frame.y + frame.height
+      }
+    }
+  }
 }

@@ -1,4 +1,5 @@
 import test_tabs { css }
+import ../fitter/rows { Style }
 import ../job/job { Face, Job }
 import ../job/sheds { shed }
 import ../rules/geometry { Rect }
@@ -88,6 +89,8 @@ test "each leg of a winding walkway has its own position and size" {
     `Way to ridge, leg 2 0'-0" 3'-4" 20'-0" × 2'-6"`,
     `Way to ridge, leg 3 0'-0" 3'-4" 2'-6" × 6'-8"`,
   ]
+  expect tab.texts(css(".across text")) == [`0'-0"`, `2'-6"`, `17'-6"`, `20'-0"`]
+  expect tab.texts(css(".up text")) == [`0'-0"`, `3'-4"`, `5'-10"`, `10'-0"`]
   expect tab.texts(css(".note"))[0]
     .starts_with("A 30 in walkway runs from eave to ridge, with 2 turns.")
 }
@@ -102,6 +105,34 @@ test "a face with no layout has a sheet that says why, and adds nothing to the t
     == ["19 panels, 7.98 kW", "8 rails, 127 ft"]
   expect tab.texts(css(".refusal"))
     == ["No layout is offered. This face has no level ridge for a walkway to reach."]
+}
+
+test "a sheet that has no walkway gives the width that the town requires" {
+  var job = shed(marks: [(:chimney, Rect(40, 70, 200, 10))])
+  job.clearances.walkway = 41
+  expect open_sheets(job).texts(css(".refusal")) == [
+    "No layout is offered. The widest way found from eave to ridge is 40 in, and the town requires 41 in.",
+  ]
+}
+
+test "each sheet has its own face's layout, whichever face was being edited" {
+  var job = shed()
+  job.clearances.ridge = 20
+  job.faces = Style.all.map(style => Face { ..job.faces[0], name: "By {style.name}", style })
+  tab = open_job(job)
+  tab.click(each("By upright", "By sideways", "By mixed"))
+  tab.click("Permit sheets")
+  expect [1, 2, 3].map(n => tab.count(css(".sheet:nth-of-type({n}) .panel"))) == [5, 6, 8]
+}
+
+test "a short edge is labeled with just its length, and shade is drawn as it was brushed" {
+  var job = shed()
+  job.faces[0].outline = polygon([(0, 0), (200, 0), (200, 25), (240, 25), (240, 120), (0, 120)])
+  job.faces[0].add_mark(:shade, [Rect(60, 6, 12, 6), Rect(66, 12, 24, 6)])
+  tab = open_sheets(job)
+  expect tab.texts(css(".edge-label"))[..3] == [`Eave 16'-8"`, `2'-1"`, `Eave 3'-4"`]
+  expect tab.attribute(css(".mark-shade path"), "d") == "M60 -6H72V-12H60ZM66 -12H90V-18H66Z"
+  expect tab.is_visible(css("tbody tr", text: `Shade 1 5'-0" 0'-6" 2'-6" × 1'-0"`))
 }
 
 test "a printout has every row of a long table, and none of the controls" {
