@@ -41,6 +41,22 @@ test "a corner can be added, moved and removed" {
   expect draft.face.outline == gable(240, 120)
 }
 
+test "an edge keeps the kind that it was given, and so its setback, when it's split or stretched" {
+  var (draft, _) = start(:edge(1))
+  draft.set_edge_kind(1, :valley)
+  draft.split_edge(1)
+  draft.resize(300, 200)
+  expect draft.face.outline.edges().map(edge => edge.kind)
+    == [:eave, :valley, :valley, :ridge, :rake]
+}
+
+test "a face is stretched from its own bottom left, so marks and pins stay as they were measured" {
+  var (draft, _) = start(:edge(0))
+  draft.face.outline = polygon([(30, 10), (230, 10), (180, 110), (30, 110)])
+  draft.resize(400, 150)
+  expect draft.face.outline == polygon([(30, 10), (430, 10), (330, 160), (30, 160)])
+}
+
 test "moving a panel pins it once, and never onto a mark" {
   var (draft, roof) = start(:panel(upright(0, 0)))
   draft.move_selected(roof, Point(10, 0))

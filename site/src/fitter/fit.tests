@@ -58,6 +58,16 @@ test "a mark costs the panels that would be gained without it" {
   expect roof.marks.map(mark => cost_of(roof, :upright, now, mark.name()).panels) == [3, 1, 0]
 }
 
+// The walkway covers the shade, and the pin costs one panel by straddling two rows.
+test "a mark isn't blamed for the room that a pin takes" {
+  roof = Roof {
+    ..plain_roof(gable(236, 120), marks: [(:shade, Rect(0, 10, 4, 4))]),
+    pins: [upright(116, 30)],
+  }
+
+  expect cost_of(roof, :upright, fit(roof, :upright), "Shade 1").panels == 0
+}
+
 test "a mark that blocks the walkway costs the whole face" {
   roof = plain_roof(gable(236, 120), marks: [(:chimney, Rect(10, 50, 220, 10))])
   cost = cost_of(roof, :upright, fit(roof, :upright), "Chimney 1")
@@ -166,4 +176,20 @@ test "no rail lies in the walkway of any roof" (seed: u32, gap: PanelGap, style:
   var roof = random_roof(seed)
   roof.hardware = Hardware { ..roof.hardware, gap, rows_share_rails: true }
   expect not has_rail_in_walkway(fit(roof, style).layout() else return)
+}
+
+test "a fitted panel keeps the gap from every other, pinned or not" (
+  seed: u32,
+  gap: PanelGap,
+  spot: (u8, u8),
+) {
+  var roof = random_roof(seed)
+  roof.hardware.gap = gap
+  roof.pins =
+    [sideways(Int(spot.0) % 60 + 40, Int(spot.1) % 30 + 30)].filter(pin => roof.allows(pin))
+  layout = fit(roof, :mixed).layout() else return
+  rects = layout.panels.map(panel => roof.hardware.rect(panel))
+  for rect in rects {
+    expect rects.count(other => other.overlaps(rect.grown(gap))) == 1
+  }
 }

@@ -1,4 +1,5 @@
 import test_tabs { css, wait }
+import ../fitter/rows { Style }
 import ../rules/geometry { Rect }
 import ../job/sheds { shed }
 import ./pages { enter, open_job, refusal }
@@ -27,4 +28,13 @@ test "the mark that blocks the walkway is named" {
   wait(1s)
   expect refusal(tab) == "No 36 in walkway was found from eave to ridge."
   expect tab.texts(css(".cost")) == ["Skylight 1 blocks the layout", "Vent 1 no gain by itself"]
+}
+
+test "a cost is for the layout that's chosen" {
+  var job = shed(marks: [(:shade, Rect(0, 80, 240, 40))])
+  (style, price) = each((Style.upright, "costs 5 panels"), (:sideways, "costs 3 panels"))
+  job.faces[0].style = style
+  tab = open_job(job)
+  wait(1s)
+  expect tab.texts(css(".price")) == [price]
 }

@@ -52,6 +52,7 @@ test "pins that are in trouble can be let go, and the others stay" {
   job.faces[0].pins = [upright(40, 0), upright(200, 60)]
   tab = open_job(job)
   expect refusal(tab) == "A pinned panel is too close to Vent 1."
+  expect drawn(tab, ".waiting") == [Rect(40, 0, 40, 60), Rect(200, 60, 40, 60)]
   tab.click("Unpin the 1 panel in red")
   expect tab.count(css(".pin")) == 1 and drawn(tab, ".panel").has(Rect(200, 60, 40, 60))
   tab.click("Unpin all")

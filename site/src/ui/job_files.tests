@@ -1,6 +1,8 @@
 import json
 import test_tabs { css, role }
 import ../job/sheds { shed }
+import ../job/starters { sample_job }
+import ../rules/helpers { upright }
 import ./pages { enter, open_job, panel_count }
 
 with test_tabs
@@ -20,6 +22,14 @@ test "a job is saved, replaced by a blank one, and opened again" {
   expect tab.texts(role(:tab)) == ["Shed"] and panel_count(tab) == 10
   tab.click("Undo")
   expect tab.texts(role(:tab)) == ["Face 1"]
+}
+
+test "a saved file has all of the job, with every face's marks and pins" {
+  var job = sample_job()
+  job.faces[1].pins = [upright(100, 20)]
+  tab = open_job(job)
+  tab.click("Save")
+  expect json.try_decode<Job>(tab.downloads()[0].text()) == job
 }
 
 test "a file that isn't a job changes nothing" {

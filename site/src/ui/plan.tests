@@ -3,7 +3,7 @@ import test_tabs { css }
 import ../job/sheds { shed }
 import ../rules/geometry { Rect }
 import ./pages {
-  drawn, enter, hold, open_job, outline_of, panel_count, point_at, refusal, use_tool,
+  drawn, enter, hold, open_job, outline_of, panel_count, point_at, refusal, saved_job, use_tool,
 }
 
 with test_tabs
@@ -75,6 +75,16 @@ test "a drag is dropped if another tab changes the face meanwhile" {
   point_at(tab, 150, 60)
   tab.pointer_up()
   expect panel_count(tab) == 10 and tab.count(css(".mark-vent")) == 1
+}
+
+test "a drag is also dropped if another tab changes only a clearance, or only the layout" {
+  var job = shed()
+  tab = open_job(job)
+  hold(tab, [(240, 60), (180, 60)])
+  if each(false, true) { job.clearances.eave = 5 } else { job.faces[0].style = :sideways }
+  tab.store(:local, "job", json.encode(job))
+  tab.pointer_up()
+  expect saved_job(tab) == job
 }
 
 test "a second finger is ignored, and an interrupted touch paints nothing" {
