@@ -93,7 +93,6 @@ pub proof fn a_walker_goes_from_eave_to_ridge(layout: Layout, inch: Int) {
   claim is_along(layout.roof, :eave, first.x + inch, first.y)
   claim is_along(layout.roof, :ridge, last.x + inch, last.y + width)
 
-  prove layout.roof.is_at_eave(first) and layout.roof.is_at_ridge(last)
   prove layout.roof.has_inch_of(:eave, first.x + inch, first.y)
   prove layout.roof.has_inch_of(:ridge, last.x + inch, last.y + width)
 }

@@ -66,9 +66,6 @@ spec fn keeps_out(direction: Point, segment: Segment, rect: Rect) -> Bool {
 pub proof fn clear_means_kept_out(rect: Rect, segment: Segment, distance: Size) {
   require rect.is_clear_of(segment, distance)
   claim is_kept_out(segment, rect)
-
-  direction = rect.parting_from(segment, distance) else return
-  prove keeps_out(direction, segment, rect)
 }
 
 // The line to the right of `middle` and the line below the spot fence off a quarter of the plane.
@@ -141,9 +138,11 @@ proof fn met_going_right(segment: Segment, direction: Point, rect: Rect, middle:
     (segment.to, segment.from)
   }
 
+  // Seen from the middle, both ends are on the side that the direction comes from.
   is_behind(low, direction, rect, middle.x, middle.y, 1)
   is_behind(high, direction, rect, middle.x, middle.y, 1)
   if passes {
+    // So the place where it passes is on that side too.
     crosses_behind(
       low.x - middle.x,
       low.y - middle.y,
@@ -168,10 +167,10 @@ proof fn met_going_down(segment: Segment, direction: Point, rect: Rect, spot: Sp
   }
 
   (x, y, scale) = (spot.x, spot.y, spot.scale)
-  mul_monotonic(left.x, right.x, scale)
   is_behind(left, direction, rect, x, y, scale)
   is_behind(right, direction, rect, x, y, scale)
   if passes {
+    // The same holds here, with x and y swapped.
     crosses_behind(
       left.y * scale - y,
       left.x * scale - x,
@@ -201,10 +200,7 @@ proof fn is_behind(point: Point, direction: Point, rect: Rect, x: Int, y: Int, s
   claim (point.x * scale - x) * direction.x + (point.y * scale - y) * direction.y < 0
 
   // The rectangle's nearest corner is no further back than the point, and (x, y) is beyond it.
-  near_x = if direction.x > 0 { rect.left } else { rect.right }
-  near_y = if direction.y > 0 { rect.bottom } else { rect.top }
   mul_monotonic(0, gap_from(rect, point, direction), scale)
-  prove (x - near_x * scale) * direction.x + (y - near_y * scale) * direction.y > 0
 }
 
 // If (u1, v1) and (u2, v2) are both behind the origin in the direction (du, dv), then so is the

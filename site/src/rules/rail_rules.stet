@@ -1,4 +1,4 @@
-// What has to be true of runs and rails, for the claims in rails.stet. It shares no code with them.
+// What has to be true of runs and rails, for the claims in rails.stet.
 import ./rails { Rail, Run }
 import ./settings { Hardware, Panel }
 
