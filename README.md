@@ -35,43 +35,80 @@ is reloaded or another tab changes the job. Help lists the keys.
 
 ### What's proved
 
-The page offers, draws and prints panels only from a `Layout`. These hold for every one:
+**Panels and the walkway.** The page offers, draws and prints panels only from a `Layout`. These
+hold for every one:
 
 - No two panels overlap.
 - No panel is on a mark, or inside the margin that was typed for that kind of mark.
 - No edge crosses a panel, and every point of a panel is at least the typed setback from every point
   of every edge, slanted ones included.
 - A square as wide as the required walkway can slide from an eave to a ridge, meeting both across
-  its whole width, without crossing an edge or overlapping a panel, vent, chimney or skylight.
+  its whole width, without crossing an edge or overlapping a panel, rail, vent, chimney or skylight.
 - Every pinned panel is in the layout, just where it was pinned.
-- The panel totals, and the counts of the runs added together, equal the number of panels.
 
-The fitter's search isn't proved. Its answer is checked on every call, and that check is proved to
-accept exactly the layouts that keep the rules. A bad answer would be a panic, and never a drawing.
+**The face.** A face is fitted to the edges that join its corners, each of the kind that was chosen
+for it. Every point inside a panel or the walkway is on that face, and not outside it or in a notch.
+
+**Counts and rails.**
+
+- The runs list just the layout's panels, and panels that follow each other are in one run.
+- Each panel has two rails along its whole width, and shares them with its neighbors in the run.
+  Every inch of rail carries a panel or bridges the gap between two, and is counted once.
+- The totals of panels, watts, rails and inches of rail are those of the layouts.
+- The cut list has the right number of each length, so it adds up to the rails and their inches.
+- The row that's worked out for each run, walkway leg and mark has its own position and size.
+
+**Pins.**
+
+- Painting, erasing, reshaping, a setting or a change of layout leaves every pin as it was.
+- A drag, or the pin tool, moves or removes no pin but the one that was pressed on. A key, a field
+  or a button that edits the selection moves or removes no pin but the selected one.
+- This covers every handler on the page, and any that's added, apart from the ways to let pins go:
+  "Unpin all", unpinning those in red, removing a face, replacing the job, Undo and Redo.
+
+### Where the proofs stop
+
+- The fitter's search isn't proved. Its answer is checked on every call, and that check is proved to
+  accept exactly the layouts that keep the rules. A bad answer would be a panic, and not a drawing.
+- No proof says what a view draws, or that it's given the right face's layout.
+- The proofs are about calls that return, so they don't rule out a panic. Those about handlers rest
+  on Stet's model of a page, which is experimental, and start from the edit that a handler makes.
+  The few lines in editor.stet and workspace.stet that then store it are only tested.
+- That an outline doesn't cross itself, and that settings are in range, is checked whenever one is
+  made or read from a file.
 
 ### What's only tested
 
-- Working out a face's edges from its corners, and which side of them is the roof.
-- That the fitter's answers pass the check, on random roofs.
+- That the sheet prints what was worked out. Sheets are read back in Chromium, and their tables,
+  cut list, rulers, labels and drawing are compared with each other, with the job and with answers
+  worked out by hand. Printing is tested by print styles, and not on paper.
+- That the plan draws the panels that it counts, and all else that the page does. For pins, that
+  includes Undo, saving, other tabs, and that an edit is made to the face that's shown.
+- That the fitter's answers pass the check, and that fitted panels keep their gap, on random roofs.
+- That the check of an outline is right, and that no part of a face is taken to be off it. Both are
+  compared with slow models.
 - That no other level rows hold more panels beside a given walkway, and that on a face with square
   corners a walkway is found whenever there is one. Both are compared with slow models, on small
   roofs with no pins.
-- Rails, power, costs, and the sheet's dimensions.
-- All that the page does and draws, including that it draws the panels that it counts, and that
-  only moving or unpinning changes a pin.
+- Costs, the reason that's given for a refusal, and rounding to kilowatts and feet of rail.
 
 The best layout of all isn't promised. Every straight walkway is tried, but only a few winding ones,
 and a winding way that only just fits beside a slanted edge may be missed.
 
 ## Where the brief was silent
 
-The first two are worth checking against your town's code.
+The first three are worth checking against your town's code.
 
 - **Every face needs its own walkway,** to a level ridge at least that wide. So a triangular hip end
   gets no layout.
 - **A walkway may cross shade, setbacks and margins,** and may run right along an edge. It runs
   square to the eave and turns at right angles. A painted walkway is kept bare, and is followed
   where that's easy.
+- **Clearances are for panels, and not rails.** A shared rail lies half a gap outside its row, so it
+  may be up to 3 inches into a setback or margin, or past the edge where there's none. A rail may
+  also cross a mark that's thin enough to fit between two panels. It's never in the walkway.
+- A pin is a panel's bottom left corner and the way it faces, so a new panel size grows from there.
+  Two pinned panels may touch, whatever the gap.
 - Lengths are whole inches, along the slope. A face can be up to 100 by 50 feet, with 24 corners.
 - A mark's margin has square corners.
 - A mark's cost is the panels gained by refitting without that one mark, so costs don't add up.
@@ -88,12 +125,14 @@ It's all in site/src. The first five folders have no vars or views.
 |-|-|
 | rules | Geometry, the rules and their proofs. Start with layout.stet |
 | fitter | The search for rows and walkways |
-| job | What's saved, and the starting shapes |
+| job | What's saved, the starting shapes, and the proof that a layout is on its face |
 | editing | What each tool and gesture does to a face |
 | words | Lengths and sentences |
 | drawing | The picture that the plan and the sheets share |
 | ui | The state, and the views for painting and fitting |
 | sheet | The printed sheets |
+
+The claims about every handler are at the top of app.stet.
 
 It uses Stet's look, icons, tabs, menus, dialog, toasts, tooltips, shortcuts, uploads, undo,
 data_table and zoomable. These were left out:
