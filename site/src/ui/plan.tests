@@ -2,6 +2,7 @@ import json
 import test_tabs { css }
 import ../job/sheds { shed }
 import ../rules/geometry { Rect }
+import ../rules/helpers { upright }
 import ./pages {
   drawn, enter, hold, open_job, outline_of, panel_count, point_at, refusal, saved_job, use_tool,
 }
@@ -122,4 +123,24 @@ test "a winding walkway is drawn and described at its full width" {
   expect tab.attribute(css("#plan .walkway"), "d") == legs.join("")
   expect tab.texts(css(".walkway-width")) == [`30"`, `30"`]
   expect tab.is_visible("A 30 in walkway runs from eave to ridge, with 2 turns.")
+}
+
+test "a panel that's dropped against a pinned one keeps the gap, and joins its run" {
+  var job = shed()
+  job.hardware.gap = 1
+  job.faces[0].pins = [upright(100, 0)]
+  tab = open_job(job)
+  use_tool(tab, "Move", [(160, 30), (150, 30)])
+  expect saved_job(tab).faces[0].pins == [upright(100, 0), upright(141, 0)]
+  expect tab.count(css("#plan .rail")) == 2
+}
+
+test "pins that are closer than a new gap stay put, and get no layout" {
+  var job = shed()
+  job.faces[0].pins = [upright(100, 0), upright(140, 0)]
+  tab = open_job(job)
+  expect panel_count(tab) == 9
+  enter(tab, "Gap between in", "1")
+  expect refusal(tab) == "A pinned panel is too close to another pinned panel."
+  expect drawn(tab, ".waiting") == [Rect(100, 0, 40, 60), Rect(140, 0, 40, 60)]
 }
