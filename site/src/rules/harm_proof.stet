@@ -22,6 +22,17 @@ pub proof fn no_inch_is_under_two_panels(layout: Layout, i: Size, j: Size, x: In
     and covers(layout.roof, layout.panels[j], x, y))
 }
 
+// The sheet says that the panels are this far apart, and the clamps between them need the room.
+pub proof fn no_panel_is_in_anothers_gap(layout: Layout, i: Size, j: Size, x: Int, y: Int) {
+  require i != j and i < layout.panels.size and j < layout.panels.size
+  require covers(layout.roof, layout.panels[i], x, y)
+
+  spec gap = layout.roof.hardware.gap
+  claim every near_x in x - gap..=x + gap {
+    every near_y in y - gap..=y + gap { not covers(layout.roof, layout.panels[j], near_x, near_y) }
+  }
+}
+
 pub proof fn no_panel_is_in_a_margin(layout: Layout, panel: Panel, mark: Mark, x: Int, y: Int) {
   require layout.panels.has(panel) and layout.roof.marks.has(mark)
   require covers(layout.roof, panel, x, y)
