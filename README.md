@@ -38,7 +38,7 @@ is reloaded or another tab changes the job. Help lists the keys.
 **Panels and the walkway.** The page offers, draws and prints panels only from a `Layout`. These
 hold for every one:
 
-- No two panels overlap.
+- No two panels overlap, or are nearer than the typed gap, even if they're pinned.
 - No panel is on a mark, or inside the margin that was typed for that kind of mark.
 - No edge crosses a panel, and every point of a panel is at least the typed setback from every point
   of every edge, slanted ones included.
@@ -84,7 +84,7 @@ for it. Every point inside a panel or the walkway is on that face, and not outsi
   worked out by hand. Printing is tested by print styles, and not on paper.
 - That the plan draws the panels that it counts, and all else that the page does. For pins, that
   includes Undo, saving, other tabs, and that an edit is made to the face that's shown.
-- That the fitter's answers pass the check, and that fitted panels keep their gap, on random roofs.
+- That the fitter's answers pass the check, on random roofs.
 - That the check of an outline is right, and that no part of a face is taken to be off it. Both are
   compared with slow models.
 - That no other level rows hold more panels beside a given walkway, and that on a face with square
@@ -108,7 +108,7 @@ The first three are worth checking against your town's code.
   may be up to 3 inches into a setback or margin, or past the edge where there's none. A rail may
   also cross a mark that's thin enough to fit between two panels. It's never in the walkway.
 - A pin is a panel's bottom left corner and the way it faces, so a new panel size grows from there.
-  Two pinned panels may touch, whatever the gap.
+  If a bigger panel or a wider gap crowds two pins, the later one is shown in red.
 - Lengths are whole inches, along the slope. A face can be up to 100 by 50 feet, with 24 corners.
 - A mark's margin has square corners.
 - A mark's cost is the panels gained by refitting without that one mark, so costs don't add up.

@@ -1,5 +1,5 @@
 // Why a face has no layout, or why a panel can't be pinned somewhere.
-import ../rules/layout { is_covered }
+import ../rules/layout { is_crowded }
 import ../rules/outline { EdgeKind }
 import ../rules/roof { Roof }
 import ../rules/settings { Clearances, Panel, WalkwayWidth }
@@ -27,10 +27,10 @@ pub fn clash_of(roof: Roof, panel: Panel, other_pins: [Panel]) -> Clash? {
   }
 
   if not roof.allows(panel) { return :off_the_roof }
-  if is_covered(roof, other_pins, rect) { :another_pin } else { none }
+  if is_crowded(roof, other_pins, panel) { :another_pin } else { none }
 }
 
-// Where two pins overlap, the later one gets the blame.
+// Where two pins are too close, the later one gets the blame.
 pub fn clashing_pins(roof: Roof) -> List<(Panel, Clash)> {
   var sound = List<Panel>(), clashing = List<(Panel, Clash)>()
   for pin in roof.pins {

@@ -43,7 +43,7 @@ fn blockages(roof: Roof, panel: Rect) -> List<(Int, Int)> {
   }
 
   for pin in roof.pins {
-    add_if_in_row(edit found, roof.hardware.rect(pin).grown(roof.hardware.gap), panel)
+    add_if_in_row(edit found, roof.hardware.surround(pin), panel)
   }
 
   found

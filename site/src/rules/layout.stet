@@ -21,7 +21,7 @@ spec fn keeps_the_rules(roof: Roof, panels: [Panel], walkway: [Point]) -> Bool {
 spec fn are_apart(roof: Roof, panels: [Panel]) -> Bool {
   every later in 0..panels.size {
     every earlier in 0..later {
-      not roof.hardware.rect(panels[earlier]).overlaps(roof.hardware.rect(panels[later]))
+      not roof.hardware.surround(panels[earlier]).overlaps(roof.hardware.rect(panels[later]))
     }
   }
 }
@@ -54,17 +54,17 @@ pub fn Layout.checked(roof: Roof, panels: [Panel], walkway: [Point]) -> Layout? 
   }
 
   if not panels.all(panel => roof.allows(panel)) { return none }
-  if any_overlap(roof, panels) { return none }
+  if any_too_close(roof, panels) { return none }
   if not can_walk(roof, panels, walkway) { return none }
   if not roof.pins.all(pin => panels.has(pin)) { return none }
   Layout { roof, panels, walkway }
 }
 
-fn any_overlap(roof: Roof, panels: [Panel]) -> Bool {
+fn any_too_close(roof: Roof, panels: [Panel]) -> Bool {
   claim result == not are_apart(roof, panels)
 
   for index, panel in panels {
-    if is_covered(roof, panels[..index], roof.hardware.rect(panel)) { return true }
+    if is_crowded(roof, panels[..index], panel) { return true }
   }
 
   false
@@ -88,6 +88,8 @@ pub fn is_blocked(roof: Roof, panels: [Panel], leg: Rect) -> Bool {
   panels.any(panel => roof.hardware.footprint(panel).overlaps(leg))
 }
 
-pub fn is_covered(roof: Roof, panels: [Panel], rect: Rect) -> Bool {
-  panels.any(panel => roof.hardware.rect(panel).overlaps(rect))
+// Whether the panel is on one of the others, or nearer to it than the gap.
+pub fn is_crowded(roof: Roof, others: [Panel], panel: Panel) -> Bool {
+  rect = roof.hardware.rect(panel)
+  others.any(other => roof.hardware.surround(other).overlaps(rect))
 }

@@ -76,6 +76,9 @@ pub fn Hardware.rect(self, panel: Panel) -> Rect {
   Rect(panel.at.x, panel.at.y, @across(panel.orientation), @up(panel.orientation))
 }
 
+// A panel with the gap all round it, which is what any other panel has to keep off.
+pub fn Hardware.surround(self, panel: Panel) -> Rect { @rect(panel).grown(@gap) }
+
 // How far a panel's rails lie below and above it. A shared rail is in the gap between two rows, so
 // that one's upper rail is the other's lower. Any other is under its panel.
 fn Hardware.rail_reach(self) -> (PanelGap, PanelGap) {

@@ -30,7 +30,7 @@ pub fn about_clash(clash: Clash) -> Text {
     :setback(kind) => "too close to the {kind.name}"
     :mark(name) => "too close to {name}"
     :off_the_roof => "off the roof"
-    :another_pin => "on top of another pinned panel"
+    :another_pin => "too close to another pinned panel"
   }
 }
 
