@@ -178,6 +178,41 @@ test "no rail lies in the walkway of any roof" (seed: u32, gap: PanelGap, style:
   expect not has_rail_in_walkway(fit(roof, style).layout() else return)
 }
 
+fn with_shared_rails(roof: Roof) -> Roof {
+  Roof { ..roof, hardware: Hardware { ..roof.hardware, gap: 6, rows_share_rails: true } }
+}
+
+fn rail_heights(roof: Roof) -> List<Int> {
+  :offered(layout) = fit(roof, :upright) else panic("it was refused")
+  rails_of(layout).map(rail => rail.y)
+}
+
+test "a shared rail is on the roof, and out of the setbacks" {
+  var roof = with_shared_rails(plain_roof(gable(200, 100)))
+  roof.clearances.eave = each(0, 12)
+  expect rail_heights(roof) == [roof.clearances.eave, roof.clearances.eave + 66]
+
+  roof.pins = [upright(80, roof.clearances.eave + 2)]
+  expect fit(roof, :upright) == :refused(:pin_clashes(:setback(:eave)))
+}
+
+test "a shared rail may lie in shade, but not on any other mark" {
+  kind = each(MarkKind.all)
+  roof = with_shared_rails(plain_roof(gable(200, 100), marks: [(kind, Rect(36, 0, 164, 10))]))
+  expect rail_heights(roof) == if kind == :shade { [7, 73] } else { [10, 76] }
+}
+
+// The rails are 12 inches above the eave, which is where the pipe is.
+test "a rail doesn't run through a pipe that fits between two panels" {
+  var roof = plain_roof(gable(122, 60), marks: [(:vent, Rect(76, 10, 4, 4))])
+  roof.hardware.gap = 6
+  :offered(layout) = fit(roof, :upright) else panic("it was refused")
+  expect rails_of(layout).all(rail => rail.to <= 76 or 80 <= rail.from)
+
+  roof.pins = [upright(36, 0), upright(82, 0)]
+  expect fit(roof, :upright) == :refused(:pin_clashes(:mark("Vent 1")))
+}
+
 test "a fitted panel keeps the gap from every other, pinned or not" (
   seed: u32,
   gap: PanelGap,
