@@ -6,7 +6,7 @@ import ../rules/layout { Layout }
 import ../rules/settings { Panel }
 import ./job { Face, Job }
 
-pub proof fn panels_are_on_the_face(
+pub proof fn panels_and_their_rails_are_on_the_face(
   job: Job,
   face: Face,
   layout: Layout,
@@ -14,11 +14,11 @@ pub proof fn panels_are_on_the_face(
   spot: Spot,
 ) {
   require layout.roof == job.roof(face) and layout.panels.has(panel)
-  require is_inside(spot, job.hardware.rect(panel))
+  require is_inside(spot, job.hardware.footprint(panel))
 
   claim is_on_face(spot, face.outline.corners)
 
-  (roof, rect) = (layout.roof, job.hardware.rect(panel))
+  (roof, rect) = (layout.roof, job.hardware.footprint(panel))
   prove every edge in roof.edges { is_kept_out(edge.segment, rect) } by {
     clear_means_kept_out(rect, edge.segment, roof.clearances.from_edge(edge.kind))
   }

@@ -3,7 +3,8 @@ import ./geometry { Rect }
 import ./layout { Layout }
 import ./marks { Mark }
 import ./outline { Edge, EdgeKind }
-import ./rails { rails_of }
+import ./rail_rules { rail_heights }
+import ./rails { Rail, rails_of }
 import ./roof { Roof }
 import ./settings { Panel }
 
@@ -37,23 +38,34 @@ pub proof fn no_panel_is_in_a_margin(layout: Layout, panel: Panel, mark: Mark, x
   require layout.panels.has(panel) and layout.roof.marks.has(mark)
   require covers(layout.roof, panel, x, y)
 
-  spec town = layout.roof.clearances
-  spec margin = match mark.kind {
-    :vent => town.vent
-    :chimney => town.chimney
-    :skylight => town.skylight
+  claim every part in mark.parts { not is_within(layout.roof, mark, part, x, y) }
+}
+
+// A rail at height y runs between the square inches at y - 1 and y. Shade does it no harm.
+pub proof fn no_rail_is_in_a_margin(layout: Layout, rail: Rail, mark: Mark, x: Int) {
+  require layout.roof.marks.has(mark) and mark.kind != :shade
+  require rails_of(layout).has(rail) and rail.from <= x < rail.to
+
+  claim every part in mark.parts {
+    not (is_within(layout.roof, mark, part, x, rail.y - 1)
+      and is_within(layout.roof, mark, part, x, rail.y))
+  }
+}
+
+// Whether the square inch is on this part of a mark, or in its margin.
+spec fn is_within(roof: Roof, mark: Mark, part: Rect, x: Int, y: Int) -> Bool {
+  margin = match mark.kind {
+    :vent => roof.clearances.vent
+    :chimney => roof.clearances.chimney
+    :skylight => roof.clearances.skylight
     else => 0
   }
 
-  claim every part in mark.parts { not is_within(part, margin, x, y) }
-}
-
-spec fn is_within(part: Rect, margin: Int, x: Int, y: Int) -> Bool {
   part.left - margin <= x < part.right + margin and part.bottom - margin <= y < part.top + margin
 }
 
 // This uses `is_clear_of`, whose meaning is proved in distance_proof.stet.
-pub proof fn no_panel_is_in_a_setback(layout: Layout, panel: Panel, edge: Edge) {
+pub proof fn no_panel_or_its_rails_is_in_a_setback(layout: Layout, panel: Panel, edge: Edge) {
   require layout.panels.has(panel) and layout.roof.edges.has(edge)
 
   spec town = layout.roof.clearances
@@ -65,7 +77,17 @@ pub proof fn no_panel_is_in_a_setback(layout: Layout, panel: Panel, edge: Edge) 
     :valley => town.valley
   }
 
-  claim layout.roof.hardware.rect(panel).is_clear_of(edge.segment, setback)
+  claim layout.roof.hardware.footprint(panel).is_clear_of(edge.segment, setback)
+}
+
+// So what's proved of a footprint is true of the panel, and of its rails for the panel's width.
+pub proof fn a_footprint_holds_the_panel_and_its_rails(roof: Roof, panel: Panel, x: Int, y: Int) {
+  require covers(roof, panel, x, y)
+
+  spec area = roof.hardware.footprint(panel)
+  spec heights = rail_heights(roof.hardware, panel)
+  claim area.left <= x < area.right and area.bottom <= y < area.top
+  claim area.bottom <= heights.0 < heights.1 <= area.top
 }
 
 // Whether this square inch is under someone who's as wide and as deep as the town's walkway, at
@@ -122,7 +144,6 @@ pub proof fn no_panel_lacks_a_rail(layout: Layout, panel: Panel, x: Int, y: Int)
   }
 }
 
-// A rail at height y runs between the square inches at y - 1 and y.
 pub proof fn a_walker_never_trips_on_a_rail(layout: Layout, i: Int, x: Int, y: Int) {
   require is_trodden(layout, i, x, y - 1) and is_trodden(layout, i, x, y)
   claim every rail in rails_of(layout) { not (rail.y == y and rail.from <= x < rail.to) }
