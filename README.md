@@ -39,21 +39,23 @@ is reloaded or another tab changes the job. Help lists the keys.
 hold for every one:
 
 - No two panels overlap, or are nearer than the typed gap, even if they're pinned.
-- No panel is on a mark, or inside the margin that was typed for that kind of mark.
+- No panel is on a mark, or inside the margin that was typed for that kind of mark. Nor is any
+  rail, unless the mark is shade.
 - No edge crosses a panel, and every point of a panel is at least the typed setback from every point
-  of every edge, slanted ones included.
+  of every edge, slanted ones included. So are its rails, for the panel's width.
 - A square as wide as the required walkway can slide from an eave to a ridge, meeting both across
   its whole width, without crossing an edge or overlapping a panel, rail, vent, chimney or skylight.
 - Every pinned panel is in the layout, just where it was pinned.
 
 **The face.** A face is fitted to the edges that join its corners, each of the kind that was chosen
-for it. Every point inside a panel or the walkway is on that face, and not outside it or in a notch.
+for it. Every point inside a panel, between a panel's rails or inside the walkway is on that face,
+and not outside it or in a notch.
 
 **Counts and rails.**
 
 - The runs list just the layout's panels, and panels that follow each other are in one run.
 - Each panel has two rails along its whole width, and shares them with its neighbors in the run.
-  Every inch of rail carries a panel or bridges the gap between two, and is counted once.
+  Every inch of rail carries a panel or bridges the gap between two of a run, and is counted once.
 - The totals of panels, watts, rails and inches of rail are those of the layouts.
 - The cut list has the right number of each length, so it adds up to the rails and their inches.
 - The row that's worked out for each run, walkway leg and mark has its own position and size.
@@ -104,9 +106,9 @@ The first three are worth checking against your town's code.
 - **A walkway may cross shade, setbacks and margins,** and may run right along an edge. It runs
   square to the eave and turns at right angles. A painted walkway is kept bare, and is followed
   where that's easy.
-- **Clearances are for panels, and not rails.** A shared rail lies half a gap outside its row, so it
-  may be up to 3 inches into a setback or margin, or past the edge where there's none. A rail may
-  also cross a mark that's thin enough to fit between two panels. It's never in the walkway.
+- **Clearances are for rails too.** A shared rail lies half a gap outside its row, so the row stands
+  up to 3 inches further in. Panels never stand one gap apart on either side of a thin mark, unless
+  it's shade. The tip of a notch, or of its setback, may still reach a rail between two panels.
 - A pin is a panel's bottom left corner and the way it faces, so a new panel size grows from there.
   If a bigger panel or a wider gap crowds two pins, the later one is shown in red.
 - Lengths are whole inches, along the slope. A face can be up to 100 by 50 feet, with 24 corners.

@@ -158,14 +158,14 @@ fn has_rail_in_walkway(layout: Layout) -> Bool {
 
 // The only way up crosses the roof between two pinned rows, whose rails are just 36 inches apart.
 test "a shared rail, which lies outside its panels, doesn't narrow the walkway" {
-  walls = [(MarkKind.vent, Rect(0, 0, 240, 1)), (MarkKind.vent, Rect(36, 160, 240, 1))]
-  var roof = plain_roof(gable(276, 161), marks: walls)
+  walls = [(MarkKind.vent, Rect(0, -2, 240, 1)), (MarkKind.vent, Rect(36, 163, 240, 1))]
+  var roof = plain_roof(polygon([(0, -2), (276, -2), (276, 164), (0, 164)]), marks: walls)
   roof.hardware = Hardware { ..roof.hardware, length: 59, gap: 5, rows_share_rails: true }
 
   // The middle panel of each row is left for the fitter.
   roof.pins = [0, 1, 3, 4].flat_map(n => [upright(20 + 45 * n, 1), upright(36 + 45 * n, 101)])
   :offered(layout) = fit(roof, :upright) else panic("it was refused")
-  expect layout.walkway == [Point(240, 0), Point(240, 63), Point(0, 63), Point(0, 125)]
+  expect layout.walkway == [Point(240, -2), Point(240, 63), Point(0, 63), Point(0, 128)]
   expect layout.panels.size == 10 and not has_rail_in_walkway(layout)
 
   roof.pins = layout.panels.map(panel => upright(panel.at.x, min(panel.at.y, 100)))

@@ -15,15 +15,15 @@ pub type Refusal =
 
 // What a pinned panel would run into.
 pub fn clash_of(roof: Roof, panel: Panel, other_pins: [Panel]) -> Clash? {
-  rect = roof.hardware.rect(panel)
+  footprint = roof.hardware.footprint(panel)
   for edge in roof.edges {
-    if not rect.is_clear_of(edge.segment, roof.clearances.from_edge(edge.kind)) {
+    if not footprint.is_clear_of(edge.segment, roof.clearances.from_edge(edge.kind)) {
       return :setback(edge.kind)
     }
   }
 
   for mark in roof.marks {
-    if not roof.keeps_clear_of(mark, rect) { return :mark(mark.name()) }
+    if not roof.keeps_clear_of(mark, panel) { return :mark(mark.name()) }
   }
 
   if not roof.allows(panel) { return :off_the_roof }

@@ -11,10 +11,11 @@ pub fn Stretch.has_pin(self) -> Bool { @has_pin_before or @has_pin_after }
 
 // The free stretches of the row whose bottom is at `y`, from left to right.
 pub fn free_stretches(roof: Roof, orientation: Orientation, y: Int) -> List<Stretch> {
-  panel = roof.hardware.rect(Panel { at: Point(0, y), orientation })
+  panel = Panel { at: Point(0, y), orientation }
+  rect = roof.hardware.rect(panel)
   var free = List<Stretch>(), from = roof.bounds.left
   for (to, next_from) in blockages(roof, panel).sorted() {
-    if to - from >= panel.width() and encloses(roof.edges, slid(panel, from).center()) {
+    if to - from >= rect.width() and encloses(roof.edges, slid(rect, from).center()) {
       before = Panel { at: Point(from - roof.hardware.pitch(orientation), y), orientation }
       after = Panel { at: Point(to + roof.hardware.gap, y), orientation }
       free.push(Stretch {
@@ -35,16 +36,16 @@ pub fn free_stretches(roof: Roof, orientation: Orientation, y: Int) -> List<Stre
 }
 
 // Where each thing that's in this panel's row begins and ends.
-fn blockages(roof: Roof, panel: Rect) -> List<(Int, Int)> {
-  var found = roof.edges.filter_map(edge => edge_blockage(roof, edge, panel))
+fn blockages(roof: Roof, panel: Panel) -> List<(Int, Int)> {
+  (rect, footprint) = (roof.hardware.rect(panel), roof.hardware.footprint(panel))
+  var found = roof.edges.filter_map(edge => edge_blockage(roof, edge, footprint))
   for mark in roof.marks {
-    margin = roof.clearances.around(mark.kind)
-    for part in mark.parts { add_if_in_row(edit found, part.grown(margin), panel) }
+    for part in mark.parts {
+      add_if_in_row(edit found, roof.zone_around(mark.kind, part), rect)
+    }
   }
 
-  for pin in roof.pins {
-    add_if_in_row(edit found, roof.hardware.surround(pin), panel)
-  }
+  for pin in roof.pins { add_if_in_row(edit found, roof.hardware.surround(pin), rect) }
 
   found
 }

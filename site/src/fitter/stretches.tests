@@ -28,8 +28,10 @@ test "the stretches hold exactly the panels that the rules allow" (
   seed: u32,
   orientation: Orientation,
   height: u8,
+  rows_share_rails: Bool,
 ) {
-  roof = random_roof(seed)
+  var roof = random_roof(seed)
+  roof.hardware.rows_share_rails = rows_share_rails
   y = Int(height) % 80 - 8
   stretches = free_stretches(roof, orientation, y)
   for x in roof.bounds.left - 2..roof.bounds.right {

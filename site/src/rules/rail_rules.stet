@@ -50,10 +50,14 @@ pub spec fn is_carried(hardware: Hardware, panel: Panel, rails: [Rail]) -> Bool 
 pub spec fn share_rails(hardware: Hardware, first: Panel, second: Panel, rails: [Rail]) -> Bool {
   (lower, upper) = rail_heights(hardware, first)
   (left, right) = (first.at.x, second.at.x + hardware.across(second.orientation))
-  follows = second.orientation == first.orientation
+  not follows(hardware, first, second)
+    or (spans(rails, lower, left, right) and spans(rails, upper, left, right))
+}
+
+spec fn follows(hardware: Hardware, first: Panel, second: Panel) -> Bool {
+  second.orientation == first.orientation
     and second.at.y == first.at.y
     and second.at.x == first.at.x + hardware.across(first.orientation) + hardware.gap
-  not follows or (spans(rails, lower, left, right) and spans(rails, upper, left, right))
 }
 
 // Each comes after the one before, so no inch of rail is counted twice.
@@ -66,24 +70,19 @@ pub spec fn are_apart(rails: [Rail]) -> Bool {
   }
 }
 
-// Whether the inch of rail from x to x + 1 is under a panel, or in the gap between two.
+// Whether the inch of rail from x to x + 1 is under a panel, or in the gap between two of a run.
 pub spec fn is_needed(hardware: Hardware, panels: [Panel], x: Int, y: Int) -> Bool {
-  (any panel in panels { reaches(hardware, panel, x, y, 0, hardware.gap) })
-    and (any panel in panels { reaches(hardware, panel, x, y, hardware.gap, 0) })
+  any first in panels {
+    any second in panels { is_on_rail_of(hardware, first, second, x, y) }
+  }
 }
 
-// Whether it's on one of this panel's rails, if they're drawn out so far to the left and right.
-pub spec fn reaches(
-  hardware: Hardware,
-  panel: Panel,
-  x: Int,
-  y: Int,
-  left: Int,
-  right: Int,
-) -> Bool {
-  (lower, upper) = rail_heights(hardware, panel)
-  (y == lower or y == upper)
-    and panel.at.x - left <= x < panel.at.x + hardware.across(panel.orientation) + right
+// The two may be the same panel.
+pub spec fn is_on_rail_of(hardware: Hardware, first: Panel, second: Panel, x: Int, y: Int) -> Bool {
+  (lower, upper) = rail_heights(hardware, first)
+  (second == first or follows(hardware, first, second))
+    and (y == lower or y == upper)
+    and first.at.x <= x < second.at.x + hardware.across(second.orientation)
 }
 
 pub spec fn is_all_needed(hardware: Hardware, panels: [Panel], rail: Rail) -> Bool {

@@ -1,14 +1,14 @@
-import ./helpers { gable, plain_roof, sideways, upright }
+import ./helpers { plain_roof, polygon, sideways, upright }
 
 // A run of three with a run of two right above it, and a sideways panel by itself.
 fn example(rows_share_rails: Bool = false) -> Layout {
-  var roof = plain_roof(gable(400, 130))
+  var roof = plain_roof(polygon([(0, -1), (400, -1), (400, 130), (0, 130)]))
   roof.hardware = Hardware { ..roof.hardware, gap: 2, watts: 400, rows_share_rails }
   panels = [
     upright(124, 62), upright(40, 0), sideways(166, 0), upright(124, 0), upright(82, 0),
     upright(166, 62),
   ]
-  Layout.checked(roof, panels, [Point(0, 0), Point(0, 94)]) else panic("the example breaks a rule")
+  Layout.checked(roof, panels, [Point(0, -1), Point(0, 94)]) else panic("the example breaks a rule")
 }
 
 test "a run is panels that face one way and follow each other" {

@@ -1,6 +1,6 @@
 // One face together with the rules that apply to it, and where on it a panel or a person may be.
 import ./geometry { Point, Rect }
-import ./marks { Mark }
+import ./marks { Mark, MarkKind }
 import ./outline { Edge, EdgeKind, Outline, encloses }
 import ./settings { Clearances, Hardware, Panel }
 
@@ -30,17 +30,22 @@ pub fn Roof.keeps_setbacks(self, rect: Rect) -> Bool {
     and encloses(@edges, rect.center())
 }
 
-pub fn Roof.keeps_clear_of(self, mark: Mark, rect: Rect) -> Bool {
-  mark.parts.all(part => not rect.overlaps(part.grown(@clearances.around(mark.kind))))
+// Where no panel may be, for the sake of one part of a mark. Only shade may have a rail in it.
+pub fn Roof.zone_around(self, kind: MarkKind, part: Rect) -> Rect {
+  if kind == :shade { part } else { @hardware.berth(part.grown(@clearances.around(kind))) }
+}
+
+pub fn Roof.keeps_clear_of(self, mark: Mark, panel: Panel) -> Bool {
+  rect = @hardware.rect(panel)
+  mark.parts.all(part => not rect.overlaps(@zone_around(mark.kind, part)))
 }
 
 // Whether a panel could go here, if it were the only one.
 pub fn Roof.allows(self, panel: Panel) -> Bool {
-  rect = @hardware.rect(panel)
-  @keeps_setbacks(rect) and @marks.all(mark => @keeps_clear_of(mark, rect))
+  @keeps_setbacks(@hardware.footprint(panel)) and @marks.all(mark => @keeps_clear_of(mark, panel))
 }
 
-// Clearances are for panels. A person may walk right up to an edge or a chimney.
+// Clearances are for panels and rails. A person may walk right up to an edge or a chimney.
 pub fn Roof.is_walkable(self, rect: Rect) -> Bool {
   claim if result {
     every edge in @edges { rect.is_clear_of(edge.segment, 0) }

@@ -85,14 +85,21 @@ fn Hardware.rail_reach(self) -> (PanelGap, PanelGap) {
   if @rows_share_rails { (@gap / 2, @gap - @gap / 2) } else { (0, 0) }
 }
 
-// A panel together with its rails, which is what a walkway has to keep off.
+// A panel together with its rails, which is what has to keep off the edges and the walkway.
 pub fn Hardware.footprint(self, panel: Panel) -> Rect {
   (rect, (below, above)) = (@rect(panel), @rail_reach())
   Rect { ..rect, bottom: rect.bottom - below, top: rect.top + above }
 }
 
-// What a panel has to keep off, for its footprint to keep off this leg of a walkway.
-pub fn Hardware.berth(self, leg: Rect) -> Rect {
+// What panels have to keep off, for their rails to keep off this area too. Rails bridge the gap
+// between two panels, so an area that would fit in that gap is widened until it doesn't.
+pub fn Hardware.berth(self, area: Rect) -> Rect {
   (below, above) = @rail_reach()
-  Rect { ..leg, bottom: leg.bottom - above, top: leg.top + below }
+  beside = max(@gap + 2 - area.width(), 0) / 2
+  Rect {
+    left: area.left - beside,
+    bottom: area.bottom - above,
+    right: area.right + beside,
+    top: area.top + below,
+  }
 }
