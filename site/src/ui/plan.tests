@@ -144,3 +144,12 @@ test "pins that are closer than a new gap stay put, and get no layout" {
   expect refusal(tab) == "A pinned panel is too close to another pinned panel."
   expect drawn(tab, ".waiting") == [Rect(100, 0, 40, 60), Rect(140, 0, 40, 60)]
 }
+
+test "a vent's width that was just typed is kept when a finger picks another vent" {
+  tab = open_job(shed(marks: [(:vent, Rect(100, 50, 10, 10)), (:vent, Rect(180, 50, 10, 10))]))
+  use_tool(tab, "Move", [(105, 55)])
+  tab.type("Width", "30")
+  tab.finger_down(css("#plan"), 185.0, -55.0)
+  tab.finger_up()
+  expect saved_job(tab).faces[0].marks.map(mark => mark.bounds().width()) == [30, 10]
+}
