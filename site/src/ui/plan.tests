@@ -1,5 +1,6 @@
 import json
 import test_tabs { css }
+import ../job/job { Job }
 import ../job/sheds { shed }
 import ../rules/geometry { Rect }
 import ../rules/helpers { upright }
@@ -152,4 +153,42 @@ test "a vent's width that was just typed is kept when a finger picks another ven
   tab.finger_down(css("#plan"), 185.0, -55.0)
   tab.finger_up()
   expect saved_job(tab).faces[0].marks.map(mark => mark.bounds().width()) == [30, 10]
+}
+
+// Selects what's at `spot`, types in one of its fields, and then presses or drags on the plan.
+fn job_after_typing(spot: (Int, Int), field: Str, tool: Str, drags: Bool, by_finger: Bool) -> Job {
+  var job = shed(marks: [(:vent, Rect(100, 80, 10, 10))])
+  job.faces[0].pins = [upright(40, 0), upright(160, 0)]
+  tab = open_job(job)
+  use_tool(tab, "Move", [spot])
+  tab.click(tool)
+  tab.type(field, if field == "From eaves in" { "1" } else { "9" })
+  if by_finger {
+    tab.finger_down(css("#plan"), 180.0, -30.0)
+    if drags { tab.finger_move(css("#plan"), 180.0, -60.0) }
+    tab.finger_up()
+  } else {
+    hold(tab, if drags { [(180, 30), (180, 60)] } else { [(180, 30)] })
+    tab.pointer_up()
+  }
+
+  after = saved_job(tab)
+  expect after != job
+  tab.close()
+  after
+}
+
+test "whatever was being typed, a finger on the plan does just what the mouse does" {
+  set_time_limit(120s)
+  (spot, field) = each(
+    ((-9, 60), "Up the slope"),
+    ((-9, 60), "Name"),
+    ((-9, 60), "From eaves in"),
+    ((105, 85), "Width"),
+    ((240, 120), "From the bottom"),
+    ((60, 30), "From the left"),
+  )
+  (tool, drags) = each(("Move", false), ("Move", true), ("Vent", false))
+  expect job_after_typing(spot, field, tool, drags, by_finger: true)
+    == job_after_typing(spot, field, tool, drags, by_finger: false)
 }
