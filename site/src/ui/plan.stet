@@ -1,4 +1,5 @@
 // The picture of the face that's being worked on, and the pointer's part in editing it.
+import browser
 import ../drawing/dimensions { EdgeLabel }
 import ../drawing/frame { Frame, view_box }
 import ../drawing/roof_art { Deck, LayoutArt }
@@ -26,6 +27,10 @@ pub view Plan() {
   fn press(event: PointerEvent) {
     if event.button != 0 or (editor.gesture is not none and event.id != @pointer_id) { return }
     @pointer_id = event.id
+
+    // A finger doesn't take the focus, and a field only hands over its entry when it loses that.
+    if document.active_element is some(focused) { focused.blur() }
+    await next_draw()
     editor.press_at(@frame.point_of(event), @frame.slack_of(event))
   }
 
@@ -43,7 +48,7 @@ pub view Plan() {
     role="application"
     aria-label="Roof plan"
     tabindex="0"
-    on.pointerdown={press(event)}
+    on.pointerdown={await press(event)}
     on.pointermove={follow(event)}
     on.pointerup={if event.id == @pointer_id { editor.release() }}
     on.pointercancel={if event.id == @pointer_id { editor.cancel() }}

@@ -1,5 +1,5 @@
 import json
-import test_tabs { css }
+import test_tabs { BrowserTab, css }
 import ../job/job { Job }
 import ../job/sheds { shed }
 import ../rules/geometry { Rect }
@@ -62,6 +62,15 @@ test "a panel that's dropped off the roof goes back, with a reason" {
   tab = open_job(shed())
   use_tool(tab, "Move", [(138, 30), (138, 125)])
   expect tab.is_visible("That panel would be too close to the ridge.") and tab.is_disabled("Undo")
+}
+
+test "the arrows move what was last clicked, since the plan keeps the focus" {
+  tab = open_job(shed(marks: [(:vent, Rect(100, 50, 10, 10))]))
+  use_tool(tab, "Move", [(138, 30)])
+  hold(tab, [(105, 55)])
+  tab.pointer_up()
+  tab.press("left")
+  expect outline_of(tab, "vent") == "M99 -50H109V-60H99Z"
 }
 
 test "dragging an edge changes its label and the count" {
@@ -155,40 +164,48 @@ test "a vent's width that was just typed is kept when a finger picks another ven
   expect saved_job(tab).faces[0].marks.map(mark => mark.bounds().width()) == [30, 10]
 }
 
-// Selects what's at `spot`, types in one of its fields, and then presses or drags on the plan.
-fn job_after_typing(spot: (Int, Int), field: Str, tool: Str, drags: Bool, by_finger: Bool) -> Job {
+// The field belongs to what's at `spot`.
+data Typing { spot: (Int, Int), field: Text, text: Text }
+
+const typings: List<Typing> = [
+  Typing { spot: (-9, 60), field: "Up the slope", text: "9" },
+  Typing { spot: (-9, 60), field: "Name", text: "Porch" },
+  Typing { spot: (-9, 60), field: "From eaves in", text: "1" },
+  Typing { spot: (105, 85), field: "Width", text: "9" },
+  Typing { spot: (240, 120), field: "From the bottom", text: "9" },
+  Typing { spot: (60, 30), field: "From the left", text: "9" },
+]
+
+// Starts from the same job each time, types, and then presses on the plan without leaving the
+// field.
+fn job_after(tab: BrowserTab, typing: Typing, tool: Str, press: fn()) -> Job {
   var job = shed(marks: [(:vent, Rect(100, 80, 10, 10))])
   job.faces[0].pins = [upright(40, 0), upright(160, 0)]
-  tab = open_job(job)
-  use_tool(tab, "Move", [spot])
+  tab.store(:local, "job", json.encode(job))
+  use_tool(tab, "Move", [typing.spot])
   tab.click(tool)
-  tab.type(field, if field == "From eaves in" { "1" } else { "9" })
-  if by_finger {
-    tab.finger_down(css("#plan"), 180.0, -30.0)
-    if drags { tab.finger_move(css("#plan"), 180.0, -60.0) }
-    tab.finger_up()
-  } else {
-    hold(tab, if drags { [(180, 30), (180, 60)] } else { [(180, 30)] })
-    tab.pointer_up()
-  }
-
-  after = saved_job(tab)
-  expect after != job
-  tab.close()
-  after
+  tab.type(typing.field, typing.text)
+  press()
+  expect saved_job(tab) != job
+  saved_job(tab)
 }
 
 test "whatever was being typed, a finger on the plan does just what the mouse does" {
   set_time_limit(120s)
-  (spot, field) = each(
-    ((-9, 60), "Up the slope"),
-    ((-9, 60), "Name"),
-    ((-9, 60), "From eaves in"),
-    ((105, 85), "Width"),
-    ((240, 120), "From the bottom"),
-    ((60, 30), "From the left"),
-  )
   (tool, drags) = each(("Move", false), ("Move", true), ("Vent", false))
-  expect job_after_typing(spot, field, tool, drags, by_finger: true)
-    == job_after_typing(spot, field, tool, drags, by_finger: false)
+  tab = open_job(shed())
+  for typing in typings {
+    by_finger = job_after(tab, typing, tool, () => {
+      tab.finger_down(css("#plan"), 180.0, -30.0)
+      if drags { tab.finger_move(css("#plan"), 180.0, -60.0) }
+      tab.finger_up()
+    })
+
+    by_mouse = job_after(tab, typing, tool, () => {
+      hold(tab, if drags { [(180, 30), (180, 60)] } else { [(180, 30)] })
+      tab.pointer_up()
+    })
+
+    expect by_finger == by_mouse
+  }
 }
