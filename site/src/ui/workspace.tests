@@ -1,6 +1,8 @@
-import test_tabs { open_tab }
+import json
+import test_tabs { css, open_tab }
 import ../job/sheds { shed }
-import ./pages { enter, open_job, panel_count }
+import ../rules/geometry { Rect }
+import ./pages { enter, open_job, panel_count, saved_job }
 
 with test_tabs
 
@@ -22,4 +24,32 @@ test "two tabs keep each other's changes, and neither can undo them away" {
   second.press("enter")
   expect panel_count(first) == 4 and panel_count(second) == 4
   expect first.is_disabled("Undo")
+}
+
+// A tab isn't told of changes while the browser has frozen it, or is keeping it for Back.
+test "a tab that missed another's change doesn't write over it" {
+  tab = open_job(shed())
+  enter(tab, "From eaves in", "12")
+  newer = shed(marks: [(:vent, Rect(100, 50, 10, 10))])
+  tab.store(:local, "job", json.encode(newer), is_heard: false)
+  match each("setting", "edit", "undo") {
+    "setting" => enter(tab, "From ridges in", "12")
+    "edit" => enter(tab, "Width", "30")
+    else => tab.click("Undo")
+  }
+
+  expect saved_job(tab) == newer and tab.count(css(".mark-vent")) == 1 and tab.is_disabled("Undo")
+  expect tab.is_visible("Another tab had changed the job, so that wasn't done. Try it again.")
+}
+
+test "work goes on while the browser can't store it, and is saved once it can" {
+  tab = open_job(shed())
+  tab.set_storage_full(true)
+  enter(tab, "From eaves in", "1")
+  enter(tab, "From ridges in", "2")
+  expect tab.is_visible("Your changes couldn't be saved on this device.")
+  tab.set_storage_full(false)
+  enter(tab, "From rakes in", "3")
+  town = saved_job(tab).clearances
+  expect (town.eave, town.ridge, town.rake) == (1, 2, 3)
 }
