@@ -1,7 +1,7 @@
 import test_tabs { css, open_tab }
 import ./job/job { Face, Job }
 import ./rules/helpers { gable }
-import ./ui/pages { open_job, panel_count }
+import ./ui/pages { enter, open_job, panel_count, saved_job }
 
 with test_tabs
 
@@ -18,6 +18,8 @@ test "a saved job that can't be read is reported, and isn't written over" {
   tab.reload()
   expect tab.is_visible("Your saved job couldn't be read, so this is the sample house.")
   expect tab.stored(:local, "job") == "damaged"
+  enter(tab, "From eaves in", "13")
+  expect saved_job(tab).clearances.eave == 13 and tab.stored(:local, "job.unread") == "damaged"
 }
 
 test "the largest face is fitted" {

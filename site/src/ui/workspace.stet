@@ -1,6 +1,7 @@
 // The job that's open, as it's saved in the browser, and its history.
 import storage
 import extra/undo
+import widgets/toasts
 import ../job/job { Face, Job }
 import ../job/starters { sample_job }
 
@@ -57,8 +58,27 @@ fn amend(was: Job, now: Job) { save(was, now) }
 // Makes one step of the history, unless it changes nothing.
 fn save(was: Job, now: Job) {
   if now == was { return }
-  @history.record(Step { job: was, face_index: @face_index })
-  @store.set(now)
+  step = Step { job: was, face_index: @face_index }
+  if write(was, now) { @history.record(step) }
+}
+
+// A tab can miss another's change, as when it's frozen. It then takes that in, and drops its own.
+fn write(was: Job, now: Job) -> Bool {
+  is_written = @store.change(saved => {
+    if saved != was { return false }
+    saved = now
+    true
+  })
+
+  if not is_written {
+    @history.clear()
+    toasts.show(
+      "Another tab had changed the job, so that wasn't done. Try it again.",
+      kind: :warning,
+    )
+  }
+
+  is_written
 }
 
 pub fn step_back() {
@@ -72,6 +92,5 @@ pub fn step_forward() {
 }
 
 fn restore(step: Step) {
-  @store.set(step.job)
-  @chosen_index = step.face_index
+  if write(@job, step.job) { @chosen_index = step.face_index }
 }
