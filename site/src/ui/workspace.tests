@@ -1,5 +1,6 @@
 import json
 import test_tabs { css, open_tab }
+import ../job/job { Face, Job }
 import ../job/sheds { shed }
 import ../rules/geometry { Rect }
 import ./pages { enter, open_job, panel_count, saved_job }
@@ -52,4 +53,17 @@ test "work goes on while the browser can't store it, and is saved once it can" {
   enter(tab, "From rakes in", "3")
   town = saved_job(tab).clearances
   expect (town.eave, town.ridge, town.rake) == (1, 2, 3)
+}
+
+fn three_sheds() -> Job {
+  Job { ..shed(), faces: ["A", "B", "C"].map(name => Face { ..shed().faces[0], name }) }
+}
+
+test "Redo shows the face that it changes" {
+  tab = open_job(three_sheds())
+  enter(tab, "Width", "30")
+  tab.click("B")
+  enter(tab, "Width", "25")
+  for button in ["Undo", "Undo", "Redo"] { tab.click(button) }
+  expect tab.value("Name") == "A" and tab.value("Width") == `30'-0"`
 }
