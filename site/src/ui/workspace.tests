@@ -1,4 +1,5 @@
 import json
+import random
 import test_tabs { css, open_tab }
 import ../job/job { Face, Job }
 import ../job/sheds { shed }
@@ -66,4 +67,32 @@ test "Redo shows the face that it changes" {
   enter(tab, "Width", "25")
   for button in ["Undo", "Undo", "Redo"] { tab.click(button) }
   expect tab.value("Name") == "A" and tab.value("Width") == `30'-0"`
+}
+
+type Move = widen(Int) | look_at(Int) | undo | redo
+
+fn drawn_moves(seed: u32) -> List<Move> {
+  var dice = random.new(seed)
+  List.filled_by(
+    24,
+    step => [Move.widen(21 + step), :look_at(dice.below(3)), :undo, :redo][dice.below(4)],
+  )
+}
+
+test "no face ever changes out of sight" (seed: u32) {
+  set_time_limit(120s)
+  tab = open_job(three_sheds())
+  for move in drawn_moves(seed) {
+    before = saved_job(tab)
+    match move {
+      :widen(feet) => enter(tab, "Width", "{feet}")
+      :look_at(index) => tab.click(before.faces[index].name)
+      :undo => if tab.is_enabled("Undo") { tab.click("Undo") }
+      :redo => if tab.is_enabled("Redo") { tab.click("Redo") }
+    }
+
+    for index, face in saved_job(tab).faces {
+      expect face == before.faces[index] or tab.value("Name") == face.name
+    }
+  }
 }
