@@ -5,10 +5,7 @@ import widgets/toasts
 import ../job/job { Face, Job }
 import ../job/starters { sample_job }
 
-// Undo goes back to the face where the change was made, so that it can be seen.
-type Step { job: Job, face_index: Size }
-
-var history = undo.History<Step>.new(max_steps: 200)
+var history = undo.History<Job>.new(max_steps: 200)
 var chosen_index: Size = 0
 
 // Undoing past another tab's change would erase that change.
@@ -58,8 +55,7 @@ fn amend(was: Job, now: Job) { save(was, now) }
 // Makes one step of the history, unless it changes nothing.
 fn save(was: Job, now: Job) {
   if now == was { return }
-  step = Step { job: was, face_index: @face_index }
-  if write(was, now) { @history.record(step) }
+  if write(was, now) { @history.record(was) }
 }
 
 // A tab can miss another's change, as when it's frozen. It then takes that in, and drops its own.
@@ -82,15 +78,19 @@ fn write(was: Job, now: Job) -> Bool {
 }
 
 pub fn step_back() {
-  var step = Step { job: @job, face_index: @face_index }
-  if @history.undo(edit step) { restore(step) }
+  var earlier = copy @job
+  if @history.undo(edit earlier) { restore(@job, earlier) }
 }
 
 pub fn step_forward() {
-  var step = Step { job: @job, face_index: @face_index }
-  if @history.redo(edit step) { restore(step) }
+  var later = copy @job
+  if @history.redo(edit later) { restore(@job, later) }
 }
 
-fn restore(step: Step) {
-  if write(@job, step.job) { @chosen_index = step.face_index }
+// Goes to the first face that this changes, so that the change can be seen.
+fn restore(was: Job, now: Job) {
+  if not write(was, now) { return }
+  for index, face in now.faces {
+    if was.faces.get(index) != some(face) { return show_face(index) }
+  }
 }

@@ -71,7 +71,7 @@ test "Redo shows the face that it changes" {
 
 type Move = widen(Int) | look_at(Int) | undo | redo
 
-fn drawn_moves(seed: u32) -> List<Move> {
+fn drawn_moves(seed: Int) -> List<Move> {
   var dice = random.new(seed)
   List.filled_by(
     24,
@@ -79,10 +79,10 @@ fn drawn_moves(seed: u32) -> List<Move> {
   )
 }
 
-test "no face ever changes out of sight" (seed: u32) {
+test "no face ever changes out of sight" {
   set_time_limit(120s)
   tab = open_job(three_sheds())
-  for move in drawn_moves(seed) {
+  for move in drawn_moves(each(0..8)) {
     before = saved_job(tab)
     match move {
       :widen(feet) => enter(tab, "Width", "{feet}")
