@@ -1,5 +1,6 @@
 import test_tabs { css }
 import ../job/sheds { shed }
+import ../rules/geometry { Rect }
 import ../rules/helpers { sideways, upright }
 import ./pages { enter, hold, open_job, outline_of, panel_count, point_at, saved_job, use_tool }
 
@@ -50,4 +51,13 @@ test "nudging, turning and deleting change the selected pin, and no other on any
     == [job.faces[0].pins, [upright(40, 0), upright(142, 0)]]
   tab.press_in(css("#plan"), "delete")
   expect saved_job(tab).faces.map(face => face.pins) == [job.faces[0].pins, [upright(40, 0)]]
+}
+
+test "a panel is added with no pointer, though a chimney is in the middle of the face" {
+  tab = open_job(shed(marks: [(:chimney, Rect(100, 40, 40, 40))]))
+  enter(tab, "Fewest on a rail", "12")
+  tab.press_in(css("#plan"), "p")
+  for _ in 0..5 { tab.press("shift+right") }
+  tab.press("enter")
+  expect saved_job(tab).faces[0].pins == [upright(160, 30)]
 }
