@@ -1,3 +1,4 @@
+import json
 import test_tabs { css }
 import ../job/sheds { shed }
 import ../rules/geometry { Rect }
@@ -60,4 +61,27 @@ test "a panel is added with no pointer, though a chimney is in the middle of the
   for _ in 0..5 { tab.press("shift+right") }
   tab.press("enter")
   expect saved_job(tab).faces[0].pins == [upright(160, 30)]
+}
+
+test "each tool does from the keyboard just what a click does, anywhere on the face" {
+  set_time_limit(120s)
+  job = shed(marks: [(:shade, Rect(0, 0, 60, 48)), (:vent, Rect(204, 96, 12, 12))])
+  button = each(ToolButton.all.filter(it => it.tool != :select))
+  tab = open_job(job)
+
+  // Both paths start in the middle, at (120, 60). The second runs into the ridge on its way.
+  (x, y, path) = each(
+    (45, 21, [("shift+left", 6), ("left", 1), ("shift+down", 3), ("down", 1)]),
+    (207, 105, [("shift+right", 7), ("right", 1), ("shift+up", 7), ("down", 5)]),
+  )
+  tab.press_in(css("#plan"), button.keys)
+  for (key, times) in path {
+    for _ in 0..times { tab.press(key) }
+  }
+
+  tab.press("enter")
+  by_keys = saved_job(tab)
+  tab.store(:local, "job", json.encode(job))
+  use_tool(tab, button.label, [(x, y)])
+  expect saved_job(tab) == by_keys
 }
