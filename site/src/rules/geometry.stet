@@ -66,10 +66,12 @@ pub fn Rect.shared_area(self, other: Rect) -> Int {
   max(across, 0) * max(up, 0)
 }
 
-// The shortest step from a point to this rectangle.
-fn Rect.step_from(self, point: Point) -> Point {
-  Point(max(@left, min(point.x, @right)), max(@bottom, min(point.y, @top))).minus(point)
+pub fn Rect.nearest_to(self, point: Point) -> Point {
+  Point(max(@left, min(point.x, @right)), max(@bottom, min(point.y, @top)))
 }
+
+// The shortest step from a point to this rectangle.
+fn Rect.step_from(self, point: Point) -> Point { @nearest_to(point).minus(point) }
 
 // Whether the whole rectangle is at least `distance` further in this direction than the point is.
 pub fn Rect.is_beyond(self, point: Point, direction: Point, distance: Int) -> Bool {

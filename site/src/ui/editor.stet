@@ -14,6 +14,7 @@ pub var tool = Tool.select
 // What was last selected, and on which face.
 var picked: (Size, Target)? = none
 var begun: Gesture? = none
+var aimed: Point? = none
 
 // A gesture is dropped if the face changes under it, as by Undo or from another tab.
 pub live gesture: Gesture? = if @begun is some(it) and is_current(it.press) { it } else { none }
@@ -35,6 +36,9 @@ pub live selected: Target? = if @gesture is some(it) {
   none
 }
 
+// Where the keyboard uses a tool. It starts in the middle of the face.
+pub live aim = workspace.roof.bounds.nearest_to(@aimed else workspace.roof.bounds.center())
+
 fn is_current(press: Press) -> Bool {
   press.face == workspace.face and press.roof == workspace.roof
 }
@@ -52,6 +56,8 @@ pub fn take_tool(chosen: Tool) {
   @begun = none
   @tool = chosen
 }
+
+pub fn move_aim(offset: Point) { @aimed = @aim.plus(offset) }
 
 pub fn press_at(at: Point, slack: Size) {
   @begun = none

@@ -45,8 +45,8 @@ view Keys() {
     <h2>"Keys"</h2>
     <shortcuts.Sheet commands={keys.commands}/>
     <p class="muted">
-      "On the plan, Enter selects the next thing, or uses the tool in the middle of the face. The "
-      "arrows nudge what's selected, by a foot with Shift."
+      "On the plan, Enter selects the next thing, or uses the tool at the cross. The arrows nudge "
+      "what's selected, or else the cross, by a foot with Shift."
     </p>
   </section>
 }

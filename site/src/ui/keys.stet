@@ -1,6 +1,6 @@
 // The keyboard's shortcuts.
 import widgets/shortcuts { Command, Listener }
-import ../editing/gesture { Tool }
+import ../editing/gesture { Tool, grid }
 import ../job/shade { cell }
 import ../rules/geometry { Point }
 import ./editor { apply }
@@ -56,7 +56,7 @@ pub fn press_on_plan(event: KeyEvent) {
     "ArrowDown" => nudge(0, -1, event.shift)
     "Enter" if editor.tool == :select => editor.select_next(if event.shift { -1 } else { 1 })
     "Enter" => {
-      editor.press_at(editor.roof.bounds.center(), 2)
+      editor.press_at(editor.aim, 2)
       editor.release()
     }
     else => return
@@ -65,8 +65,12 @@ pub fn press_on_plan(event: KeyEvent) {
   event.prevent_default()
 }
 
+// Moves what's selected, or else where the tool is aimed.
 fn nudge(across: Int, up: Int, is_far: Bool) {
+  is_aiming = editor.selected is none and editor.tool != :select
   is_shade = editor.selected is some(:mark(name)) and editor.face.mark(name)?.kind == :shade
-  step = if is_far { 12 } else if is_shade { cell } else { 1 }
-  apply(draft => draft.move_selected(editor.roof, Point(across * step, up * step)))
+  step = if is_far { 12 } else if is_aiming { grid } else if is_shade { cell } else { 1 }
+  offset = Point(across * step, up * step)
+  if is_aiming { return editor.move_aim(offset) }
+  apply(draft => draft.move_selected(editor.roof, offset))
 }

@@ -61,3 +61,13 @@ pub view Footprint(point: Point) {
     :select | :pin => {}
   }
 }
+
+// Where Enter would use the tool.
+pub view Aim(unit: F64) {
+  <Footprint point={editor.aim}/>
+  <path
+    class="highlight"
+    transform="translate({editor.aim.x} {-editor.aim.y}) scale({unit})"
+    d="M-14 0H14M0 -14V14"
+  />
+}

@@ -5,6 +5,7 @@
   /* Panels come and go during a drag, so the pointer must never be on one of them. */
   > :global(*) { pointer-events: none }
 }
+#plan:not(:focus-visible) .aim { display: none }
 .painting { cursor: crosshair }
 .can-grab { cursor: grab }
 

@@ -8,7 +8,7 @@ import ../rules/geometry { Point }
 import ./costs { CostTags }
 import ./editor
 import ./keys
-import ./overlays { Corners, Footprint, Highlight, Pins }
+import ./overlays { Aim, Corners, Footprint, Highlight, Pins }
 import ./workspace
 
 pub view Plan() {
@@ -66,5 +66,6 @@ pub view Plan() {
     if editor.selected is some(target) { <Highlight target={target} unit={@frame.unit}/> }
     if editor.gesture is none and @hover is some((point, _)) { <Footprint point={point}/> }
     <CostTags unit={@frame.unit}/>
+    if editor.tool != :select { <g class="aim"><Aim unit={@frame.unit}/></g> }
   </svg>
 }
