@@ -196,6 +196,11 @@ test "a shared rail is on the roof, and out of the setbacks" {
   expect fit(roof, :upright) == :refused(:pin_clashes(:setback(:eave)))
 }
 
+// A winding walkway looks as good on this roof, until the rails beside it are allowed for.
+test "walkways are compared by the panels that fit beside them, shared rails and all" {
+  expect fit(with_shared_rails(random_roof(1206)), :upright).panel_count() == 4
+}
+
 test "a shared rail may lie in shade, but not on any other mark" {
   kind = each(MarkKind.all)
   roof = with_shared_rails(plain_roof(gable(200, 100), marks: [(kind, Rect(36, 0, 164, 10))]))

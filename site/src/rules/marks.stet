@@ -36,6 +36,8 @@ pub fn Mark.name(self) -> Text { "{@kind.label} {@number}" }
 pub fn Mark.bounds(self) -> Rect {
   claim every part in @parts { result.joined(part) == result }
   claim if @parts.size == 1 { result == @parts[0] }
+  claim @parts.any(it => it.left == result.left) and @parts.any(it => it.right == result.right)
+  claim @parts.any(it => it.bottom == result.bottom) and @parts.any(it => it.top == result.top)
 
   var bounds = @parts[0]
   for part in @parts { bounds = bounds.joined(part) }
