@@ -35,6 +35,10 @@ claim never uses workspace.save except [
   workspace.open,
 ]
 
+// Nothing else reaches the saved job, apart from Undo and Redo.
+claim never uses workspace.write except [workspace.save, workspace.restore]
+claim never uses Storage.set except [workspace.write]
+
 view Page() {
   var shows_sheets = false
 
