@@ -24,7 +24,8 @@ been tried only in Chromium.
 5. **Print the permit sheets,** which have dimensions, runs, and panel and rail counts.
 
 The job is kept in the browser, and can be saved to a file. Undo goes back 200 steps, until the page
-is reloaded or another tab changes the job. Help lists the keys.
+is reloaded or another tab changes the job. An entry is kept once you press Enter or leave its
+field. Help lists the keys, with which every tool can be aimed and used.
 
 ## The rules
 
@@ -71,7 +72,10 @@ and not outside it or in a notch.
 ### Where the proofs stop
 
 - The fitter's search isn't proved. Its answer is checked on every call, and that check is proved to
-  accept exactly the layouts that keep the rules. A bad answer would be a panic, and not a drawing.
+  accept only layouts that keep the rules. A bad answer would be a panic, and not a drawing. That it
+  accepts the good ones is only tested.
+- The few inches of rail between two panels aren't held to the setbacks, so the tip of a notch, or
+  of its setback, may reach them.
 - No proof says what a view draws, or that it's given the right face's layout.
 - The proofs are about calls that return, so they don't rule out a panic. Those about handlers rest
   on Stet's model of a page, which is experimental, and start from the edit that a handler makes.
@@ -94,23 +98,29 @@ and not outside it or in a notch.
   roofs with no pins.
 - Costs, the reason that's given for a refusal, and rounding to kilowatts and feet of rail.
 
-The best layout of all isn't promised. Every straight walkway is tried, but only a few winding ones,
-and a winding way that only just fits beside a slanted edge may be missed.
+The best layout of all isn't promised. Every straight walkway is tried, but only a few winding ones.
+So pinning a panel where it stands may lose another, and a cost may be a panel or so out. A winding
+way that only just fits beside a slanted edge may be missed, and the face then gets no layout.
 
 ## Where the brief was silent
 
-The first three are worth checking against your town's code.
+The first four are worth checking against your town's code.
 
+- **A walkway may join any eave to any ridge,** and the shortest usually wins. A level edge counts
+  as one until you say otherwise. So a walkway may start at the top of a dormer's notch, or end at a
+  low step in the top edge. If nobody could get on or off there, give that edge another kind.
 - **Every face needs its own walkway,** to a level ridge at least that wide. So a triangular hip end
-  gets no layout.
+  gets no layout. Nor does a face that's shorter up the slope than the walkway is wide.
 - **A walkway may cross shade, setbacks and margins,** and may run right along an edge. It runs
   square to the eave and turns at right angles. A painted walkway is kept bare, and is followed
   where that's easy.
 - **Clearances are for rails too.** A shared rail lies half a gap outside its row, so the row stands
   up to 3 inches further in. Panels never stand one gap apart on either side of a thin mark, unless
-  it's shade. The tip of a notch, or of its setback, may still reach a rail between two panels.
+  it's shade.
 - A pin is a panel's bottom left corner and the way it faces, so a new panel size grows from there.
   If a bigger panel or a wider gap crowds two pins, the later one is shown in red.
+- The browser keeps one job, which every tab shares. New and Open replace it without asking, so
+  once Undo has gone, the old job is only in a file that you saved.
 - Lengths are whole inches, along the slope. A face can be up to 100 by 50 feet, with 24 corners.
 - A mark's margin has square corners.
 - A mark's cost is the panels gained by refitting without that one mark, so costs don't add up.
