@@ -1,0 +1,78 @@
+// Reads back the count, the walkway and the reason for a refusal, with the starting settings.
+import test_tabs { BrowserTab, css }
+import ../job/job { Face, Job }
+import ../job/starters { Shape }
+import ../rules/geometry { Rect }
+import ../rules/helpers { polygon, upright }
+import ../rules/outline { Outline }
+import ./pages { drawn, open_job, panel_count, refusal, use_tool }
+
+with test_tabs
+
+fn house(outline: Outline, skylights: [Rect] = []) -> Job {
+  var face = Face { name: "South", outline }
+  for skylight in skylights { face.add_mark(:skylight, [skylight]) }
+  Job { faces: [face] }
+}
+
+fn notched() -> Outline {
+  polygon([(0, 0), (144, 0), (144, 150), (240, 150), (240, 0), (384, 0), (384, 200), (0, 200)])
+}
+
+// From the eave up. Each is drawn as in "M0 -45H30V-120H0Z".
+fn legs(tab: BrowserTab) -> List<Rect> {
+  path = tab.attribute(css("#plan .walkway"), "d") else panic("no walkway is drawn")
+  spaced = path.bytes.map(byte => if byte is 'A'..='Z' { ' ' } else { byte })
+  numbers = spaced.utf8_lossy().words().list().filter_map(word => word.to_int())
+  numbers.chunks(5).list().map(n => Rect { left: n[0], bottom: -n[1], right: n[2], top: -n[3] })
+}
+
+// The heights at which the walkway starts and ends.
+fn climb(tab: BrowserTab) -> (Int, Int) {
+  way = legs(tab)
+  (way[0].bottom, way[way.size - 1].top)
+}
+
+test "a walkway doesn't start at the top of a dormer's notch, though that's still an eave" {
+  tab = open_job(house(notched()))
+  expect panel_count(tab) == 8 and climb(tab) == (0, 200)
+  expect tab.texts(css(".edge-label")).has(`Eave 8'-0"`)
+}
+
+test "there's no layout if skylights bar the way up from the gutter, even with a painted walkway" {
+  var job = house(notched(), skylights: [Rect(0, 60, 130, 24), Rect(254, 60, 130, 24)])
+  if each(false, true) { job.faces[0].add_mark(:walkway, [Rect(170, 150, 36, 50)]) }
+  expect refusal(open_job(job))
+    == "The widest way found from the lowest eave to the highest ridge is 14 in, and the town requires 36 in."
+}
+
+test "a walkway doesn't end at a low step, unless that's the highest ridge" {
+  tab = open_job(house(polygon([(0, 0), (384, 0), (384, 60), (300, 60), (300, 192), (0, 192)])))
+  expect panel_count(tab) == 11 and climb(tab) == (0, 192)
+  use_tool(tab, "Move", [(150, 192)])
+  tab.type("Kind", "Hip")
+  expect panel_count(tab) == 13 and climb(tab) == (0, 60)
+}
+
+test "on an L-shaped face, the walkway starts on the lower eave" {
+  var job = house(Shape.ell.outline())
+  job.faces[0].style = :upright
+  tab = open_job(job)
+  expect panel_count(tab) == 10 and climb(tab) == (0, 216)
+}
+
+test "either of two eaves at the same height will do" {
+  (skylight_left, eave_left) = each((0, 324), (320, 0))
+  tab = open_job(house(Shape.cross_gable.outline(), skylights: [Rect(skylight_left, 24, 160, 24)]))
+  expect panel_count(tab) == 15 and climb(tab) == (0, 228)
+  expect eave_left <= legs(tab)[0].left <= eave_left + 156 - 36
+}
+
+test "saved pins that bar the way from the lowest eave stay where they were" {
+  var job = house(notched())
+  job.faces[0].pins = [20, 70, 260, 310].map(x => upright(x, 20))
+  tab = open_job(job)
+  expect refusal(tab)
+    == "The pinned panels leave no room for a 36 in walkway from the lowest eave to the highest ridge."
+  expect drawn(tab, ".waiting") == [20, 70, 260, 310].map(x => Rect(x, 20, 45, 68))
+}
