@@ -1,5 +1,7 @@
-import ../rules/helpers { gable, plain_roof, polygon, upright }
+import random
+import ../rules/helpers { corners_at, gable, plain_roof, polygon, upright }
 import ../rules/layout { Layout }
+import ../rules/outline { Corner, EdgeKind, Outline }
 import ./random_roofs { random_roof }
 
 test "on a bare roof it goes straight up" {
@@ -41,20 +43,31 @@ test "a face that comes to a point has no ridge to reach" {
   expect find_walkway(plain_roof(polygon([(0, 0), (300, 0), (150, 200)])), []) is none
 }
 
-// Slides the square an inch at a time, everywhere that it can go.
+fn level_heights(roof: Roof, kind: EdgeKind) -> List<Int> {
+  roof.edges
+    .filter(edge => edge.kind == kind and edge.segment.from.y == edge.segment.to.y)
+    .map(edge => edge.segment.from.y)
+}
+
+fn lies_along(roof: Roof, kind: EdgeKind, x: Int, y: Int) -> Bool {
+  List.filled_by(roof.clearances.walkway, inch => x + inch).all(it => roof.has_inch_of(kind, it, y))
+}
+
+// Slides the square an inch at a time from the lowest eave, everywhere that it can go.
 fn slow_reaches_ridge(roof: Roof) -> Bool {
+  bottom = level_heights(roof, :eave).min() else return false
+  top = level_heights(roof, :ridge).max() else return false
   var waiting = List<Point>(), seen = Set<Point>()
-  for edge in roof.edges {
-    for x in roof.bounds.left..roof.bounds.right {
-      if roof.is_at_eave(Point(x, edge.segment.from.y)) {
-        waiting.push(Point(x, edge.segment.from.y))
-      }
-    }
+  for x in roof.bounds.left..roof.bounds.right {
+    if lies_along(roof, :eave, x, bottom) { waiting.push(Point(x, bottom)) }
   }
 
   while waiting.pop() is some(stop) {
     if seen.has(stop) or not roof.is_walkable(roof.square_at(stop)) { continue }
-    if roof.is_at_ridge(stop) { return true }
+    if stop.y + roof.clearances.walkway == top and lies_along(roof, :ridge, stop.x, top) {
+      return true
+    }
+
     seen.add(stop)
     for step in [Point(0, -1), Point(1, 0), Point(-1, 0), Point(0, 1)] {
       waiting.push(stop.plus(step))
@@ -70,6 +83,39 @@ test "on a roof with square corners, it finds a walkway whenever there is one" (
 ) {
   var roof = random_roof(seed, has_slants: false)
   roof.clearances.walkway += Int(extra) % 40
+  expect (find_walkway(roof, []) is not none) == slow_reaches_ridge(roof)
+}
+
+// Three bays side by side, each with its own bottom and top, and now and then an edge of any kind.
+fn stepped(seed: u32) -> Outline {
+  var dice = random.new(seed), corners = List<Corner>()
+  sides = [0, 10 + dice.below(50), 70 + dice.below(50), 130]
+  for bay in 0..3 {
+    y = 15 * dice.below(3)
+    corners.extend(corners_at([(sides[bay], y), (sides[bay + 1], y)]))
+  }
+
+  for bay in reverse 0..3 {
+    y = 60 + 15 * dice.below(3)
+    corners.extend(corners_at([(sides[bay + 1], y), (sides[bay], y)]))
+  }
+
+  var distinct = List<Corner>()
+  for corner in corners {
+    if distinct.last()?.at != corner.at {
+      distinct.push(Corner { ..corner, kind: EdgeKind.all.get(dice.below(25)) })
+    }
+  }
+
+  Outline { corners: distinct }
+}
+
+test "with steps in the eave and the ridge, it finds a way just when the outermost are joined" (
+  seed: u32,
+) {
+  set_time_limit(120s)
+  outline = stepped(seed)
+  roof = Roof { ..random_roof(seed), edges: outline.edges(), bounds: outline.bounds() }
   expect (find_walkway(roof, []) is not none) == slow_reaches_ridge(roof)
 }
 

@@ -130,6 +130,16 @@ pub proof fn a_walker_goes_from_eave_to_ridge(layout: Layout, inch: Int) {
   prove layout.roof.has_inch_of(:ridge, last.x + inch, last.y + width)
 }
 
+// No level eave is below the walker's heels at the start, and no level ridge is above their toes at
+// the end.
+pub proof fn a_walker_covers_the_whole_slope(layout: Layout, edge: Edge) {
+  require layout.roof.edges.has(edge) and edge.segment.from.y == edge.segment.to.y
+
+  spec (first, last) = (layout.walkway[0], layout.walkway[layout.walkway.size - 1])
+  claim if edge.kind == :eave { first.y <= edge.segment.from.y }
+  claim if edge.kind == :ridge { edge.segment.from.y <= last.y + layout.roof.clearances.walkway }
+}
+
 // One is near the panel's bottom and the other is near its top, and neither stops short.
 pub proof fn no_panel_lacks_a_rail(layout: Layout, panel: Panel, x: Int, y: Int) {
   require layout.panels.has(panel) and covers(layout.roof, panel, x, y)
