@@ -30,7 +30,8 @@ field. Help lists the keys, with which every tool can be aimed and used.
 ## The rules
 
 1. No panel overlaps another panel, the roof's edge or a clearance.
-2. A layout is offered only if its walkway keeps the full width from eave to ridge.
+2. A layout is offered only if its walkway keeps the full width from the face's lowest level eave to
+   its highest level ridge.
 3. The listed count equals the panels drawn.
 4. Pinned panels stay put. If one comes to break a rule, no layout is offered until that's mended.
 
@@ -46,6 +47,7 @@ hold for every one:
   of every edge, slanted ones included. So are its rails, for the panel's width.
 - A square as wide as the required walkway can slide from an eave to a ridge, meeting both across
   its whole width, without crossing an edge or overlapping a panel, rail, vent, chimney or skylight.
+  No level eave is lower than where it starts, and no level ridge is higher than where it ends.
 - Every pinned panel is in the layout, just where it was pinned.
 
 **The face.** A face is fitted to the edges that join its corners, each of the kind that was chosen
@@ -102,18 +104,17 @@ The best layout of all isn't promised. Every straight walkway is tried, but only
 So pinning a panel where it stands may lose another, and a cost may be a panel or so out. A winding
 way that only just fits beside a slanted edge may be missed, and the face then gets no layout.
 
-## Where the brief was silent
+## The rules in detail
 
-The first four are worth checking against your town's code.
-
-- **A walkway may join any eave to any ridge,** and the shortest usually wins. A level edge counts
-  as one until you say otherwise. So a walkway may start at the top of a dormer's notch, or end at a
-  low step in the top edge. If nobody could get on or off there, give that edge another kind.
-- **Every face needs its own walkway,** to a level ridge at least that wide. So a triangular hip end
-  gets no layout. Nor does a face that's shorter up the slope than the walkway is wide.
+- **A walkway joins the lowest level eave to the highest level ridge.** If several are at that
+  height, any will do. A level edge counts as an eave or a ridge until you say otherwise, so to rule
+  one out, give it another kind. The others keep their kinds and setbacks.
+- **Every face needs its own walkway,** and a neighbor's doesn't count. Its eave and ridge have to
+  be at least that wide, so a triangular hip end gets no layout. Nor does a face that's shorter up
+  the slope than the walkway is wide.
 - **A walkway may cross shade, setbacks and margins,** and may run right along an edge. It runs
   square to the eave and turns at right angles. A painted walkway is kept bare, and is followed
-  where that's easy.
+  where that's easy, but doesn't stand in for the walkway that's required.
 - **Clearances are for rails too.** A shared rail lies half a gap outside its row, so the row stands
   up to 3 inches further in. Panels never stand one gap apart on either side of a thin mark, unless
   it's shade.

@@ -47,9 +47,7 @@ pub fn clashing_pins(roof: Roof) -> List<(Panel, Clash)> {
 // Call this only for a roof on which no walkway was found.
 pub fn why_no_walkway(roof: Roof) -> Refusal {
   for kind in [EdgeKind.eave, :ridge] {
-    if not roof.edges.any(edge => edge.kind == kind and edge.segment.from.y == edge.segment.to.y) {
-      return :lacks_level(kind)
-    }
+    if not roof.edges.any(edge => edge.is_level(kind)) { return :lacks_level(kind) }
   }
 
   if find_walkway(roof, []) is none {

@@ -1,4 +1,5 @@
-// Finds walkways from the eave to the ridge. They run square to the eave, and turn at right angles.
+// Finds walkways from the lowest eave to the highest ridge. They run square to the eave, and turn
+// at right angles.
 import ../rules/geometry { Point, Rect }
 import ../rules/layout { is_blocked }
 import ../rules/marks { Mark }

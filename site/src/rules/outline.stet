@@ -24,6 +24,10 @@ pub EdgeKind is Json
 pub data Corner is Json { at: Point, kind: EdgeKind? = none }
 pub data Edge { segment: Segment, kind: EdgeKind }
 
+pub fn Edge.is_level(self, kind: EdgeKind) -> Bool {
+  @kind == kind and @segment.from.y == @segment.to.y
+}
+
 // The corners go counterclockwise.
 pub data Outline is Json { corners: List<Corner> } where is_outline(corners)
 

@@ -75,10 +75,23 @@ pub fn Roof.legs(self, stops: [Point]) -> List<Rect> {
   List.filled_by(max(stops.size - 1, 0), index => @leg(stops[index], stops[index + 1]))
 }
 
-pub fn Roof.is_at_eave(self, stop: Point) -> Bool { @has_walkway_width_of(:eave, stop) }
+// A walkway starts on the lowest level eave, or on any of them if several are as low.
+pub fn Roof.is_at_eave(self, stop: Point) -> Bool {
+  @has_walkway_width_of(:eave, stop) and not @has_eave_below(stop.y)
+}
 
+// It ends on the highest level ridge.
 pub fn Roof.is_at_ridge(self, stop: Point) -> Bool {
   @has_walkway_width_of(:ridge, Point(stop.x, stop.y + @clearances.walkway))
+    and not @has_ridge_above(stop.y + @clearances.walkway)
+}
+
+fn Roof.has_eave_below(self, y: Int) -> Bool {
+  @edges.any(edge => edge.is_level(:eave) and edge.segment.from.y < y)
+}
+
+fn Roof.has_ridge_above(self, y: Int) -> Bool {
+  @edges.any(edge => edge.is_level(:ridge) and edge.segment.from.y > y)
 }
 
 // This goes an inch at a time, since one eave may have been drawn as several edges.

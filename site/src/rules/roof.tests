@@ -63,3 +63,11 @@ test "a walkway meets the eave and the ridge across its whole width" {
   expect roof.is_at_ridge(Point(132, 64))
   expect not roof.is_at_ridge(each(Point(131, 64), Point(133, 64), Point(132, 63)))
 }
+
+test "a sloping edge that's called an eave or a ridge isn't compared with the level ones" {
+  var outline = polygon([(0, -50), (100, 0), (200, 0), (200, 150), (100, 100), (0, 100)])
+  outline.corners[0].kind = :eave
+  outline.corners[3].kind = :ridge
+  roof = plain_roof(outline)
+  expect roof.is_at_eave(Point(100, 0)) and roof.is_at_ridge(Point(0, 64))
+}

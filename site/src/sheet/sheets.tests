@@ -103,15 +103,16 @@ test "a face with no layout has a sheet that says why, and adds nothing to the t
   expect [1, 2, 3].map(n => tab.count(css(".sheet:nth-of-type({n}) .panel"))) == [9, 0, 10]
   expect tab.texts(css(".sheet:last-child .whole-roof p"))
     == ["19 panels, 7.98 kW", "8 rails, 127 ft"]
-  expect tab.texts(css(".refusal"))
-    == ["No layout is offered. This face has no level ridge for a walkway to reach."]
+  expect tab.texts(css(".refusal")) == [
+    "No layout is offered. This face has no level ridge for a walkway to reach. A walkway must run from the lowest eave to the highest ridge.",
+  ]
 }
 
 test "a sheet that has no walkway gives the width that the town requires" {
   var job = shed(marks: [(:chimney, Rect(40, 70, 200, 10))])
   job.clearances.walkway = 41
   expect open_sheets(job).texts(css(".refusal")) == [
-    "No layout is offered. The widest way found from eave to ridge is 40 in, and the town requires 41 in.",
+    "No layout is offered. The widest way found from the lowest eave to the highest ridge is 40 in, and the town requires 41 in.",
   ]
 }
 

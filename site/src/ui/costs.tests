@@ -26,7 +26,7 @@ test "marks are ranked by their cost, and an old cost is never shown" {
 test "the mark that blocks the walkway is named" {
   tab = open_job(shed(marks: [(:vent, Rect(0, 10, 2, 2)), (:skylight, Rect(5, 50, 230, 10))]))
   wait(1s)
-  expect refusal(tab) == "No 36 in walkway was found from eave to ridge."
+  expect refusal(tab) == "No 36 in walkway was found from the lowest eave to the highest ridge."
   expect tab.texts(css(".cost")) == ["Skylight 1 blocks the layout", "Vent 1 no gain by itself"]
 }
 

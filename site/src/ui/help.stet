@@ -31,8 +31,8 @@ view Steps() {
     </p>
     <p>
       <strong>"Pick a layout. "</strong>
-      "Each has a green walkway that keeps its full width from eave to ridge. It may cross shade "
-      "and clearances, but never a panel, vent, chimney or skylight."
+      "Each has a green walkway that keeps its full width from the lowest eave to the highest "
+      "ridge. It may cross shade and clearances, but never a panel, vent, chimney or skylight."
     </p>
     <p>
       <strong>"Pin what you like. "</strong>"The other panels are fitted round the pinned ones."

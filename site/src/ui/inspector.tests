@@ -35,7 +35,8 @@ test "an edge takes the setback of the kind that it's given" {
   expect panel_count(tab) == 8
   use_tool(tab, "Move", [(120, 120)])
   tab.type("Kind", "Hip")
-  expect refusal(tab) == "This face has no level ridge for a walkway to reach."
+  expect refusal(tab)
+    == "This face has no level ridge for a walkway to reach. A walkway must run from the lowest eave to the highest ridge."
 }
 
 test "a panel is turned, which pins it, and unpinned" {

@@ -60,7 +60,7 @@ test "a walkway that's too wide for the gap withdraws the layout" {
   expect panel_count(tab) == 5
   enter(tab, "Walkway width in", "41")
   expect refusal(tab)
-    == "The widest way found from eave to ridge is 40 in, and the town requires 41 in."
+    == "The widest way found from the lowest eave to the highest ridge is 40 in, and the town requires 41 in."
 }
 
 test "an entry that isn't allowed changes nothing" {

@@ -35,13 +35,15 @@ pub fn about_clash(clash: Clash) -> Text {
 }
 
 pub fn about_refusal(refusal: Refusal, walkway: Int) -> Text {
+  course = "from the lowest eave to the highest ridge"
   match refusal {
     :pin_clashes(clash) => "A pinned panel is {about_clash(clash)}."
-    :pins_block_walkway => "The pinned panels leave no room for a {walkway} in walkway."
-    :lacks_level(kind) => "This face has no level {kind.name} for a walkway to reach."
-    :too_narrow(none) => "No {walkway} in walkway was found from eave to ridge."
+    :pins_block_walkway => "The pinned panels leave no room for a {walkway} in walkway {course}."
+    :lacks_level(kind) =>
+      "This face has no level {kind.name} for a walkway to reach. A walkway must run {course}."
+    :too_narrow(none) => "No {walkway} in walkway was found {course}."
     :too_narrow(some(widest)) =>
-      "The widest way found from eave to ridge is {widest} in, and the town requires {walkway} in."
+      "The widest way found {course} is {widest} in, and the town requires {walkway} in."
   }
 }
 
