@@ -5,7 +5,7 @@ import ../job/starters { Shape }
 import ../rules/geometry { Rect }
 import ../rules/helpers { polygon, upright }
 import ../rules/outline { Outline }
-import ./pages { drawn, open_job, panel_count, refusal, use_tool }
+import ./pages { drawn, enter, open_job, panel_count, refusal, saved_job, use_tool }
 
 with test_tabs
 
@@ -75,4 +75,48 @@ test "saved pins that bar the way from the lowest eave stay where they were" {
   expect refusal(tab)
     == "The pinned panels leave no room for a 36 in walkway from the lowest eave to the highest ridge."
   expect drawn(tab, ".waiting") == [20, 70, 260, 310].map(x => Rect(x, 20, 45, 68))
+}
+
+// It has 12 panels, and one of them is upright at (142, 127).
+fn hip_with_a_vent() -> Job {
+  var job = house(polygon([(0, 0), (360, 0), (288, 264), (72, 264)]))
+  job.faces[0].add_mark(:vent, [Rect(198, 180, 6, 6)])
+  job
+}
+
+test "a panel that's pinned where it stands, by any means, loses no other, even after a reload" {
+  set_time_limit(120s)
+  tab = open_job(hip_with_a_vent())
+  expect panel_count(tab) == 12
+  match each("tool", "button", "field", "drag") {
+    "tool" => use_tool(tab, "Pin", [(160, 150)])
+    "button" => {
+      use_tool(tab, "Move", [(160, 150)])
+      tab.click("Pin here")
+    }
+    "field" => {
+      use_tool(tab, "Move", [(160, 150)])
+      enter(tab, "From the left", "142 in")
+    }
+    else => use_tool(tab, "Move", [(160, 150), (160, 100), (160, 150)])
+  }
+
+  expect saved_job(tab).faces[0].pins == [upright(142, 127)] and panel_count(tab) == 12
+  tab.reload()
+  expect panel_count(tab) == 12 and tab.is_visible("Whole roof: 12 panels, 5.04 kW")
+}
+
+test "the count never falls while one panel after another is pinned" {
+  set_time_limit(120s)
+  tab = open_job(hip_with_a_vent())
+  var pinned = List<Rect>(), count = 12, next: Rect? = Rect(142, 127, 45, 68)
+  while next is some(panel) {
+    use_tool(tab, "Pin", [(panel.center().x, panel.center().y)])
+    pinned.push(panel)
+    expect panel_count(tab) >= count
+    count = panel_count(tab)
+    next = drawn(tab, ".panel").first_where(it => not pinned.has(it))
+  }
+
+  expect saved_job(tab).faces[0].pins.size == count
 }
