@@ -34,6 +34,7 @@ field. Help lists the keys, with which every tool can be aimed and used.
    its highest level ridge.
 3. The listed count equals the panels drawn.
 4. Pinned panels stay put. If one comes to break a rule, no layout is offered until that's mended.
+5. Pinning a panel where it stands never lowers the count, then or after a reload.
 
 ### What's proved
 
@@ -70,6 +71,8 @@ and not outside it or in a notch.
   or a button that edits the selection moves or removes no pin but the selected one.
 - This covers every handler on the page, and any that's added, apart from the ways to let pins go:
   "Unpin all", unpinning those in red, removing a face, replacing the job, Undo and Redo.
+- If a panel of a face's layout is pinned where it stands, the face that results is fitted with at
+  least as many, whatever was pinned already.
 
 ### Where the proofs stop
 
@@ -92,6 +95,8 @@ and not outside it or in a notch.
   worked out by hand. Printing is tested by print styles, and not on paper.
 - That the plan draws the panels that it counts, and all else that the page does. For pins, that
   includes Undo, saving, other tabs, and that an edit is made to the face that's shown.
+- That each way of pinning is given the layout that's shown, and that the count outlasts a reload.
+- That the check of a layout's tidiness is right: its style, its level rows and its shortest run.
 - That the fitter's answers pass the check, on random roofs.
 - That the check of an outline is right, and that no part of a face is taken to be off it. Both are
   compared with slow models.
@@ -101,8 +106,8 @@ and not outside it or in a notch.
 - Costs, the reason that's given for a refusal, and rounding to kilowatts and feet of rail.
 
 The best layout of all isn't promised. Every straight walkway is tried, but only a few winding ones.
-So pinning a panel where it stands may lose another, and a cost may be a panel or so out. A winding
-way that only just fits beside a slanted edge may be missed, and the face then gets no layout.
+So a cost may be a panel or so out. A winding way that only just fits beside a slanted edge may be
+missed, and the face then gets no layout.
 
 ## The rules in detail
 
@@ -120,6 +125,9 @@ way that only just fits beside a slanted edge may be missed, and the face then g
   it's shade.
 - A pin is a panel's bottom left corner and the way it faces, so a new panel size grows from there.
   If a bigger panel or a wider gap crowds two pins, the later one is shown in red.
+- When a panel is pinned where it stands, the face remembers the layout that was shown, which is
+  saved with the job. It's offered if it has more panels than a fresh search finds, for as long as
+  it keeps every rule and suits the style and the settings. It's forgotten with the last pin.
 - The browser keeps one job, which every tab shares. New and Open replace it without asking, so
   once Undo has gone, the old job is only in a file that you saved.
 - Lengths are whole inches, along the slope. A face can be up to 100 by 50 feet, with 24 corners.

@@ -5,13 +5,14 @@ import ../job/shade { cell }
 import ../rules/geometry { Point, Rect }
 import ../rules/marks { are_parts }
 import ../rules/outline { Corner, EdgeKind, Outline }
-import ../rules/roof { Roof }
+import ../rules/roof { Arrangement, Roof }
 import ../rules/settings { Panel }
 import ./placing { turned }
 import ./targets { Target }
 
 // A face that's being changed. The selection goes with it, since a panel is known by its place.
-pub data Draft { face: Face, selected: Target? = none }
+// `shown` is the layout that the face had before the change, if it had one.
+pub data Draft { face: Face, shown: Arrangement?, selected: Target? = none }
 
 pub type Refused = bad_outline | bad_mark | off_the_face | clash(panel: Panel, with_what: Clash)
 
@@ -120,9 +121,17 @@ pub fn Draft.pin(edit self, roof: Roof, panel: Panel, instead_of: Panel? = none)
     fails or pin == panel or (some(pin) != instead_of and (old @face.pins).has(pin))
   }
 
+  claim @face == Face { ..old @face, pins: @face.pins, remembered: @face.remembered }
+  claim if succeeds and @shown is some(shown) and shown.panels.has(panel) {
+    @face.remembered == shown
+  }
+
+  claim @shown == old @shown
+
   others = @face.pins.filter(pin => some(pin) != instead_of)
   if clash_of(roof, panel, others) is some(clash) { fail Refused.clash(panel, clash) }
   @face.pins = others + [panel]
+  if @shown is some(shown) and shown.panels.has(panel) { @face.remembered = shown }
   @selected = :panel(panel)
 }
 
@@ -141,8 +150,10 @@ pub fn Draft.turn_selected(edit self, roof: Roof) {
   if copy @selected is some(:panel(panel)) { @pin(roof, turned(roof, panel), instead_of: panel) }
 }
 
+// Once no pin is left, the face is just as if none had been pinned.
 pub fn Draft.unpin(edit self, chosen: [Panel]) {
   claim @face.pins == (old @face.pins).filter(pin => not chosen.has(pin))
 
   @face.pins.retain(pin => not chosen.has(pin))
+  if @face.pins.is_empty() { @face.remembered = none }
 }

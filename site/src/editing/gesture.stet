@@ -4,7 +4,7 @@ import ../job/job { Face }
 import ../job/shade { merged, stroke }
 import ../rules/geometry { Point, Rect, Segment }
 import ../rules/marks { MarkKind }
-import ../rules/roof { Roof }
+import ../rules/roof { Arrangement, Roof }
 import ../rules/settings { Orientation, Panel }
 import ./draft { Draft, Refused }
 import ./painting { brush_shade, dragged_block, erase, paint, stamp }
@@ -17,7 +17,15 @@ pub const grid = 3
 pub type Tool = select | paint(MarkKind) | pin | erase
 
 // How things stood at the press. `slack` is how many inches an aim may be off by.
-pub data Press { tool: Tool, face: Face, roof: Roof, panels: List<Panel>, at: Point, slack: Size }
+pub data Press {
+  tool: Tool,
+  face: Face,
+  roof: Roof,
+  panels: List<Panel>,
+  shown: Arrangement?,
+  at: Point,
+  slack: Size,
+}
 
 pub type Gesture {
   pub readonly press: Press,
@@ -67,7 +75,7 @@ pub fn Gesture.move_to(edit self, point: Point) {
 
 fn Press.untouched(self) -> Draft {
   selected = if @tool == :select { target_at(@roof, @panels, @at, @slack) } else { none }
-  Draft { face: @face, selected }
+  Draft { face: @face, shown: @shown, selected }
 }
 
 // This starts afresh from the press each time, so that a long drag gathers no rounding.

@@ -4,8 +4,16 @@ import ../rules/helpers { gable, polygon, upright }
 
 fn perform(face: Face, tool: Tool, path: [(Int, Int)], panels: [Panel] = []) -> Gesture {
   points = path.map(((x, y)) => Point(x, y))
-  var gesture =
-    Gesture(Press { tool, face, roof: shed().roof(face), panels, at: points[0], slack: 4 })
+  var gesture = Gesture(Press {
+    tool,
+    face,
+    roof: shed().roof(face),
+    panels,
+    shown: none,
+    at: points[0],
+    slack: 4,
+  })
+
   for point in points[1..] { gesture.move_to(point) }
   gesture
 }

@@ -1,7 +1,6 @@
 import json
 import random
 import ../fitter/random_roofs { random_roof }
-import ../fitter/rows { Style }
 import ../rules/helpers { crooked, sideways }
 import ../rules/outline { Corner, Outline }
 import ../rules/settings { PanelGap }
@@ -44,7 +43,7 @@ test "on any roof, no panel that's shown is refused a pin, and the saved job nev
     layout = outcome.layout() else return
     free = layout.panels.filter(panel => not roof.pins.has(panel))
     if free.is_empty() { return }
-    var draft = Draft { face: job.faces[0] }
+    var draft = Draft { face: job.faces[0], shown: layout.arrangement() }
     draft.toggle_pin(roof, free[dice.below(free.size)])
     job.faces[0] = draft.face
   }

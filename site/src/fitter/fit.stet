@@ -1,11 +1,12 @@
 // Fits a face: tries each likely walkway, and keeps the one that leaves room for the most panels.
 import ../rules/geometry { Point, Rect }
-import ../rules/layout { Layout }
-import ../rules/roof { Roof }
+import ../rules/layout { Layout, keeps_the_rules }
+import ../rules/roof { Arrangement, Roof }
 import ./columns { place_panels }
 import ./refusals { Refusal, clashing_pins, why_no_walkway }
 import ./routes { find_walkway, straight_walkways }
 import ./rows { Choices, Style }
+import ./tidiness { is_tidy }
 import ../rules/settings { Panel }
 
 pub type Outcome = offered(Layout) | refused(Refusal)
@@ -16,13 +17,31 @@ pub fn Outcome.layout(self) -> Layout? {
 
 pub fn Outcome.panel_count(self) -> Int { @layout()?.panels.size else 0 }
 
+// The search wins a tie, so the remembered layout is only seen where it saves a panel or the face.
 pub fn fit(roof: Roof, style: Style) -> Outcome {
   // A layout keeps the rules of this very roof, with all of its marks and pins.
   claim if result is :offered(layout) { layout.roof == roof }
+  claim if result is :offered(layout) { is_tidy(roof, style, layout.panels) }
+  claim if roof.remembered is some(it)
+      and keeps_the_rules(roof, it.panels, it.walkway)
+      and is_tidy(roof, style, it.panels) {
+    result is :offered(layout) and layout.panels.size >= it.panels.size
+  }
 
+  found = search(roof, style)
+  Arrangement { panels, walkway } = roof.remembered else return found
+  if found is :offered(layout) and layout.panels.size >= panels.size { return found }
+  :offered(checked(roof, style, panels, walkway) else return found)
+}
+
+fn search(roof: Roof, style: Style) -> Outcome {
   if clashing_pins(roof).first() is some((_, clash)) { return :refused(:pin_clashes(clash)) }
   (panels, walkway) = propose(roof, style) else return :refused(why_no_walkway(roof))
-  :offered(Layout.checked(roof, panels, walkway) else panic("the fitter broke a rule"))
+  :offered(checked(roof, style, panels, walkway) else panic("the fitter broke a rule"))
+}
+
+fn checked(roof: Roof, style: Style, panels: [Panel], walkway: [Point]) -> Layout? {
+  if is_tidy(roof, style, panels) { Layout.checked(roof, panels, walkway) } else { none }
 }
 
 fn propose(roof: Roof, style: Style) -> (List<Panel>, List<Point>)? {

@@ -3,7 +3,7 @@ import ../rules/helpers { corners_at, crooked, gable, plain_roof, polygon, sidew
 import ../rules/marks { MarkKind }
 import ../rules/outline { Outline }
 import ../rules/rails { rails_of, runs_of }
-import ../rules/settings { Hardware, PanelGap, WalkwayWidth }
+import ../rules/settings { Hardware, PanelGap, RunLength, WalkwayWidth }
 import ./random_roofs { random_roof }
 
 test "the walkway takes its width out of each row" {
@@ -232,4 +232,30 @@ test "a fitted panel keeps the gap from every other, pinned or not" (
   for rect in rects {
     expect rects.count(other => other.overlaps(rect.grown(gap))) == 1
   }
+}
+
+test "a remembered layout is offered only if it has more panels, and breaks no rule" (
+  seed: u32,
+  style: Style,
+  earlier_style: Style,
+  shortest_run: RunLength,
+  has_new_marks: Bool,
+) {
+  set_time_limit(120s)
+  var roof = random_roof(seed)
+  earlier = fit(roof, earlier_style).layout() else return
+  roof.hardware.shortest_run = shortest_run
+  if has_new_marks { roof.marks = random_roof(seed +% 1).marks }
+  afresh = fit(roof, style).layout()
+
+  roof.remembered = earlier.arrangement()
+  layout = fit(roof, style).layout() else {
+    expect afresh is none
+    return
+  }
+
+  expect layout.arrangement() == afresh?.arrangement()
+    or layout.panels.size > (afresh?.panels.size else -1)
+  expect runs_of(layout).all(run => run.count >= shortest_run)
+  expect style == :mixed or layout.panels.all(panel => panel.orientation.name == style.name)
 }

@@ -13,7 +13,7 @@ pub table Style | label: Str {
 
 pub Style is Json
 
-table uses(style: Style, orientation: Orientation) -> Bool {
+pub table uses(style: Style, orientation: Orientation) -> Bool {
   :upright  | :sideways => false
   :sideways | :upright  => false
   _         | _         => true

@@ -4,7 +4,7 @@ import ../fitter/rows { Style }
 import ../rules/geometry { Rect }
 import ../rules/marks { Mark, MarkKind, are_parts, max_marks }
 import ../rules/outline { Outline, are_edges_of, is_bounded_by, is_in_reach }
-import ../rules/roof { Roof }
+import ../rules/roof { Arrangement, Roof }
 import ../rules/settings { Clearances, Hardware, Panel }
 
 pub data Face is Json {
@@ -13,6 +13,8 @@ pub data Face is Json {
   marks: List<Mark> = [],
   pins: List<Panel> = [],
   style: Style = :mixed,
+  // What was shown when a panel was last pinned where it stood. The search may not find it again.
+  remembered: Arrangement? = none,
 } where are_named_apart(marks) and pins.all(pin => is_in_reach(pin.at))
 
 pub data Job is Json {
@@ -31,9 +33,15 @@ pub fn Job.roof(self, face: Face) -> Roof {
   claim are_edges_of(result.edges, face.outline.corners)
   claim is_bounded_by(face.outline.corners, result.bounds)
   claim result.marks == face.marks and result.pins == face.pins
+  claim result.remembered == face.remembered
   claim result.clearances == @clearances and result.hardware == @hardware
 
-  Roof { ..Roof.bare(face.outline, @clearances, @hardware), marks: face.marks, pins: face.pins }
+  Roof {
+    ..Roof.bare(face.outline, @clearances, @hardware),
+    marks: face.marks,
+    pins: face.pins,
+    remembered: face.remembered,
+  }
 }
 
 pub fn Job.add_face(edit self, outline: Outline) {

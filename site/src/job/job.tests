@@ -30,3 +30,18 @@ test "a job reads back from its file, and a damaged one doesn't" {
   expect json.try_decode<Job>(text.replace(good, bad)) is none
   expect json.try_decode<Job>(`{"faces":[]}`) is none
 }
+
+test "a face needn't have a remembered layout in its file, and can't have one that's out of reach" {
+  corners = `[{"at":{"x":0,"y":0}},{"at":{"x":90,"y":0}},{"at":{"x":0,"y":90}}]`
+  (more, is_read) = each(
+    ("", true),
+    (`,"remembered":{"panels":[],"walkway":[{"x":0,"y":0}]}`, true),
+    (`,"remembered":{"panels":[],"walkway":[{"x":9000,"y":0}]}`, false),
+    (
+      `,"remembered":{"panels":[{"at":{"x":0,"y":9000},"orientation":"upright"}],"walkway":[]}`,
+      false,
+    ),
+  )
+  text = `{"faces":[{"name":"A","outline":{"corners":` + corners + "}" + more + "}]}"
+  expect (json.try_decode<Job>(text) is not none) == is_read
+}

@@ -137,7 +137,9 @@ pub proof fn a_walker_covers_the_whole_slope(layout: Layout, edge: Edge) {
 
   spec (first, last) = (layout.walkway[0], layout.walkway[layout.walkway.size - 1])
   claim if edge.kind == :eave { first.y <= edge.segment.from.y }
-  claim if edge.kind == :ridge { edge.segment.from.y <= last.y + layout.roof.clearances.walkway }
+  claim if edge.kind == :ridge {
+    edge.segment.from.y <= last.y + layout.roof.clearances.walkway
+  }
 }
 
 // One is near the panel's bottom and the other is near its top, and neither stops short.

@@ -1,7 +1,7 @@
 // A Layout is all that the page ever offers, draws or prints, and `Layout.checked` is the only way
 // to get one. So the fitter can be as clever as it likes, and still can't break these rules.
 import ./geometry { Point, Rect }
-import ./roof { Roof }
+import ./roof { Arrangement, Roof }
 import ./settings { Hardware, Panel }
 
 pub type Layout {
@@ -11,7 +11,7 @@ pub type Layout {
 }
   claim keeps_the_rules(@roof, @panels, @walkway)
 
-spec fn keeps_the_rules(roof: Roof, panels: [Panel], walkway: [Point]) -> Bool {
+pub spec fn keeps_the_rules(roof: Roof, panels: [Panel], walkway: [Point]) -> Bool {
   (every panel in panels { roof.allows(panel) })
     and are_apart(roof, panels)
     and is_walkway(roof, panels, walkway)
@@ -58,6 +58,10 @@ pub fn Layout.checked(roof: Roof, panels: [Panel], walkway: [Point]) -> Layout? 
   if not can_walk(roof, panels, walkway) { return none }
   if not roof.pins.all(pin => panels.has(pin)) { return none }
   Layout { roof, panels, walkway }
+}
+
+pub fn Layout.arrangement(self) -> Arrangement {
+  Arrangement { panels: @panels, walkway: @walkway }
 }
 
 fn any_too_close(roof: Roof, panels: [Panel]) -> Bool {

@@ -1,14 +1,20 @@
 // One face together with the rules that apply to it, and where on it a panel or a person may be.
+import json { Json }
 import ./geometry { Point, Rect }
 import ./marks { Mark, MarkKind }
-import ./outline { Edge, EdgeKind, Outline, encloses }
+import ./outline { Edge, EdgeKind, Outline, encloses, is_in_reach }
 import ./settings { Clearances, Hardware, Panel }
+
+// Where a layout's panels and walkway were. Unlike a Layout, it may no longer keep the rules.
+pub data Arrangement is Json { panels: List<Panel>, walkway: List<Point> }
+  where panels.all(panel => is_in_reach(panel.at)) and walkway.all(is_in_reach)
 
 pub data Roof {
   edges: List<Edge>,
   bounds: Rect,
   marks: List<Mark>,
   pins: List<Panel>,
+  remembered: Arrangement?,
   clearances: Clearances,
   hardware: Hardware,
 }
@@ -19,6 +25,7 @@ pub fn Roof.bare(outline: Outline, clearances: Clearances, hardware: Hardware) -
     bounds: outline.bounds(),
     marks: [],
     pins: [],
+    remembered: none,
     clearances,
     hardware,
   }

@@ -22,6 +22,7 @@ pub live gesture: Gesture? = if @begun is some(it) and is_current(it.press) { it
 pub live face = @gesture?.draft.face else workspace.face
 pub live roof = workspace.job.roof(@face)
 pub live outcome = fit(@roof, @face.style)
+live shown = @outcome.layout()?.arrangement()
 
 // With no layout, the pins are still there to be moved or unpinned.
 pub live panels = if @outcome is :offered(layout) { layout.panels } else { @face.pins }
@@ -61,7 +62,15 @@ pub fn move_aim(offset: Point) { @aimed = @aim.plus(offset) }
 
 pub fn press_at(at: Point, slack: Size) {
   @begun = none
-  @begun = Gesture(Press { tool: @tool, face: @face, roof: @roof, panels: @panels, at, slack })
+  @begun = Gesture(Press {
+    tool: @tool,
+    face: @face,
+    roof: @roof,
+    panels: @panels,
+    shown: @shown,
+    at,
+    slack,
+  })
 }
 
 pub fn drag_to(point: Point) {
@@ -83,7 +92,7 @@ pub fn release() {
 // one, which app.stet claims of every caller.
 pub fn apply(make_change: fn(edit Draft) fails Refused) {
   @begun = none
-  was = Draft { face: @face, selected: @selected }
+  was = Draft { face: @face, shown: @shown, selected: @selected }
   var draft = copy was
   make_change(edit draft) catch reason { return explain(reason) }
   keep_edit(was, draft)
@@ -91,7 +100,7 @@ pub fn apply(make_change: fn(edit Draft) fails Refused) {
 
 pub fn unpin(chosen: [Panel]) {
   @begun = none
-  var draft = Draft { face: @face, selected: @selected }
+  var draft = Draft { face: @face, shown: @shown, selected: @selected }
   draft.unpin(chosen)
   keep(draft)
 }

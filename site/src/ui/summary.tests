@@ -120,3 +120,21 @@ test "the count never falls while one panel after another is pinned" {
 
   expect saved_job(tab).faces[0].pins.size == count
 }
+
+test "the layout that a pin stood in lasts while it keeps the rules, and goes with the last pin" {
+  set_time_limit(120s)
+  tab = open_job(hip_with_a_vent())
+  use_tool(tab, "Pin", [(160, 150)])
+  enter(tab, "From valleys in", "20")
+  other = drawn(tab, ".panel")[0].center()
+  for _ in ["pin", "unpin"] { use_tool(tab, "Pin", [(other.x, other.y)]) }
+  expect panel_count(tab) == 12
+
+  use_tool(tab, "Vent", [(other.x, other.y)])
+  expect not drawn(tab, ".panel").any(panel => panel.holds(other))
+  tab.click("Undo")
+  expect panel_count(tab) == 12
+
+  tab.click("Unpin all")
+  expect saved_job(tab).faces == hip_with_a_vent().faces
+}
