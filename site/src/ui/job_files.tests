@@ -1,7 +1,8 @@
 import json
+import random
 import test_tabs { BrowserTab, css, open_tab, role }
 import ../job/sheds { shed }
-import ../job/starters { sample_job }
+import ../job/starters { blank_job, sample_job }
 import ../rules/helpers { upright }
 import ./pages { enter, open_job, panel_count, saved_job, use_tool }
 
@@ -96,4 +97,59 @@ test "Open asks about a job that isn't saved, but only for a good file" {
   expect tab.count(css(".mark-vent")) == 0 and tab.downloads().size == 1
   tab.click("Undo")
   expect saved_job(tab) == painted and tab.count(css(".mark-vent")) == 1
+}
+
+type Move = change | save | undo | reload | blank | sample | open
+
+const answers: List<Text> = ["Save to a file and go on", "Go on without saving", "Cancel"]
+
+// Gives the job that the move should lead to, if it's one that replaces the job.
+fn make(tab: BrowserTab, move: Move, step: Int) -> Job? {
+  before = saved_job(tab)
+  match move {
+    :change => enter(tab, "Panel power W", "{step + 1}")
+    :save => tab.click("Save")
+    :undo => if tab.is_enabled("Undo") { tab.click("Undo") }
+    :reload => tab.reload()
+    :blank => {
+      choose_new(tab, "Blank roof, same settings")
+      return Job { ..before, address: "", faces: blank_job().faces }
+    }
+    :sample => {
+      choose_new(tab, "Sample house")
+      return sample_job()
+    }
+    :open => {
+      choose_file(tab, json.encode(shed()))
+      return shed()
+    }
+  }
+
+  none
+}
+
+test "in any order of changes, saves, Undo and reloads, it asks just when there's work to lose" {
+  set_time_limit(120s)
+  tab = open_job(Job { ..shed(), address: "3 Mill Road" })
+  var dice = random.new(each(0..6))
+
+  // These go back to the last reload.
+  var as_left = List<Job>(), earlier_downloads = 0
+  for step in 0..30 {
+    before = saved_job(tab)
+    move = Move.all.get(dice.below(10)) else :change
+    if move == :reload { (as_left, earlier_downloads) = ([], tab.downloads().size) }
+    next = make(tab, move, step) else continue
+
+    files = downloaded(tab)
+    is_safe =
+      before == sample_job() or as_left.has(before) or files[earlier_downloads..].last() == before
+    expect is_asking(tab) == not is_safe
+    answer = if is_safe { "" } else { answers[dice.below(3)] }
+    if not is_safe { tab.click(answer) }
+
+    expect downloaded(tab)[files.size..] == if answer == answers[0] { [before] } else { [] }
+    expect saved_job(tab) == if answer == "Cancel" { before } else { next }
+    if answer != "Cancel" { as_left.push(next) }
+  }
 }
