@@ -35,6 +35,7 @@ field. Help lists the keys, with which every tool can be aimed and used.
 3. The listed count equals the panels drawn.
 4. Pinned panels stay put. If one comes to break a rule, no layout is offered until that's mended.
 5. Pinning a panel where it stands never lowers the count, then or after a reload.
+6. New and Open never replace unsaved work without asking.
 
 ### What's proved
 
@@ -73,6 +74,9 @@ and not outside it or in a notch.
   "Unpin all", unpinning those in red, removing a face, replacing the job, Undo and Redo.
 - If a panel of a face's layout is pinned where it stands, the face that results is fitted with at
   least as many, whatever was pinned already.
+
+**New and Open.** No handler opens another job unless it has found that there's no unsaved work, or
+the question was being asked. What counts as unsaved, and what each answer does, is only tested.
 
 ### Where the proofs stop
 
@@ -128,8 +132,11 @@ missed, and the face then gets no layout.
 - When a panel is pinned where it stands, the face remembers the layout that was shown, which is
   saved with the job. It's offered if it has more panels than a fresh search finds, for as long as
   it keeps every rule and suits the style and the settings. It's forgotten with the last pin.
-- The browser keeps one job, which every tab shares. New and Open replace it without asking, so
-  once Undo has gone, the old job is only in a file that you saved.
+- The browser keeps one job, which every tab shares. Before New or Open replaces it, the page offers
+  to save it to a file, to go on without saving, or to cancel. It doesn't ask about the untouched
+  sample, or a job that's just as New or Open left it or as it was last saved. A tab knows only of
+  what it has opened and saved itself since it was loaded, and otherwise asks. The page can't tell
+  if the browser's download is canceled, but Undo brings the old job back.
 - Lengths are whole inches, along the slope. A face can be up to 100 by 50 feet, with 24 corners.
 - A mark's margin has square corners.
 - A mark's cost is the panels gained by refitting without that one mark, so costs don't add up.

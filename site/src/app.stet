@@ -9,6 +9,7 @@ import ./ui/costs { Costs }
 import ./ui/editor
 import ./ui/face_bar { FaceBar }
 import ./ui/inspector { Inspector }
+import ./ui/job_files
 import ./ui/keys
 import ./ui/offers { Offers }
 import ./ui/plan { Plan }
@@ -38,6 +39,11 @@ claim never uses workspace.save except [
 // Nothing else reaches the saved job, apart from Undo and Redo.
 claim never uses workspace.write except [workspace.save, workspace.restore]
 claim never uses Storage.set except [workspace.write]
+
+// No handler replaces the job unless it has found no unsaved work, or the question was being asked.
+claim before workspace.open(_) {
+  job_files.has_unsaved_work() returned false or job_files.end_question() returned some(_)
+}
 
 view Page() {
   var shows_sheets = false

@@ -153,3 +153,23 @@ test "in any order of changes, saves, Undo and reloads, it asks just when there'
     if answer != "Cancel" { as_left.push(next) }
   }
 }
+
+test "no key changes the job, the tool or the selection behind the question" {
+  tab = open_job(shed())
+  use_tool(tab, "Vent", [(120, 60)])
+  painted = saved_job(tab)
+  choose_new(tab, "Sample house")
+  for keys in ["delete", "ctrl+z", "p", "escape"] { tab.press(keys) }
+  expect not is_asking(tab) and saved_job(tab) == painted
+  expect tab.texts(css(".inspector h2")) == ["Vent 1"]
+  expect tab.attribute("Vent", "aria-pressed") == "true"
+}
+
+test "a change that another tab makes during the question is saved too" {
+  first = open_job(shed())
+  choose_new(first, "Blank roof, same settings")
+  enter(open_tab("/"), "From eaves in", "7")
+  first.click("Save to a file and go on")
+  expect downloaded(first).map(job => job.clearances.eave) == [7]
+  expect first.texts(role(:tab)) == ["Face 1"] and first.value("From eaves in") == "7"
+}
