@@ -26,11 +26,12 @@ fn are_in_rows(hardware: Hardware, a: Panel, b: Panel) -> Bool {
 // The others in this panel's run. It looks no further each way than the shortest run would reach.
 fn run_mates(hardware: Hardware, panels: [Panel], panel: Panel) -> List<Panel> {
   var mates = List<Panel>()
+  row = panels.filter(other => other.at.y == panel.at.y)
   pitch = hardware.pitch(panel.orientation)
   for step in [-pitch, pitch] {
     for n in 1..hardware.shortest_run {
       mate = Panel { ..panel, at: panel.at.plus(Point(n * step, 0)) }
-      if not panels.has(mate) { break }
+      if not row.has(mate) { break }
       mates.push(mate)
     }
   }
