@@ -99,7 +99,8 @@ the question was being asked. What counts as unsaved, and what each answer does,
   worked out by hand. Printing is tested by print styles, and not on paper.
 - That the plan draws the panels that it counts, and all else that the page does. For pins, that
   includes Undo, saving, other tabs, and that an edit is made to the face that's shown.
-- That each way of pinning is given the layout that's shown, and that the count outlasts a reload.
+- That any panel that's shown can be pinned, that each way of pinning is given the layout that's
+  shown, and that the count outlasts a reload.
 - That the check of a layout's tidiness is right: its style, its level rows and its shortest run.
 - That the fitter's answers pass the check, on random roofs.
 - That the check of an outline is right, and that no part of a face is taken to be off it. Both are
@@ -154,7 +155,7 @@ It's all in site/src. The first five folders have no vars or views.
 | rules | Geometry, the rules and their proofs. Start with layout.stet |
 | fitter | The search for rows and walkways |
 | job | What's saved, the starting shapes, and the proof that a layout is on its face |
-| editing | What each tool and gesture does to a face |
+| editing | What each tool and gesture does to a face, and the proof that a pin loses no panel |
 | words | Lengths and sentences |
 | drawing | The picture that the plan and the sheets share |
 | ui | The state, and the views for painting and fitting |
