@@ -126,7 +126,6 @@ pub fn Draft.pin(edit self, roof: Roof, panel: Panel, instead_of: Panel? = none)
     @face.remembered == shown
   }
 
-
   others = @face.pins.filter(pin => some(pin) != instead_of)
   if clash_of(roof, panel, others) is some(clash) { fail Refused.clash(panel, clash) }
   @face.pins = others + [panel]
