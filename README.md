@@ -21,7 +21,9 @@ been tried only in Chromium.
 3. **Type the town's clearances** and the panel's size. The starting numbers are only examples.
 4. **Pick a layout:** upright, sideways or the best mix. Pin a panel or drag it somewhere, and the
    others are fitted round it.
-5. **Print the permit sheets,** which have dimensions, runs, and panel and rail counts.
+5. **Type the panels sold,** and the most that any face may have. Move the best face first. The
+   places that are left over show as faint outlines, and the pin tool puts a panel in one.
+6. **Print the permit sheets,** which have dimensions, runs, and panel and rail counts.
 
 The job is kept in the browser, and can be saved to a file. Undo goes back 200 steps, until the page
 is reloaded or another tab changes the job. An entry is kept once you press Enter or leave its
@@ -32,10 +34,12 @@ field. Help lists the keys, with which every tool can be aimed and used.
 1. No panel overlaps another panel, the roof's edge or a clearance.
 2. A layout is offered only if its walkway keeps the full width from the face's lowest level eave to
    its highest level ridge.
-3. The listed count equals the panels drawn.
-4. Pinned panels stay put. If one comes to break a rule, no layout is offered until that's mended.
-5. Pinning a panel where it stands never lowers the count, then or after a reload.
+3. Every count, on the page and the sheets, equals the panels drawn.
+4. Pinned panels stay put, and every one is placed on a face that has a layout. If one comes to
+   break a rule, or they pass a limit, no layout is offered until that's mended.
+5. Pinning a panel where it stands never lowers the whole roof's count, then or after a reload.
 6. New and Open never replace unsaved work without asking.
+7. The roof never gets more panels than were sold, nor a face more than its own limit.
 
 ### What's proved
 
@@ -145,6 +149,28 @@ missed, and the face then gets no layout.
   run, which shares two rails. With "Rows share a rail", rows that meet use one rail between them.
   A rail is counted as one however long it is, with no overhang.
 - Runs shorter than "Fewest on a rail" are left out, unless they include a pinned panel.
+
+### Limits
+
+- "Panels sold" is 1 to 999, and "Most on this face" is 0 to 999. An empty one is no limit, and a
+  bad entry changes nothing. A blank roof, the sample and old jobs have neither.
+- A face's *full layout* is what it gets with no limits. Panels are chosen from it, so no limit
+  moves a panel or the walkway. Every pin is placed, and no run is left shorter than "Fewest on a
+  rail" unless it has a pin. Within that, in this order:
+  1. The roof gets as many panels as the limits allow.
+  2. The first face gets as many of those as it can, then the second, and so on.
+  3. Each face uses the fewest runs that it can.
+  4. Going from the lowest row up, and left to right, the choice with the earlier panel wins.
+- A face with no layout holds none, and its pins don't count toward the panels sold.
+- The rest of a full layout is drawn on the plan as spare places, which aren't counted or printed.
+  Only the pin tool acts on one.
+- A new pin is refused if the pins alone would then pass a limit. Moving or turning a pin doesn't
+  make a new one. If the pins pass a limit some other way, none goes, and that face gets no layout,
+  or for "Panels sold" no face does. A face that had no layout anyway keeps its own reason.
+- The style cards and the costs describe the full layout, and say so on a face with fewer placed.
+- With "Panels sold", the page and every sheet say how the roof stands, and warn if it's short.
+- A face that the limits leave empty gets no sheet. One with no layout, or with no room for a panel
+  in the first place, keeps its sheet.
 
 ## The code
 
