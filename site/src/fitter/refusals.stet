@@ -7,11 +7,15 @@ import ./routes { find_walkway }
 
 pub type Clash = setback(EdgeKind) | mark(name: Text) | off_the_roof | another_pin
 
+// The pins alone are more than a limit allows.
+pub type Excess = over_face(pins: Int, most: Int) | over_sold(pins: Int, sold: Int)
+
 pub type Refusal =
   | pin_clashes(Clash)
   | pins_block_walkway
   | lacks_level(EdgeKind)
   | too_narrow(widest: WalkwayWidth?)
+  | too_many_pins(Excess)
 
 // What a pinned panel would run into.
 pub fn clash_of(roof: Roof, panel: Panel, other_pins: [Panel]) -> Clash? {

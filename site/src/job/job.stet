@@ -7,6 +7,9 @@ import ../rules/outline { Outline, are_edges_of, is_bounded_by, is_in_reach }
 import ../rules/roof { Arrangement, Roof }
 import ../rules/settings { Clearances, Hardware, Panel }
 
+pub type Sold = Int where 1 <= it <= 999, "Use a whole number from 1 to 999."
+pub type FaceLimit = Int where 0 <= it <= 999, "Use a whole number from 0 to 999."
+
 pub data Face is Json {
   name: Text,
   outline: Outline,
@@ -15,6 +18,7 @@ pub data Face is Json {
   style: Style = :mixed,
   // What was shown when a panel was last pinned where it stood. The search may not find it again.
   remembered: Arrangement? = none,
+  most: FaceLimit? = none,
 } where are_named_apart(marks) and pins.all(pin => is_in_reach(pin.at))
 
 pub data Job is Json {
@@ -22,6 +26,8 @@ pub data Job is Json {
   town: Text = "",
   clearances: Clearances = Clearances {},
   hardware: Hardware = Hardware {},
+  sold: Sold? = none,
+  // The best comes first.
   faces: List<Face>,
 } where faces.size >= 1
 

@@ -45,3 +45,15 @@ test "a face needn't have a remembered layout in its file, and can't have one th
   text = `{"faces":[{"name":"A","outline":{"corners":` + corners + "}" + more + "}]}"
   expect (json.try_decode<Job>(text) is not none) == is_read
 }
+
+test "a job's file needn't have limits, and can't have any that are out of range" {
+  corners = `[{"at":{"x":0,"y":0}},{"at":{"x":90,"y":0}},{"at":{"x":0,"y":90}}]`
+  (sold, most, limits) = each(
+    ("", "", some((none, none))),
+    (`"sold":999,`, `"most":0,`, some((Sold.of(999), FaceLimit.of(0)))),
+    (`"sold":0,`, "", none),
+    ("", `"most":1000,`, none),
+  )
+  text = `{` + sold + `"faces":[{` + most + `"name":"A","outline":{"corners":` + corners + "}}]}"
+  expect json.try_decode<Job>(text).map(job => (job.sold, job.faces[0].most)) == limits
+}

@@ -3,6 +3,7 @@ import random
 import ../rules/helpers { gable, plain_roof, sideways, upright }
 import ../rules/roof { Roof }
 import ../rules/settings { Panel }
+import ./placement { Sale }
 
 // Up to `most` panels in three rows, in no order, with holes between them and a few pins. They keep
 // clear of a walkway up the left side, and no run is too short.
@@ -24,14 +25,17 @@ pub fn random_rows(seed: u32, shortest_run: Int, most: Int) -> (Roof, List<Panel
   (roof, kept)
 }
 
-fn width(panel: Panel) -> Int { if panel.orientation == :upright { 40 } else { 60 } }
+fn width(panel: Panel) -> Int {
+  if panel.orientation == :upright { 40 } else { 60 }
+}
 
 // The panels are in order.
 fn split_up(panels: [Panel]) -> List<List<Panel>> {
   var runs = List<List<Panel>>()
   for index, panel in panels {
     is_joined = panels[..index].any(it => {
-      it.at.y == panel.at.y and it.orientation == panel.orientation
+      it.at.y == panel.at.y
+        and it.orientation == panel.orientation
         and it.at.x + width(it) == panel.at.x
     })
 
@@ -64,3 +68,31 @@ pub fn best_choices(roof: Roof, panels: [Panel]) -> Map<Int, List<Panel>> {
 
   best
 }
+
+// The panels of each face, or none for a face with no layout.
+pub fn best_placement(sale: Sale) -> List<List<Panel>?> {
+  layouts = sale.faces.map(face => {
+    layout = try face.full.layout()
+    if face.most is some(most) and layout.roof.pins.size > most { none } else { some(layout) }
+  })
+
+  if sale.sold is some(sold) and layouts.sum(it => it?.roof.pins.size else 0) > sold {
+    return List.filled(layouts.size, none)
+  }
+
+  var ways: List<List<List<Panel>?>> = [[]]
+  for index, layout in layouts {
+    var choices: List<List<Panel>?> = [none]
+    if layout is some(it) {
+      choices = best_choices(it.roof, it.panels).values().map(c => some(c))
+    }
+
+    if sale.faces[index].most is some(most) { choices.retain(choice => size(choice) <= most) }
+    ways = ways.flat_map(way => choices.map(choice => way + [choice]))
+  }
+
+  if sale.sold is some(sold) { ways.retain(way => way.sum(size) <= sold) }
+  ways.max_by(way => (way.sum(size), way.map(size))) else panic("the pins alone would do")
+}
+
+fn size(choice: List<Panel>?) -> Int { choice?.size else 0 }

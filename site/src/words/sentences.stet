@@ -1,6 +1,6 @@
 // How the page words what the fitter has found.
 import ../editing/draft { Refused }
-import ../fitter/refusals { Clash, Refusal }
+import ../fitter/refusals { Clash, Excess, Refusal }
 import ../rules/layout { Layout }
 import ../rules/marks { max_marks }
 import ../rules/outline { max_corners, max_height, max_width }
@@ -44,6 +44,15 @@ pub fn about_refusal(refusal: Refusal, walkway: Int) -> Text {
     :too_narrow(none) => "No {walkway} in walkway was found {course}."
     :too_narrow(some(widest)) =>
       "The widest way found {course} is {widest} in, and the town requires {walkway} in."
+    :too_many_pins(excess) => about_excess(excess, "is", "are")
+  }
+}
+
+// The verb is given for one pin, and for several.
+fn about_excess(excess: Excess, one: Str, several: Str) -> Text {
+  match excess {
+    :over_face(pins, most) => "{pins.with_noun("panel {one}", "panels {several}")} pinned on this face, and its limit is {most}."
+    :over_sold(pins, sold) => "{pins} panels {several} pinned on the whole roof, and only {sold.with_noun("was", "were")} sold."
   }
 }
 

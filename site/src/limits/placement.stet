@@ -1,0 +1,100 @@
+// Holds each face's full layout to the job's limits. What comes out is what's drawn and counted.
+import ../fitter/fit { Outcome }
+import ../fitter/refusals { Excess }
+import ../job/job { FaceLimit, Job, Sold }
+import ../rules/layout { Layout }
+import ../rules/roof { Roof }
+import ../rules/settings { Panel }
+import ./choice { choose, in_runs }
+import ./shares { share_out, totals_of, up_to }
+
+// A face as it's fitted with no limits, and its own limit.
+pub data Candidate { full: Outcome, most: FaceLimit? }
+
+// All that decides which panels are placed. The faces are in the job's order.
+pub data Sale { faces: List<Candidate>, sold: Sold? }
+
+// `full` has the fit of each of the job's faces.
+pub fn Sale.new(job: Job, full: [Outcome]) -> Sale {
+  require full.size == job.faces.size
+
+  faces = List.filled_by(full.size, at => Candidate { full: full[at], most: job.faces[at].most })
+  Sale { faces, sold: job.sold }
+}
+
+pub fn Sale.place(self) -> List<Outcome> {
+  if @excess(0) is some(excess) { return @faces.map(face => face.withdrawn(excess)) }
+  counts = @counts()
+  List.filled_by(@faces.size, index => @faces[index].holding(counts[index]))
+}
+
+// Whether the pins, with so many more, would be more than were sold.
+pub fn Sale.excess(self, more: Size) -> Excess? {
+  (sold, pins) = (try @sold, @faces.sum(face => face.pin_count()) + more)
+  if pins > sold { :over_sold(pins, sold) } else { none }
+}
+
+pub fn excess_on_face(pins: Int, most: FaceLimit?) -> Excess? {
+  if most is some(limit) and pins > limit { :over_face(pins, limit) } else { none }
+}
+
+// How many panels each face gets.
+fn Sale.counts(self) -> List<Size> {
+  sold = @sold else return @faces.map(face => face.fullest())
+  share_out(@faces.map(face => face.counts(sold)), sold)
+}
+
+// The full layout, unless the face has more pins than its own limit.
+pub fn Candidate.outcome(self) -> Outcome {
+  if @full is :offered(layout) and excess_on_face(layout.roof.pins.size, @most) is some(excess) {
+    return :refused(:too_many_pins(excess))
+  }
+
+  @full
+}
+
+// The pins of a face with no layout don't count.
+fn Candidate.pin_count(self) -> Size { @outcome().layout()?.roof.pins.size else 0 }
+
+fn Candidate.withdrawn(self, excess: Excess) -> Outcome {
+  if @outcome() is :refused(own) { :refused(own) } else { :refused(:too_many_pins(excess)) }
+}
+
+fn Candidate.fullest(self) -> Size {
+  size = @outcome().layout()?.panels.size else 0
+  if @most is some(most) and most < size {
+    @counts(most).max() else panic("the pins alone are within the limit")
+  } else {
+    size
+  }
+}
+
+// Each number of panels that the face could hold, as far as `ceiling`.
+fn Candidate.counts(self, ceiling: Size) -> List<Size> {
+  layout = @outcome().layout() else return [0]
+  runs = in_runs(layout.roof.hardware, layout.panels)
+  most = min(min(ceiling, @most else ceiling), layout.panels.size)
+  totals_of(runs.map(run => counts_on(layout.roof, run)), most)
+}
+
+// Panels can be added one at a time beside a pin. Without one, they have to make a whole run.
+fn counts_on(roof: Roof, run: [Panel]) -> List<Size> {
+  pins = run.count(panel => roof.pins.has(panel))
+  up_to(run.size).filter(count => {
+    if pins > 0 { count >= pins } else { count == 0 or count >= roof.hardware.shortest_run }
+  })
+}
+
+fn Candidate.holding(self, count: Size) -> Outcome {
+  outcome = @outcome()
+  if outcome is :offered(layout) and count != layout.panels.size {
+    :offered(thinned(layout, count) else panic("the choice broke a rule"))
+  } else {
+    outcome
+  }
+}
+
+fn thinned(layout: Layout, count: Size) -> Layout? {
+  chosen = try choose(layout.roof, layout.panels, count)
+  Layout.checked(layout.roof, chosen, layout.walkway)
+}
