@@ -13,10 +13,12 @@ import ./ui/job_files
 import ./ui/keys
 import ./ui/offers { Offers }
 import ./ui/plan { Plan }
-import ./ui/settings_form { ClearancesForm, HardwareForm }
+import ./ui/settings_form { ClearancesForm, HardwareForm, SaleForm }
+import ./ui/standing { Standing }
 import ./ui/summary { Summary }
 import ./ui/toolbar { Toolbar }
 import ./ui/top_bar { TopBar }
+import ./ui/totals
 import ./ui/workspace
 
 // Pinned panels stay put, whatever any handler does. A setting, a name or a change of layout leaves
@@ -64,6 +66,7 @@ view Bench() {
         <p class="alert warning">"Your saved job couldn't be read, so this is the sample house."</p>
       }
       <FaceBar/>
+      <Standing placed={totals.tally.panels} sold={workspace.job.sold}/>
       <tabs.Panel id="faces" class="face">
         <Toolbar/>
         <div class="easel"><Plan/></div>
@@ -71,6 +74,8 @@ view Bench() {
       </tabs.Panel>
     </div>
     <aside class="sidebar findings" aria-label="Findings"><Summary/><Costs/><Inspector/></aside>
-    <aside class="sidebar settings" aria-label="Settings"><ClearancesForm/><HardwareForm/></aside>
+    <aside class="sidebar settings" aria-label="Settings">
+      <SaleForm/><ClearancesForm/><HardwareForm/>
+    </aside>
   </main>
 }

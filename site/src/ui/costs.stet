@@ -21,7 +21,7 @@ task price_marks {
   var costs = List<Cost>()
   for name in editor.roof.marks.map(mark => mark.name()) {
     await sleep(1ms)
-    costs.push(cost_of(editor.roof, editor.face.style, editor.outcome, name))
+    costs.push(cost_of(editor.roof, editor.face.style, editor.full, name))
   }
 
   @latest = costs
@@ -35,7 +35,7 @@ fn is_costliest(mark: Mark) -> Bool { @is_fresh and @most > 0 and panels_lost(ma
 fn price_text(mark: Mark) -> Text {
   if not @is_fresh { return "…" }
   if cost_for(mark) is some(cost) and cost.opens_the_face { return "blocks the layout" }
-  if editor.outcome is :refused(_) { return "no gain by itself" }
+  if editor.full is :refused(_) { return "no gain by itself" }
   lost = panels_lost(mark)
   if lost == 0 { "costs nothing" } else { "costs {lost.with_noun("panel", "panels")}" }
 }
@@ -51,7 +51,14 @@ pub view Costs() {
       <ol class="costs">
         for mark in @ranked key mark.name() { <li><CostRow mark={mark}/></li> }
       </ol>
-      <small class="muted">"Each cost is what you'd gain if that one thing were gone."</small>
+      <small class="muted">
+        if editor.is_held_back {
+          "Each cost is what the full layout would gain if that one thing were gone. "
+          "It has more panels than are placed."
+        } else {
+          "Each cost is what you'd gain if that one thing were gone."
+        }
+      </small>
     }
   </section>
 }

@@ -7,6 +7,7 @@ import ../fitter/fit { fit }
 import ../rules/geometry { Point }
 import ../rules/settings { Panel }
 import ../words/sentences { about_refused_edit }
+import ./totals
 import ./workspace
 
 pub var tool = Tool.select
@@ -21,8 +22,12 @@ pub live gesture: Gesture? = if @begun is some(it) and is_current(it.press) { it
 
 pub live face = @gesture?.draft.face else workspace.face
 pub live roof = workspace.job.roof(@face)
-pub live outcome = fit(@roof, @face.style)
-live shown = @outcome.layout()?.arrangement()
+
+// The face's layout with no limits, and the part of it that's placed.
+pub live full = fit(@roof, @face.style)
+pub live outcome = totals.outcomes[workspace.face_index]
+pub live is_held_back = @outcome.panel_count() < @full.panel_count()
+live shown = @full.layout()?.arrangement()
 
 // With no layout, the pins are still there to be moved or unpinned.
 pub live panels = if @outcome is :offered(layout) { layout.panels } else { @face.pins }

@@ -45,6 +45,16 @@ view FaceFields() {
     on.set={apply(draft => draft.resize(bounds.width(), value))}
   />
   <label>"Name" <input maxlength="24" value={editor.face.name} on.change={rename(value)}/></label>
+  <label>
+    "Most on this face"
+    <input
+      inputmode="numeric"
+      autocomplete="off"
+      placeholder="No limit"
+      value={editor.face.most}
+      on.change={workspace.change_face(face => face.most = value)}
+    />
+  </label>
   <button disabled={workspace.job.faces.size == 1} on.click={remove()}>"Remove face"</button>
 }
 

@@ -71,7 +71,7 @@ fn go_on(saves_first: Bool) {
 fn replace_job(replacement: Replacement) {
   next = match replacement {
     // A clerk's next job is usually in the same town, with the same panels.
-    :blank => Job { ..workspace.job, address: "", faces: blank_job().faces }
+    :blank => Job { ..workspace.job, address: "", sold: none, faces: blank_job().faces }
     :whole(job) => job
   }
 

@@ -48,6 +48,18 @@ test "a saved file has all of the job, with every face's marks and pins" {
   expect json.try_decode<Job>(tab.downloads()[0].text()) == job
 }
 
+test "limits are saved and opened with the job, and a new job starts with none" {
+  set_time_limit(120s)
+  var job = Job { ..sample_job(), sold: 18 }
+  job.faces[1].most = 5
+  tab = open_job(job)
+  tab.click("Save")
+  choose_new(tab, each("Blank roof, same settings", "Sample house"))
+  expect tab.value("Panels sold") == "" and tab.value("Most on this face") == ""
+  choose_file(tab, tab.downloads()[0].text())
+  expect saved_job(tab) == job and panel_count(tab) == 18
+}
+
 test "a file that isn't a job changes nothing" {
   tab = open_job(shed())
   text = each("", "hello", json.encode(shed()).replace(`"width":40`, `"width":0`))
@@ -113,7 +125,7 @@ fn make(tab: BrowserTab, move: Move, step: Int) -> Job? {
     :reload => tab.reload()
     :blank => {
       choose_new(tab, "Blank roof, same settings")
-      return Job { ..before, address: "", faces: blank_job().faces }
+      return Job { ..before, address: "", sold: none, faces: blank_job().faces }
     }
     :sample => {
       choose_new(tab, "Sample house")

@@ -14,7 +14,7 @@ pub view Offers() {
 
 view Offer(style: Style) {
   live is_chosen = workspace.face.style == style
-  live outcome = if @is_chosen { editor.outcome } else { fit(workspace.roof, style) }
+  live outcome = if @is_chosen { editor.full } else { fit(workspace.roof, style) }
 
   <button
     class="plain offer offer-{style.name}"
@@ -32,6 +32,7 @@ view Offer(style: Style) {
         "not offered"
       }
     </span>
+    if editor.is_held_back and @outcome is :offered(_) { <span class="badge">" Full layout"</span> }
   </button>
 }
 

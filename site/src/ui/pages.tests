@@ -80,3 +80,40 @@ pub fn use_tool(tab: BrowserTab, tool: Str, path: [(Int, Int)]) {
 pub fn outline_of(tab: BrowserTab, kind: Str) -> Text? {
   tab.attribute(css("#plan .mark-{kind} path"), "d")
 }
+
+// The sample's full layouts have runs A to E on South, and F and G on Garage.
+table SampleRun | x: Int | y: Int | count: Int {
+  a             | 74     | 12     | 7
+  b             | 74     | 81     | 2
+  c             | 237    | 81     | 4
+  d             | 74     | 150    | 5
+  e             | 95     | 219    | 3
+  f             | 51     | 27     | 3
+  g             | 51     | 96     | 5
+}
+
+// The panels that are named, as in "a c3" for all of A and the leftmost three of C.
+pub fn sample_panels(names: Str) -> List<Rect> {
+  names.words().list().flat_map(name => {
+    run = SampleRun.from_name(name[..1]) else panic("there's no such run")
+    (width, height) = if run == :e { (68, 45) } else { (45, 68) }
+    List.filled_by(
+      name[1..].to_int() else run.count,
+      index => Rect(run.x + index * (width + 1), run.y, width, height),
+    )
+  })
+}
+
+// Looks at each of the sample's faces, and ends on South.
+pub fn expect_placed(tab: BrowserTab, south: Str, garage: Str) {
+  for (face, names) in [("Garage", garage), ("South", south)] {
+    tab.click(face)
+    expect drawn(tab, ".panel") == sample_panels(names)
+    expect panel_count(tab) == sample_panels(names).size
+  }
+
+  total = sample_panels("{south} {garage}").size
+  expect tab.texts(css(".job-total"))[0].starts_with("Whole roof: {total} panel")
+}
+
+pub fn standing(tab: BrowserTab) -> List<Text> { tab.texts(css(".standing")) }

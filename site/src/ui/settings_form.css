@@ -7,4 +7,5 @@ label:has([role=switch]) { margin-top: 0.4rem }
   span:first-child { flex: 1 }
   span:last-child { width: 0.8rem }
   input { width: 3.9rem; min-width: 0; padding-inline: 0.5rem 0.15rem }
+  input[placeholder] { width: 5rem }
 }

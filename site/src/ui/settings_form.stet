@@ -1,6 +1,20 @@
-// The town's clearances and the hardware, which apply to every face of the job.
+// What was sold, the town's clearances and the hardware, which apply to every face of the job.
 import ../rules/settings { Clearance }
 import ./workspace { change }
+
+pub view SaleForm() {
+  <section>
+    <Setting label="Panels sold" unit="">
+      <input
+        inputmode="numeric"
+        autocomplete="off"
+        placeholder="No limit"
+        value={workspace.job.sold}
+        on.change={change(job => job.sold = value)}
+      />
+    </Setting>
+  </section>
+}
 
 pub view ClearancesForm() {
   now = workspace.job.clearances

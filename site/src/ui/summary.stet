@@ -24,7 +24,9 @@ view Figures(layout: Layout) {
     <span>{kilowatts(tally.watts)}</span>
   </p>
   <p class="muted">
-    if tally.panels == 0 {
+    if tally.panels == 0 and editor.is_held_back {
+      "No panels on this face"
+    } else if tally.panels == 0 {
       "There's no room for a run of panels."
     } else {
       "on {tally.rails.with_noun("rail", "rails")}, {rail_feet(tally.rail_inches)} in all"

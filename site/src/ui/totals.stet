@@ -1,5 +1,6 @@
-// The fit of every face, and what they come to together.
+// The fit of every face, the panels that are placed from them, and what those come to together.
 import ../fitter/fit { fit }
+import ../limits/placement { Sale }
 import ../rules/rails { tally_of }
 import ./editor
 import ./workspace
@@ -12,8 +13,10 @@ live other_roofs = @other_faces.map(face => (workspace.job.roof(face), face.styl
 live other_outcomes = @other_roofs.map(((roof, style)) => fit(roof, style))
 
 // In the order of the job's faces.
-pub live outcomes = @other_outcomes[..workspace.face_index].list()
-  + [editor.outcome]
+live full = @other_outcomes[..workspace.face_index].list()
+  + [editor.full]
   + @other_outcomes[workspace.face_index..].list()
 
+pub live sale = Sale(workspace.job, @full)
+pub live outcomes = @sale.place()
 pub live tally = tally_of(@outcomes.filter_map(outcome => outcome.layout()))

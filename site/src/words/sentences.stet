@@ -13,6 +13,15 @@ pub fn kilowatts(watts: Int) -> Text {
 // Rail is rounded up, so that enough of it is ordered.
 pub fn rail_feet(inches: Int) -> Text { "{inches.ceil_div(12)} ft" }
 
+// How the roof stands against the contract.
+pub fn about_sale(placed: Int, sold: Int) -> Text {
+  if placed < sold {
+    "{placed} of {sold} sold, {sold - placed} short"
+  } else {
+    "{placed} of {sold} sold"
+  }
+}
+
 pub fn about_walkway(layout: Layout) -> Text {
   turns = layout.walkway.size - 2
   course = if turns == 0 {
