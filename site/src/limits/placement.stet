@@ -98,3 +98,8 @@ fn thinned(layout: Layout, count: Size) -> Layout? {
   chosen = try choose(layout.roof, layout.panels, count)
   Layout.checked(layout.roof, chosen, layout.walkway)
 }
+
+// Whether the face has a layout, but the limits leave it none of that layout's panels.
+pub fn is_left_empty(full: Outcome, placed: Outcome) -> Bool {
+  placed is :offered(layout) and layout.panels.is_empty() and full.panel_count() > 0
+}

@@ -14,7 +14,8 @@ import ../words/sentences { about_refusal, about_walkway }
 import ./schedules { Entry, keep_clear_entries, run_entries, run_name }
 import ./title_block { TitleBlock }
 
-pub view FaceSheet(job: Job, index: Size, outcome: Outcome, whole_roof: Tally) {
+// `index` is the face's. `page` is the sheet's number, and how many sheets there are.
+pub view FaceSheet(job: Job, index: Size, page: (Int, Int), outcome: Outcome, whole_roof: Tally) {
   face = job.faces.get(index) else return
 
   <article class="sheet light" aria-label="Sheet for {face.name}">
@@ -23,7 +24,13 @@ pub view FaceSheet(job: Job, index: Size, outcome: Outcome, whole_roof: Tally) {
         <Drawing roof={job.roof(face)} layout={outcome.layout()} number={index + 1}/>
       </Zoomable>
     </div>
-    <TitleBlock job={job} index={index} layout={outcome.layout()} whole_roof={whole_roof}/>
+    <TitleBlock
+      job={job}
+      index={index}
+      page={page}
+      layout={outcome.layout()}
+      whole_roof={whole_roof}
+    />
     <div class="tables">
       match outcome {
         :offered(layout) => {

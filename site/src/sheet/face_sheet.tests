@@ -1,6 +1,6 @@
 // Reads sheets back as a plan checker would, and compares the tables, the drawing and the job.
 import test_tabs { BrowserTab, css, wait }
-import ../job/job { Face }
+import ../job/job { Face, FaceLimit }
 import ../job/starters { Shape }
 import ../rules/helpers { gable }
 import ../rules/marks { MarkKind }
@@ -173,7 +173,9 @@ fn check_rulers(sheet: Sheet, size: Point) {
 
 test "on every sheet, the tables, the counts and the drawing agree with each other and the job" {
   set_time_limit(120s)
-  job = manor(each(false, true))
+  (rows_share_rails, most) = each<(Bool, FaceLimit?)>((false, none), (true, none), (true, 5))
+  var job = manor(rows_share_rails)
+  for edit face in job.faces { face.most = most }
   tab = open_sheets(job)
   var panels = 0, rails = List<Int>()
   for index, face in job.faces {
@@ -187,6 +189,8 @@ test "on every sheet, the tables, the counts and the drawing agree with each oth
     check_rulers(sheet, Point(face.outline.bounds().width(), face.outline.bounds().height()))
   }
 
+  // The third face has room for only four.
+  if most is not none { expect panels == 5 + 5 + 4 + 5 + 5 }
   expect tab.texts(css(".whole-roof p")) == job.faces.flat_map(_ => [
     "{panels} panels, {(F64(panels) / 2.0).to_fixed(2)} kW",
     "{rails.size} rails, {(rails.sum() + 11) / 12} ft",

@@ -1,5 +1,6 @@
 // The job's sheets, ready to print.
 import icons { Icon }
+import ../ui/standing { Standing }
 import ../ui/totals
 import ../ui/workspace { change }
 import ./face_sheet { FaceSheet }
@@ -14,10 +15,31 @@ pub view Sheets() {
       <label>
         "Town" <input value={workspace.job.town} on.change={change(job => job.town = value)}/>
       </label>
-      <button class="primary" on.click={Window.print()}><Icon name={icons.printer}/>"Print"</button>
+      <button class="primary" disabled={totals.printed.is_empty()} on.click={Window.print()}>
+        <Icon name={icons.printer}/>"Print"
+      </button>
     </div>
-    for index, outcome in totals.outcomes key index {
-      <FaceSheet job={workspace.job} index={index} outcome={outcome} whole_roof={totals.tally}/>
+    if totals.printed.is_empty() { <NoSheets/> }
+    for earlier, index in totals.printed key index {
+      outcome = totals.outcomes.get(index) else continue
+      <FaceSheet
+        job={workspace.job}
+        index={index}
+        page={(earlier + 1, totals.printed.size)}
+        outcome={outcome}
+        whole_roof={totals.tally}
+      />
     }
   </main>
+}
+
+view NoSheets() {
+  <section class="stack no-sheets">
+    <Standing placed={totals.tally.panels} sold={workspace.job.sold}/>
+    <p>
+      "There are no sheets, because the limits leave no panels on any face. A run needs at least "
+      "{workspace.job.hardware.shortest_run.with_noun("panel", "panels")}, or a pin. Raise "
+      "“Panels sold” or “Most on this face”."
+    </p>
+  </section>
 }

@@ -1,11 +1,12 @@
-import test_tabs { css }
+import test_tabs { BrowserTab, css }
 import ../fitter/rows { Style }
 import ../job/job { Face, Job }
 import ../job/sheds { shed }
+import ../job/starters { sample_job }
 import ../rules/geometry { Rect }
 import ../rules/helpers { gable, polygon }
 import ../rules/settings { Clearances, Hardware }
-import ../ui/pages { drawn, enter, hold, open_job, open_sheets }
+import ../ui/pages { drawn, enter, hold, open_job, open_sheets, sample_panels, standing }
 
 with test_tabs
 
@@ -155,4 +156,59 @@ test "a drag that's still under way doesn't reach the sheet" {
   tab.press_in("Permit sheets", "enter")
   expect tab.attribute(css(".sheet .mark-chimney path"), "d") == "M100 -10H130V-40H100Z"
   expect drawn(tab, ".panel", within: ".sheet") == saved
+}
+
+fn titles(tab: BrowserTab) -> List<Text> { tab.texts(css(".sheet header :is(h3, h2)")) }
+
+test "with 18 sold there's one sheet, which has only the panels that are placed" {
+  tab = open_sheets(Job { ..sample_job(), sold: 18 })
+  expect titles(tab) == ["Solar layout, sheet 1 of 1", "South"]
+  expect standing(tab) == ["18 of 18 sold"] and tab.count(css(".short")) == 0
+  expect drawn(tab, ".panel", within: ".sheet") == sample_panels("a b c d")
+  expect tab.count(css(".sheet .rail")) == 8 and tab.count(css(".spare")) == 0
+  expect tab.texts(css(".this-face p, .this-face li")) == [
+    "18 panels, 7.56 kW",
+    "8 rails, 138 ft",
+    `2 at 26'-9"`,
+    `2 at 19'-1"`,
+    `2 at 15'-3"`,
+    `2 at 7'-7"`,
+  ]
+  expect tab.texts(css(".whole-roof p")) == ["18 panels, 7.56 kW", "8 rails, 138 ft"]
+  expect tab.texts(css(".run-name")) == ["R1", "R2", "R3", "R4"]
+  expect tab.texts(css(".up text")) == [`0'-0"`, `1'-0"`, `6'-9"`, `12'-6"`, `18'-2"`, `24'-0"`]
+}
+
+test "every sheet warns that the roof is short, on paper too, and still fits its page" {
+  tab = open_sheets(Job { ..sample_job(), sold: 32 })
+  tab.resize(979, 717)
+  tab.set_printing(true)
+  expect tab.texts(css(".sheet .standing.short")) == ["29 of 32 sold, 3 short"; 2]
+  expect tab.bounding_boxes(css(".sheet")).all(sheet => sheet.height <= 717.0)
+}
+
+test "the sheets are numbered without a face that the limits leave empty, but with any other" {
+  var job = Job { ..sample_job(), sold: 18 }
+  job.faces[0].most = 0
+  tab = open_sheets(job)
+  expect titles(tab) == ["Solar layout, sheet 1 of 1", "Garage"]
+  expect drawn(tab, ".panel", within: ".sheet") == sample_panels("f g")
+  expect standing(tab) == ["8 of 18 sold, 10 short"]
+
+  job.faces.push(Face { name: "No ridge", outline: polygon([(0, 0), (300, 0), (150, 200)]) })
+  job.faces.push(Face { name: "No room", outline: gable(60, 60) })
+  expect titles(open_sheets(job)) == [
+    "Solar layout, sheet 1 of 3", "Garage", "Solar layout, sheet 2 of 3", "No ridge",
+    "Solar layout, sheet 3 of 3", "No room",
+  ]
+}
+
+test "if no sheets are left, the page says why" {
+  tab = open_sheets(Job { ..sample_job(), sold: 1 })
+  expect tab.count(css(".sheet")) == 0 and tab.is_disabled("Print")
+  expect standing(tab) == ["0 of 1 sold, 1 short"]
+  expect tab.has_text(
+    css(".no-sheets"),
+    "There are no sheets, because the limits leave no panels on any face. A run needs at least 2 panels",
+  )
 }

@@ -5,21 +5,23 @@ import ../rules/marks { MarkKind }
 import ../rules/outline { EdgeKind }
 import ../rules/rails { Tally, tally_of }
 import ../rules/settings { Clearances }
+import ../ui/standing { Standing }
 import ../words/sentences { kilowatts, rail_feet }
 import ./schedules { cut_list }
 
-pub view TitleBlock(job: Job, index: Size, layout: Layout?, whole_roof: Tally) {
+pub view TitleBlock(job: Job, index: Size, page: (Int, Int), layout: Layout?, whole_roof: Tally) {
   face = job.faces.get(index) else return
   hardware = job.hardware
 
   <div class="title-block">
     <header>
-      <h3>"Solar layout, sheet {index + 1} of {job.faces.size}"</h3>
+      <h3>"Solar layout, sheet {page.0} of {page.1}"</h3>
       <h2>{face.name}</h2>
       <p class="address">
         {[job.address, job.town].filter(part => not part.is_blank()).join(", ")}
       </p>
     </header>
+    <Standing placed={whole_roof.panels} sold={job.sold}/>
     if layout is some(offered) {
       <section class="this-face">
         <h3>"This face"</h3>

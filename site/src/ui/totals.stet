@@ -1,6 +1,6 @@
 // The fit of every face, the panels that are placed from them, and what those come to together.
 import ../fitter/fit { fit }
-import ../limits/placement { Sale }
+import ../limits/placement { Sale, is_left_empty }
 import ../rules/rails { tally_of }
 import ./editor
 import ./workspace
@@ -19,4 +19,10 @@ live full = @other_outcomes[..workspace.face_index].list()
 
 pub live sale = Sale(workspace.job, @full)
 pub live outcomes = @sale.place()
+
+// The faces that get a sheet, which are all but those that the limits leave empty.
+pub live printed = List
+  .filled_by(@full.size, index => index)
+  .filter(index => not is_left_empty(@full[index], @outcomes[index]))
+
 pub live tally = tally_of(@outcomes.filter_map(outcome => outcome.layout()))
