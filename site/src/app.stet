@@ -3,7 +3,7 @@ import widgets/toasts { ToastList }
 import widgets/tooltips { Tooltips }
 import ./drawing/roof_art { Patterns }
 import ./editing/draft { spares_pins }
-import ./job/job { keeps_pins }
+import ./job/job { keeps_pins, only_reorders }
 import ./sheet/sheets { Sheets }
 import ./ui/costs { Costs }
 import ./ui/editor
@@ -25,12 +25,15 @@ import ./ui/workspace
 // them all alone, and a key, a button or a field of the editor changes only the selected one.
 claim before workspace.amend(was, now) { keeps_pins(was, now) }
 
+claim before workspace.reorder(was, now) { only_reorders(was, now) }
+
 claim before editor.keep_edit(was, now) { spares_pins(was.face.pins, now.face.pins, was.selected) }
 
 // The only other changes are a Gesture, which has its own claim, unpinning, and putting away a
 // whole face or job.
 claim never uses workspace.save except [
   workspace.amend,
+  workspace.reorder,
   editor.keep_edit,
   editor.release,
   editor.unpin,

@@ -56,6 +56,13 @@ pub fn Job.add_face(edit self, outline: Outline) {
   @faces.push(Face { name: "Face {number}", outline })
 }
 
+// `step` is -1 for earlier, or 1 for later.
+pub fn Job.move_face(edit self, index: Size, step: Int) {
+  require index < @faces.size and 0 <= index + step < @faces.size
+
+  @faces.swap(index, index + step)
+}
+
 pub fn Face.mark(self, name: Str) -> Mark? { @marks.first_where(mark => mark.name() == name) }
 
 // Gives the new mark's name, or none if it can't be added.
@@ -73,3 +80,6 @@ pub spec fn keeps_pins(was: Job, now: Job) -> Bool {
   was.faces.size <= now.faces.size
     and (every index, face in was.faces { now.faces[index].pins == face.pins })
 }
+
+// The faces are just as they were, pins and all, in some order.
+pub spec fn only_reorders(was: Job, now: Job) -> Bool { is_permutation(now.faces, was.faces) }

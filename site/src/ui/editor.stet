@@ -12,8 +12,8 @@ import ./workspace
 
 pub var tool = Tool.select
 
-// What was last selected, and on which face.
-var picked: (Size, Target)? = none
+// What was last selected, and the place and name of its face, since faces can change places.
+var picked: (Size, Text, Target)? = none
 var begun: Gesture? = none
 var aimed: Point? = none
 
@@ -34,8 +34,9 @@ pub live panels = if @outcome is :offered(layout) { layout.panels } else { @face
 
 pub live selected: Target? = if @gesture is some(it) {
   it.draft.selected
-} else if @picked is some((index, target))
+} else if @picked is some((index, name, target))
     and index == workspace.face_index
+    and name == @face.name
     and target.is_on(@face, @panels) {
   target
 } else {
@@ -49,7 +50,9 @@ fn is_current(press: Press) -> Bool {
   press.face == workspace.face and press.roof == workspace.roof
 }
 
-pub fn select(target: Target?) { @picked = target.map(it => (workspace.face_index, it)) }
+pub fn select(target: Target?) {
+  @picked = target.map(it => (workspace.face_index, workspace.face.name, it))
+}
 
 // `step` is 1 to go forward, or -1 to go back.
 pub fn select_next(step: Int) {

@@ -21,11 +21,35 @@ pub view FaceBar() {
     >
       view label(index) { "{workspace.job.faces.get(index)?.name else ""}" }
     </tabs.Tabs>
+    if workspace.job.faces.size > 1 { <Order/> }
     <AddFace/>
     <p class="job-total">
       <span class="muted">"Whole roof: "</span>
       "{totals.tally.panels.with_noun("panel", "panels")}, {kilowatts(totals.tally.watts)}"
     </p>
+  </div>
+}
+
+view Order() {
+  <div class="order" role="group" aria-label="Order of faces">
+    <button
+      class="ghost small icon"
+      aria-label="Move this face earlier"
+      data-tip="Move this face earlier. The first face is filled first."
+      disabled={workspace.face_index == 0}
+      on.click={workspace.move_face(-1)}
+    >
+      <Icon name={icons.arrow_left}/>
+    </button>
+    <button
+      class="ghost small icon"
+      aria-label="Move this face later"
+      data-tip="Move this face later"
+      disabled={workspace.face_index == workspace.job.faces.size - 1}
+      on.click={workspace.move_face(1)}
+    >
+      <Icon name={icons.arrow_right}/>
+    </button>
   </div>
 }
 

@@ -39,6 +39,15 @@ pub fn set_face(edited: Face) {
   save(@job, changed)
 }
 
+// The face stays in sight. `step` is -1 for earlier, or 1 for later.
+pub fn move_face(step: Int) {
+  to = @face_index + step
+  var changed = copy @job
+  changed.move_face(@face_index, step)
+  reorder(@job, changed)
+  show_face(to)
+}
+
 pub fn remove_face() {
   var changed = copy @job
   changed.faces.remove(@face_index)
@@ -51,6 +60,7 @@ pub fn open(next: Job) {
 }
 
 fn amend(was: Job, now: Job) { save(was, now) }
+fn reorder(was: Job, now: Job) { save(was, now) }
 
 // Makes one step of the history, unless it changes nothing.
 fn save(was: Job, now: Job) {
@@ -87,10 +97,22 @@ pub fn step_forward() {
   if @history.redo(edit later) { restore(@job, later) }
 }
 
-// Goes to the first face that this changes, so that the change can be seen.
+// Goes to the first face that this changes, so that the change can be seen. If they've only changed
+// places, it stays with the one that's shown.
 fn restore(was: Job, now: Job) {
+  shown = copy @face
   if not write(was, now) { return }
+  if is_reordering(was.faces, now.faces) and now.faces.find(shown) is some(index) {
+    return show_face(index)
+  }
+
   for index, face in now.faces {
     if was.faces.get(index) != some(face) { return show_face(index) }
   }
+}
+
+fn is_reordering(was: [Face], now: [Face]) -> Bool {
+  was != now
+    and was.size == now.size
+    and was.all(face => was.count(it => it == face) == now.count(it => it == face))
 }
