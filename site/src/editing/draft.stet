@@ -1,7 +1,8 @@
 // The changes that can be made to a face. One that's refused changes nothing.
-import ../fitter/refusals { Clash, clash_of }
+import ../fitter/refusals { Clash, Excess, clash_of }
 import ../job/job { Face }
 import ../job/shade { cell }
+import ../limits/placement { Limits }
 import ../rules/geometry { Point, Rect }
 import ../rules/marks { are_parts }
 import ../rules/outline { Corner, EdgeKind, Outline }
@@ -11,10 +12,15 @@ import ./placing { turned }
 import ./targets { Target }
 
 // A face that's being changed. The selection goes with it, since a panel is known by its place.
-// `shown` is the layout that the face had before the change, if it had one.
-pub data Draft { face: Face, shown: Arrangement?, selected: Target? = none }
+// `shown` is the full layout that the face had before the change, if it had one.
+pub data Draft { face: Face, shown: Arrangement?, limits: Limits?, selected: Target? = none }
 
-pub type Refused = bad_outline | bad_mark | off_the_face | clash(panel: Panel, with_what: Clash)
+pub type Refused =
+  | bad_outline
+  | bad_mark
+  | off_the_face
+  | clash(panel: Panel, with_what: Clash)
+  | too_many_pins(Excess)
 
 // An edit to a panel may move or unpin that one. An edit to anything else leaves the pins alone.
 pub spec fn spares_pins(before: [Panel], after: [Panel], edited: Target?) -> Bool {
@@ -127,6 +133,11 @@ pub fn Draft.pin(edit self, roof: Roof, panel: Panel, instead_of: Panel? = none)
   }
 
   others = @face.pins.filter(pin => some(pin) != instead_of)
+  is_new = others.size == @face.pins.size
+  if is_new and @limits is some(limits) and limits.excess_with(others.size + 1) is some(excess) {
+    fail Refused.too_many_pins(excess)
+  }
+
   if clash_of(roof, panel, others) is some(clash) { fail Refused.clash(panel, clash) }
   @face.pins = others + [panel]
   if @shown is some(shown) and shown.panels.has(panel) { @face.remembered = shown }

@@ -5,7 +5,7 @@ import ./targets { target_at }
 
 fn start(selected: Target) -> (Draft, Roof) {
   job = shed(marks: [(:shade, Rect(60, 30, 120, 60)), (:vent, Rect(100, 50, 10, 10))])
-  (Draft { face: job.faces[0], shown: none, selected }, job.roof(job.faces[0]))
+  (Draft { face: job.faces[0], shown: none, limits: none, selected }, job.roof(job.faces[0]))
 }
 
 test "the pointer finds the smallest thing that it's near" {

@@ -2,6 +2,7 @@
 import ../fitter/refusals { clash_of }
 import ../job/job { Face }
 import ../job/shade { merged, stroke }
+import ../limits/placement { Limits }
 import ../rules/geometry { Point, Rect, Segment }
 import ../rules/marks { MarkKind }
 import ../rules/roof { Arrangement, Roof }
@@ -22,7 +23,9 @@ pub data Press {
   face: Face,
   roof: Roof,
   panels: List<Panel>,
+  spares: List<Panel>,
   shown: Arrangement?,
+  limits: Limits?,
   at: Point,
   slack: Size,
 }
@@ -73,9 +76,12 @@ pub fn Gesture.move_to(edit self, point: Point) {
   }
 }
 
+// A panel wins over a spare place that it touches.
+fn Press.places(self) -> List<Panel> { @spares + @panels }
+
 fn Press.untouched(self) -> Draft {
   selected = if @tool == :select { target_at(@roof, @panels, @at, @slack) } else { none }
-  Draft { face: @face, shown: @shown, selected }
+  Draft { face: @face, shown: @shown, limits: @limits, selected }
 }
 
 // This starts afresh from the press each time, so that a long drag gathers no rounding.
@@ -87,7 +93,7 @@ fn Gesture.attempt(self) -> Draft {
     :paint(:shade) => brush_shade(edit draft, @brushed)
     :paint(kind) if @is_drag => paint(edit draft, kind, [dragged_block(roof, kind, from, to)])
     :paint(kind) => paint(edit draft, kind, [stamp(roof, kind, from)])
-    :pin => if panel_at(roof, @press.panels, @press.at) is some(panel) {
+    :pin => if panel_at(roof, @press.places(), @press.at) is some(panel) {
       draft.toggle_pin(roof, panel)
     } else {
       draft.pin(roof, @new_panel())
@@ -118,7 +124,7 @@ fn Gesture.offset_for(self, target: Target) -> Point {
       squared_up(roof, from.plus(dragged).snapped(grid)).minus(from)
     }
     :panel(panel) => {
-      held = lined_up(roof, Panel { ..panel, at: panel.at.plus(dragged) }, @press.panels)
+      held = lined_up(roof, Panel { ..panel, at: panel.at.plus(dragged) }, @press.places())
       eased_in(roof, held, instead_of: panel).at.minus(panel.at)
     }
   }
@@ -145,7 +151,8 @@ fn Gesture.new_panel(self) -> Panel {
     [Orientation.upright, :sideways]
   }
 
-  tries =
-    ways.map(way => eased_in(roof, lined_up(roof, centered_on(roof, @latest, way), @press.panels)))
+  tries = ways.map(
+    way => eased_in(roof, lined_up(roof, centered_on(roof, @latest, way), @press.places()))
+  )
   tries.first_where(panel => clash_of(roof, panel, roof.pins) is none) else tries[0]
 }

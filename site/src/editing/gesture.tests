@@ -9,7 +9,9 @@ fn perform(face: Face, tool: Tool, path: [(Int, Int)], panels: [Panel] = []) -> 
     face,
     roof: shed().roof(face),
     panels,
+    spares: [],
     shown: none,
+    limits: none,
     at: points[0],
     slack: 4,
   })

@@ -18,7 +18,7 @@ pub fn pinning_loses_no_panel(job: Job, face: Face, panel: Panel, is_a_move: Boo
   if not layout.panels.has(panel) { return true }
 
   // A pin that's refused changes nothing.
-  var draft = Draft { face, shown: layout.arrangement() }
+  var draft = Draft { face, shown: layout.arrangement(), limits: none }
   draft.pin(roof, panel, instead_of: if is_a_move { panel } else { none }) catch _ { return true }
   pinned = job.roof(draft.face)
   prove pinned == Roof { ..roof, pins: pinned.pins, remembered: pinned.remembered }

@@ -43,7 +43,7 @@ test "on any roof, no panel that's shown is refused a pin, and the saved job nev
     layout = outcome.layout() else return
     free = layout.panels.filter(panel => not roof.pins.has(panel))
     if free.is_empty() { return }
-    var draft = Draft { face: job.faces[0], shown: layout.arrangement() }
+    var draft = Draft { face: job.faces[0], shown: layout.arrangement(), limits: none }
     draft.toggle_pin(roof, free[dice.below(free.size)])
     job.faces[0] = draft.face
   }

@@ -14,6 +14,9 @@ pub data Candidate { full: Outcome, most: FaceLimit? }
 // All that decides which panels are placed. The faces are in the job's order.
 pub data Sale { faces: List<Candidate>, sold: Sold? }
 
+// The limits as they bear on the pins of the face at `index`.
+pub data Limits { sale: Sale, index: Size } where index < sale.faces.size
+
 // `full` has the fit of each of the job's faces.
 pub fn Sale.new(job: Job, full: [Outcome]) -> Sale {
   require full.size == job.faces.size
@@ -29,12 +32,19 @@ pub fn Sale.place(self) -> List<Outcome> {
 }
 
 // Whether the pins, with so many more, would be more than were sold.
-pub fn Sale.excess(self, more: Size) -> Excess? {
+fn Sale.excess(self, more: Size) -> Excess? {
   (sold, pins) = (try @sold, @faces.sum(face => face.pin_count()) + more)
   if pins > sold { :over_sold(pins, sold) } else { none }
 }
 
-pub fn excess_on_face(pins: Int, most: FaceLimit?) -> Excess? {
+// Whether a new pin, which would bring the face's to `pins`, would pass a limit.
+pub fn Limits.excess_with(self, pins: Size) -> Excess? {
+  face = @sale.faces[@index]
+  if excess_on_face(pins, face.most) is some(excess) { return excess }
+  @sale.excess(if face.outcome() is :offered(_) { 1 } else { 0 })
+}
+
+fn excess_on_face(pins: Int, most: FaceLimit?) -> Excess? {
   if most is some(limit) and pins > limit { :over_face(pins, limit) } else { none }
 }
 
@@ -45,7 +55,7 @@ fn Sale.counts(self) -> List<Size> {
 }
 
 // The full layout, unless the face has more pins than its own limit.
-pub fn Candidate.outcome(self) -> Outcome {
+fn Candidate.outcome(self) -> Outcome {
   if @full is :offered(layout) and excess_on_face(layout.roof.pins.size, @most) is some(excess) {
     return :refused(:too_many_pins(excess))
   }

@@ -4,6 +4,8 @@ import ../editing/draft { Draft, Refused }
 import ../editing/gesture { Gesture, Press, Tool }
 import ../editing/targets { Target, targets_on }
 import ../fitter/fit { fit }
+import ../job/job { Job }
+import ../limits/placement { Limits }
 import ../rules/geometry { Point }
 import ../rules/settings { Panel }
 import ../words/sentences { about_refused_edit }
@@ -15,6 +17,7 @@ pub var tool = Tool.select
 // What was last selected, and the place and name of its face, since faces can change places.
 var picked: (Size, Text, Target)? = none
 var begun: Gesture? = none
+var begun_on: Job? = none
 var aimed: Point? = none
 
 // A gesture is dropped if the face changes under it, as by Undo or from another tab.
@@ -29,8 +32,22 @@ pub live outcome = totals.outcomes[workspace.face_index]
 pub live is_held_back = @outcome.panel_count() < @full.panel_count()
 live shown = @full.layout()?.arrangement()
 
+live limits: Limits? = if has_limits() {
+  Limits { sale: totals.sale, index: workspace.face_index }
+} else {
+  none
+}
+
 // With no layout, the pins are still there to be moved or unpinned.
 pub live panels = if @outcome is :offered(layout) { layout.panels } else { @face.pins }
+
+// The rest of the full layout.
+pub live spares = if @is_held_back and @outcome is :offered(_) and @full is :offered(layout) {
+  placed = Set.of(@panels)
+  layout.panels.filter(panel => not placed.has(panel))
+} else {
+  List<Panel>()
+}
 
 pub live selected: Target? = if @gesture is some(it) {
   it.draft.selected
@@ -46,8 +63,16 @@ pub live selected: Target? = if @gesture is some(it) {
 // Where the keyboard uses a tool. It starts in the middle of the face.
 pub live aim = workspace.roof.bounds.nearest_to(@aimed else workspace.roof.bounds.center())
 
+fn has_limits() -> Bool {
+  workspace.job.sold is not none or workspace.face.most is not none
+}
+
+// Once panels are sold, what a pin may do depends on the other faces too.
 fn is_current(press: Press) -> Bool {
-  press.face == workspace.face and press.roof == workspace.roof
+  press.face == workspace.face
+    and press.roof == workspace.roof
+    and press.limits?.sale.sold == workspace.job.sold
+    and (workspace.job.sold is none or @begun_on == workspace.job)
 }
 
 pub fn select(target: Target?) {
@@ -70,12 +95,15 @@ pub fn move_aim(offset: Point) { @aimed = @aim.plus(offset) }
 
 pub fn press_at(at: Point, slack: Size) {
   @begun = none
+  @begun_on = workspace.job
   @begun = Gesture(Press {
     tool: @tool,
     face: @face,
     roof: @roof,
     panels: @panels,
+    spares: @spares,
     shown: @shown,
+    limits: @limits,
     at,
     slack,
   })
@@ -100,7 +128,7 @@ pub fn release() {
 // one, which app.stet claims of every caller.
 pub fn apply(make_change: fn(edit Draft) fails Refused) {
   @begun = none
-  was = Draft { face: @face, shown: @shown, selected: @selected }
+  was = Draft { face: @face, shown: @shown, limits: @limits, selected: @selected }
   var draft = copy was
   make_change(edit draft) catch reason { return explain(reason) }
   keep_edit(was, draft)
@@ -108,7 +136,7 @@ pub fn apply(make_change: fn(edit Draft) fails Refused) {
 
 pub fn unpin(chosen: [Panel]) {
   @begun = none
-  var draft = Draft { face: @face, shown: @shown, selected: @selected }
+  var draft = Draft { face: @face, shown: @shown, limits: @limits, selected: @selected }
   draft.unpin(chosen)
   keep(draft)
 }

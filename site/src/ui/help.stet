@@ -37,6 +37,11 @@ view Steps() {
     <p>
       <strong>"Pin what you like. "</strong>"The other panels are fitted round the pinned ones."
     </p>
+    <p>
+      <strong>"Match what was sold. "</strong>
+      "Type the panels sold, or the most for a face, and move the best face first. Faint outlines "
+      "are spare places. Pin one to use it."
+    </p>
   </section>
 }
 

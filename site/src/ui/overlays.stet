@@ -9,6 +9,12 @@ import ../job/shade { stroke }
 import ../rules/geometry { Point }
 import ./editor
 
+pub view Spares() {
+  for index, panel in editor.spares key index {
+    <Block class="spare" area={editor.roof.hardware.rect(panel)}/>
+  }
+}
+
 // With no layout there are no panels, so each pin is drawn as an empty frame.
 pub view Pins(unit: F64) {
   hardware = editor.roof.hardware

@@ -8,7 +8,7 @@ import ../rules/geometry { Point }
 import ./costs { CostTags }
 import ./editor
 import ./keys
-import ./overlays { Aim, Corners, Footprint, Highlight, Pins }
+import ./overlays { Aim, Corners, Footprint, Highlight, Pins, Spares }
 import ./workspace
 
 pub view Plan() {
@@ -56,6 +56,7 @@ pub view Plan() {
     on.pointerleave={@hover = none}
   >
     <Deck roof={editor.roof} number={0}/>
+    <Spares/>
     if editor.outcome is :offered(layout) { <LayoutArt layout={layout} unit={@frame.unit}/> }
     for index, edge in editor.roof.edges key index { <EdgeLabel edge={edge} unit={@frame.unit}/> }
     <Pins unit={@frame.unit}/>

@@ -9,7 +9,7 @@ pub table ToolButton | tool: Tool        | label: Str | keys: Str | hint: Str {
   skylight           | :paint(:skylight) | "Skylight" | "k"       | "Click to add a skylight, or drag to draw its size."
   shade              | :paint(:shade)    | "Shade"    | "s"       | "Brush over the roof that's too shady for panels."
   walkway            | :paint(:walkway)  | "Walkway"  | "w"       | "Click to keep a strip free for walking, or drag one out."
-  pin                | :pin              | "Pin"      | "p"       | "Click a panel to pin or unpin it, or bare roof to add one."
+  pin                | :pin              | "Pin"      | "p"       | "Click a panel to pin or unpin it, or a spare place or bare roof to add one."
   erase              | :erase            | "Erase"    | "e"       | "Rub out shade, or anything else that you've painted."
 }
 

@@ -72,6 +72,7 @@ pub fn about_refused_edit(reason: Refused) -> Text {
       "A mark needs some width and height, near the face. There can be {max_marks} of each kind."
     :off_the_face => "That would be off the roof."
     :clash(_, clash) => "That panel would be {about_clash(clash)}."
+    :too_many_pins(excess) => "That can't be pinned. {about_excess(excess, "would be", "would be")}"
   }
 }
 
