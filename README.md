@@ -167,6 +167,11 @@ missed, and the face then gets no layout.
 - A new pin is refused if the pins alone would then pass a limit. Moving or turning a pin doesn't
   make a new one. If the pins pass a limit some other way, none goes, and that face gets no layout,
   or for "Panels sold" no face does. A face that had no layout anyway keeps its own reason.
+- With a new pin, a fresh search may find another full layout, which the face usually takes. If a
+  placed panel was pinned where it stood, and the whole roof would then get fewer, the face keeps
+  the layout that was shown, whatever the limits later become. That ends when a search finds more
+  panels than the one that was passed over, when the layout breaks a rule, or with the last pin.
+  Each later pin in the full layout decides it again.
 - The style cards and the costs describe the full layout, and say so on a face with fewer placed.
 - With "Panels sold", the page and every sheet say how the roof stands, and warn if it's short.
 - A face that the limits leave empty gets no sheet. One with no layout, or with no room for a panel

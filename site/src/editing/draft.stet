@@ -9,6 +9,7 @@ import ../rules/outline { Corner, EdgeKind, Outline }
 import ../rules/roof { Arrangement, Roof }
 import ../rules/settings { Panel }
 import ./placing { turned }
+import ./remembering { to_remember }
 import ./targets { Target }
 
 // A face that's being changed. The selection goes with it, since a panel is known by its place.
@@ -129,7 +130,8 @@ pub fn Draft.pin(edit self, roof: Roof, panel: Panel, instead_of: Panel? = none)
 
   claim @face == Face { ..old @face, pins: @face.pins, remembered: @face.remembered }
   claim if succeeds and @shown is some(shown) and shown.panels.has(panel) {
-    @face.remembered == shown
+    @face.remembered
+      == to_remember(Roof { ..roof, pins: @face.pins }, @face.style, shown, @limits, panel)
   }
 
   others = @face.pins.filter(pin => some(pin) != instead_of)
@@ -140,7 +142,11 @@ pub fn Draft.pin(edit self, roof: Roof, panel: Panel, instead_of: Panel? = none)
 
   if clash_of(roof, panel, others) is some(clash) { fail Refused.clash(panel, clash) }
   @face.pins = others + [panel]
-  if @shown is some(shown) and shown.panels.has(panel) { @face.remembered = shown }
+  if @shown is some(shown) and shown.panels.has(panel) {
+    @face.remembered =
+      to_remember(Roof { ..roof, pins: @face.pins }, @face.style, shown, @limits, panel)
+  }
+
   @selected = :panel(panel)
 }
 

@@ -17,7 +17,8 @@ pub fn Outcome.layout(self) -> Layout? {
 
 pub fn Outcome.panel_count(self) -> Int { @layout()?.panels.size else 0 }
 
-// The search wins a tie, so the remembered layout is only seen where it saves a panel or the face.
+// The search wins a tie, so the remembered layout is only seen where it saves a panel or the face,
+// or has been given a head start.
 pub fn fit(roof: Roof, style: Style) -> Outcome {
   // A layout keeps the rules of this very roof, with all of its marks and pins.
   claim if result is :offered(layout) { layout.roof == roof }
@@ -29,14 +30,15 @@ pub fn fit(roof: Roof, style: Style) -> Outcome {
   }
 
   found = search(roof, style)
-  Arrangement { panels, walkway } = roof.remembered else return found
-  if found is :offered(layout) and layout.panels.size >= panels.size { return found }
+  Arrangement { panels, walkway, head_start } = roof.remembered else return found
+  if found is :offered(layout) and layout.panels.size >= panels.size + head_start { return found }
   :offered(checked(roof, style, panels, walkway) else return found)
 }
 
 fn search(roof: Roof, style: Style) -> Outcome {
-  if clashing_pins(roof).first() is some((_, clash)) { return :refused(:pin_clashes(clash)) }
-  (panels, walkway) = propose(roof, style) else return :refused(why_no_walkway(roof))
+  afresh = Roof { ..roof, remembered: none }
+  if clashing_pins(afresh).first() is some((_, clash)) { return :refused(:pin_clashes(clash)) }
+  (panels, walkway) = propose(afresh, style) else return :refused(why_no_walkway(afresh))
   :offered(checked(roof, style, panels, walkway) else panic("the fitter broke a rule"))
 }
 

@@ -31,10 +31,23 @@ pub fn Sale.place(self) -> List<Outcome> {
   List.filled_by(@faces.size, index => @faces[index].holding(counts[index]))
 }
 
+pub fn Sale.panel_count(self) -> Int { @place().sum(outcome => outcome.panel_count()) }
+
 // Whether the pins, with so many more, would be more than were sold.
 fn Sale.excess(self, more: Size) -> Excess? {
   (sold, pins) = (try @sold, @faces.sum(face => face.pin_count()) + more)
   if pins > sold { :over_sold(pins, sold) } else { none }
+}
+
+// The sale once the face has another full layout.
+pub fn Limits.refitted(self, full: Outcome) -> Sale {
+  var sale = copy @sale
+  sale.faces[@index].full = full
+  sale
+}
+
+pub fn Limits.is_placed(self, panel: Panel) -> Bool {
+  @sale.place()[@index] is :offered(layout) and layout.panels.has(panel)
 }
 
 // Whether a new pin, which would bring the face's to `pins`, would pass a limit.

@@ -6,7 +6,8 @@ import ./outline { Edge, EdgeKind, Outline, encloses, is_in_reach }
 import ./settings { Clearances, Hardware, Panel }
 
 // Where a layout's panels and walkway were. Unlike a Layout, it may no longer keep the rules.
-pub data Arrangement is Json { panels: List<Panel>, walkway: List<Point> }
+// A fresh search has to find `head_start` more panels than this has, to be offered in its place.
+pub data Arrangement is Json { panels: List<Panel>, walkway: List<Point>, head_start: Size = 0 }
   where panels.all(panel => is_in_reach(panel.at)) and walkway.all(is_in_reach)
 
 pub data Roof {

@@ -1,7 +1,7 @@
 // Spare places, and pins under the limits.
 import json
 import test_tabs { BrowserTab, css }
-import ../job/job { Face, FaceLimit, Job }
+import ../job/job { Face, FaceLimit, Job, Sold }
 import ../job/sheds { shed }
 import ../job/starters { blank_job, sample_job }
 import ../rules/geometry { Rect }
@@ -154,4 +154,37 @@ test "another face's pins count against a new pin, even if another tab has just 
   use_tool(tab, "Pin", [(180, 90)])
   expect saved_job(tab) == job
   expect tab.has_text(css(".toasts"), "5 panels would be pinned on the whole roof, and only 4 were")
+}
+
+// With a pin at (43, 12), a fresh search finds 16 panels in place of 15, but none beside the pin.
+test "a pin doesn't bring in a fuller layout if the roof would then get fewer" {
+  set_time_limit(120s)
+  tab = open_job(Job { ..blank_job(), sold: 2 })
+  before = drawn(tab, ".panel")
+  if each(false, true) {
+    use_tool(tab, "Move", [(60, 40)])
+    tab.click("Pin here")
+  } else {
+    tab.click("Pin")
+    hold(tab, [(60, 40)])
+    expect drawn(tab, ".panel") == before
+    tab.pointer_up()
+  }
+
+  tab.reload()
+  expect saved_job(tab).faces[0].pins == [upright(43, 12)]
+  expect drawn(tab, ".panel") == before and standing(tab) == ["2 of 2 sold"]
+
+  // No limit moves a panel, but more room still brings a better layout.
+  enter(tab, "Panels sold", "")
+  expect panel_count(tab) == 15 and drawn(tab, ".panel")[..2] == before
+  enter(tab, "Width", "40")
+  expect panel_count(tab) > 16
+}
+
+test "a pin that costs the roof nothing brings in the fuller layout, as it does with no limit" {
+  set_time_limit(120s)
+  tab = open_job(Job { ..blank_job(), sold: each<Sold?>(none, 5) })
+  use_tool(tab, "Pin", [(60, 40)])
+  expect panel_count(tab) + tab.count(css(".spare")) == 16
 }
