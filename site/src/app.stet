@@ -69,14 +69,16 @@ view Bench() {
         <p class="alert warning">"Your saved job couldn't be read, so this is the sample house."</p>
       }
       <FaceBar/>
-      <Standing placed={totals.tally.panels} sold={workspace.job.sold}/>
       <tabs.Panel id="faces" class="face">
         <Toolbar/>
         <div class="easel"><Plan/></div>
         <Offers/>
       </tabs.Panel>
     </div>
-    <aside class="sidebar findings" aria-label="Findings"><Summary/><Costs/><Inspector/></aside>
+    <aside class="sidebar findings" aria-label="Findings">
+      <Standing placed={totals.tally.panels} sold={workspace.job.sold}/>
+      <Summary/><Costs/><Inspector/>
+    </aside>
     <aside class="sidebar settings" aria-label="Settings">
       <SaleForm/><ClearancesForm/><HardwareForm/>
     </aside>

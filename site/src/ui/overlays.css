@@ -6,3 +6,5 @@
 .corner { fill: var(--background); stroke: var(--ink); stroke-width: 1.5 }
 .highlight { fill: none; stroke: #ff8a00; stroke-width: 3.5; stroke-linejoin: round; stroke-linecap: round }
 .footprint { fill: #ff8a00; fill-opacity: 0.45 }
+
+@media print { .spare { display: none } }

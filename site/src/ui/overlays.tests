@@ -188,3 +188,12 @@ test "a pin that costs the roof nothing brings in the fuller layout, as it does 
   use_tool(tab, "Pin", [(60, 40)])
   expect panel_count(tab) + tab.count(css(".spare")) == 16
 }
+
+test "spare places aren't printed, even from the plan, which holds still as a limit is typed" {
+  tab = open_job(shed())
+  before = tab.bounding_box(css("#plan"))
+  enter(tab, "Panels sold", "9")
+  expect tab.bounding_box(css("#plan")) == before and tab.is_visible(css(".spare"))
+  tab.set_printing(true)
+  expect not tab.is_visible(css(".spare"))
+}

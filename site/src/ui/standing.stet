@@ -1,8 +1,7 @@
 import icons { Icon }
 import ../words/sentences { about_sale }
 
-// How the roof stands against what was sold. It's one line whether or not it's a warning, so that
-// the plan holds still during a drag.
+// How the roof stands against what was sold.
 pub view Standing(placed: Int, sold: Int?) {
   if sold is some(count) {
     <p class="standing" class.short={placed < count} role="status">
