@@ -29,6 +29,9 @@ pub fn share_out(parts: [List<Size>], most: Size) -> List<Size> {
   total = up_to(most).filter(it => reached[0][it]).max() else panic("the least is too many")
   var shares = List<Size>(), left = total
   for index, counts in parts {
+    invariant is_sharing(parts[..index], shares) and shares.sum() + left == total
+    invariant left >= 0 and reached[index][left]
+
     share = counts.filter(count => count <= left and reached[index + 1][left - count]).max()
       else panic("the total can be reached")
     shares.push(share)
@@ -40,9 +43,24 @@ pub fn share_out(parts: [List<Size>], most: Size) -> List<Size> {
 
 // From each part on, which totals can be reached.
 fn reachable(parts: [List<Size>], most: Size) -> List<List<Bool>> {
+  claim result.size == parts.size + 1 and result[0].size == most + 1
+  claim every shares: List<Size> {
+    if is_sharing(parts, shares) and shares.sum() <= most { result[0][shares.sum()] }
+  }
+
+  claim every total, is_reached in result[parts.size] { is_reached == (total == 0) }
+
   var reached = List.filled(parts.size + 1, List<Bool>())
   reached[parts.size] = List.filled_by(most + 1, total => total == 0)
   for index in reverse 0..parts.size {
+    invariant reached.size == parts.size + 1 and reached[index].size == most + 1
+    invariant every total, is_reached in reached[parts.size] { is_reached == (total == 0) }
+    invariant every shares: List<Size> {
+      if is_sharing(parts, shares) and shares[index..].sum() <= most {
+        reached[index][shares[index..].sum()]
+      }
+    }
+
     reached[index] = one_more_part(parts[index], reached[index + 1])
   }
 
@@ -50,7 +68,17 @@ fn reachable(parts: [List<Size>], most: Size) -> List<List<Bool>> {
 }
 
 fn one_more_part(counts: [Size], reached: [Bool]) -> List<Bool> {
+  claim result.size == reached.size
+  claim every total in 0..reached.size {
+    result[total] == (any count in counts { count <= total and reached[total - count] })
+  }
+
   List.filled_by(reached.size, total => counts.any(it => it <= total and reached[total - it]))
 }
 
-pub fn up_to(most: Size) -> List<Size> { List.filled_by(most + 1, count => count) }
+pub fn up_to(most: Size) -> List<Size> {
+  claim every count in 0..=most { result.has(count) }
+  claim every count in result { count <= most }
+
+  List.filled_by(most + 1, count => count)
+}
