@@ -17,15 +17,56 @@ pub data Sale { faces: List<Candidate>, sold: Sold? }
 // The limits as they bear on the pins of the face at `index`.
 pub data Limits { sale: Sale, index: Size } where index < sale.faces.size
 
+pub spec fn is_part_of(placed: Layout, full: Layout) -> Bool {
+  placed.roof == full.roof
+    and placed.walkway == full.walkway
+    and (every panel in placed.panels { full.panels.has(panel) })
+}
+
+pub spec fn has_a_layout(face: Candidate) -> Bool {
+  face.full is :offered(layout) and (if face.most is some(most) { layout.roof.pins.size <= most })
+}
+
+pub spec fn pins_that_count(sale: Sale) -> Int {
+  sale.faces.sum(face => if face.full is :offered(layout) and has_a_layout(face) {
+    layout.roof.pins.size
+  } else {
+    0
+  })
+}
+
 // `full` has the fit of each of the job's faces.
 pub fn Sale.new(job: Job, full: [Outcome]) -> Sale {
   require full.size == job.faces.size
+  claim result.sold == job.sold and result.faces.size == full.size
+  claim every i, face in result.faces { face.full == full[i] and face.most == job.faces[i].most }
 
   faces = List.filled_by(full.size, at => Candidate { full: full[at], most: job.faces[at].most })
   Sale { faces, sold: job.sold }
 }
 
 pub fn Sale.place(self) -> List<Outcome> {
+  claim result.size == @faces.size
+  claim if @sold is some(sold) { result.sum(it => it.panel_count()) <= sold }
+  claim every i, face in @faces {
+    if face.most is some(most) { result[i].panel_count() <= most }
+  }
+
+  // No limit moves a panel or the walkway. Like any Layout, each has all of its roof's pins.
+  claim every i, face in @faces {
+    if result[i] is :offered(placed) { face.full is :offered(full) and is_part_of(placed, full) }
+  }
+
+  // A face loses its layout just when the pins pass a limit.
+  claim every i, face in @faces {
+    (result[i] is :offered(_))
+      == (has_a_layout(face) and (@sold is none or pins_that_count(self) <= (@sold else 0)))
+  }
+
+  claim every i, face in @faces {
+    if @sold is none and face.most is none { result[i] == face.full }
+  }
+
   if @excess(0) is some(excess) { return @faces.map(face => face.withdrawn(excess)) }
   counts = @counts()
   List.filled_by(@faces.size, index => @faces[index].holding(counts[index]))
@@ -63,6 +104,12 @@ fn excess_on_face(pins: Int, most: FaceLimit?) -> Excess? {
 
 // How many panels each face gets.
 fn Sale.counts(self) -> List<Size> {
+  claim result.size == @faces.size
+  claim if @sold is some(sold) { result.sum() <= sold }
+  claim every i, face in @faces {
+    (if face.most is some(most) { result[i] <= most }) and result[i] <= face.outcome().panel_count()
+  }
+
   sold = @sold else return @faces.map(face => face.fullest())
   share_out(@faces.map(face => face.counts(sold)), sold)
 }
@@ -94,6 +141,10 @@ fn Candidate.fullest(self) -> Size {
 
 // Each number of panels that the face could hold, as far as `ceiling`.
 fn Candidate.counts(self, ceiling: Size) -> List<Size> {
+  claim every count in result {
+    (if @most is some(most) { count <= most }) and count <= @outcome().panel_count()
+  }
+
   layout = @outcome().layout() else return [0]
   runs = in_runs(layout.roof.hardware, layout.panels)
   most = min(min(ceiling, @most else ceiling), layout.panels.size)
@@ -109,6 +160,11 @@ fn counts_on(roof: Roof, run: [Panel]) -> List<Size> {
 }
 
 fn Candidate.holding(self, count: Size) -> Outcome {
+  claim (result is :offered(_)) == has_a_layout(self)
+  claim if result is :offered(placed) {
+    placed.panels.size == count and @full is :offered(full) and is_part_of(placed, full)
+  }
+
   outcome = @outcome()
   if outcome is :offered(layout) and count != layout.panels.size {
     :offered(thinned(layout, count) else panic("the choice broke a rule"))
@@ -119,6 +175,7 @@ fn Candidate.holding(self, count: Size) -> Outcome {
 
 fn thinned(layout: Layout, count: Size) -> Layout? {
   chosen = try choose(layout.roof, layout.panels, count)
+  if chosen.size != count or not chosen.all(panel => layout.panels.has(panel)) { return none }
   Layout.checked(layout.roof, chosen, layout.walkway)
 }
 
