@@ -15,7 +15,7 @@ pub fn Outcome.layout(self) -> Layout? {
   if self is :offered(layout) { layout } else { none }
 }
 
-pub fn Outcome.panel_count(self) -> Int { @layout()?.panels.size else 0 }
+pub fn Outcome.panel_count(self) -> Size { @layout()?.panels.size else 0 }
 
 // The search wins a tie, so the remembered layout is only seen where it saves a panel or the face,
 // or has been given a head start.

@@ -15,6 +15,8 @@ const impossible: u16 = 30_000
 
 // The panels of each run, from the lowest row up and from left to right.
 pub fn in_runs(hardware: Hardware, panels: [Panel]) -> List<List<Panel>> {
+  claim result.sum(run => run.size) == panels.size
+
   var runs = List<List<Panel>>()
   for panel in panels.sorted_by(it => (it.at.y, it.at.x)) {
     before = Panel { ..panel, at: panel.at.minus(Point(hardware.pitch(panel.orientation), 0)) }

@@ -6,7 +6,7 @@ import ../rules/layout { Layout }
 import ../rules/roof { Roof }
 import ../rules/settings { Panel }
 import ./choice { choose, in_runs }
-import ./shares { share_out, totals_of, up_to }
+import ./shares { is_sharing, share_out, totals_of, up_to }
 
 // A face as it's fitted with no limits, and its own limit.
 pub data Candidate { full: Outcome, most: FaceLimit? }
@@ -25,6 +25,24 @@ pub spec fn is_part_of(placed: Layout, full: Layout) -> Bool {
 
 pub spec fn has_a_layout(face: Candidate) -> Bool {
   face.full is :offered(layout) and (if face.most is some(most) { layout.roof.pins.size <= most })
+}
+
+pub spec fn is_allowed(sale: Sale, placed: [Outcome]) -> Bool {
+  placed.size == sale.faces.size
+    and (every i, face in sale.faces { can_hold(face, placed[i]) })
+    and (if sale.sold is some(sold) { placed.sum(it => it.panel_count()) <= sold })
+}
+
+pub spec fn can_hold(face: Candidate, placed: Outcome) -> Bool {
+  :offered(layout) = placed else return not has_a_layout(face)
+  has_a_layout(face)
+    and face.full is :offered(full)
+    and (layout.panels.size == full.panels.size or is_choice(full, layout.panels))
+    and (if face.most is some(most) { layout.panels.size <= most })
+}
+
+pub spec fn is_overpinned(sale: Sale) -> Bool {
+  sale.sold is some(sold) and pins_that_count(sale) > sold
 }
 
 pub spec fn pins_that_count(sale: Sale) -> Int {
@@ -59,12 +77,21 @@ pub fn Sale.place(self) -> List<Outcome> {
 
   // A face loses its layout just when the pins pass a limit.
   claim every i, face in @faces {
-    (result[i] is :offered(_))
-      == (has_a_layout(face) and (@sold is none or pins_that_count(self) <= (@sold else 0)))
+    (result[i] is :offered(_)) == (has_a_layout(face) and not is_overpinned(self))
   }
 
   claim every i, face in @faces {
     if @sold is none and face.most is none { result[i] == face.full }
+  }
+
+  // No other way to keep within the limits has more panels.
+  claim if not is_overpinned(self) {
+    is_allowed(self, result)
+      and (every other: List<Outcome> {
+        if is_allowed(self, other) {
+          other.sum(it => it.panel_count()) <= result.sum(it => it.panel_count())
+        }
+      })
   }
 
   if @excess(0) is some(excess) { return @faces.map(face => face.withdrawn(excess)) }
@@ -110,8 +137,17 @@ fn Sale.counts(self) -> List<Size> {
     (if face.most is some(most) { result[i] <= most }) and result[i] <= face.outcome().panel_count()
   }
 
+  claim every other: List<Outcome> {
+    if is_allowed(self, other) { other.sum(it => it.panel_count()) <= result.sum() }
+  }
+
   sold = @sold else return @faces.map(face => face.fullest())
-  share_out(@faces.map(face => face.counts(sold)), sold)
+  parts = @faces.map(face => face.counts(sold))
+  prove every other: List<Outcome> {
+    if is_allowed(self, other) { is_sharing(parts, other.map(it => it.panel_count())) }
+  }
+
+  share_out(parts, sold)
 }
 
 // The full layout, unless the face has more pins than its own limit.
@@ -131,6 +167,12 @@ fn Candidate.withdrawn(self, excess: Excess) -> Outcome {
 }
 
 fn Candidate.fullest(self) -> Size {
+  claim (if @most is some(most) { result <= most }) and result <= @outcome().panel_count()
+  claim if @most is none { result == @outcome().panel_count() }
+  claim every other: Outcome {
+    if can_hold(self, other) { other.panel_count() <= result }
+  }
+
   size = @outcome().layout()?.panels.size else 0
   if @most is some(most) and most < size {
     @counts(most).max() else panic("the pins alone are within the limit")
@@ -145,18 +187,48 @@ fn Candidate.counts(self, ceiling: Size) -> List<Size> {
     (if @most is some(most) { count <= most }) and count <= @outcome().panel_count()
   }
 
+  claim every other: Outcome {
+    if can_hold(self, other) and other.panel_count() <= ceiling { result.has(other.panel_count()) }
+  }
+
   layout = @outcome().layout() else return [0]
   runs = in_runs(layout.roof.hardware, layout.panels)
   most = min(min(ceiling, @most else ceiling), layout.panels.size)
-  totals_of(runs.map(run => counts_on(layout.roof, run)), most)
+  parts = runs.map(run => counts_on(layout.roof, run))
+  prove is_sharing(parts, runs.map(run => run.size))
+  prove every other: Layout {
+    if is_choice(layout, other.panels) {
+      is_sharing(parts, runs.map(run => count_in(run, other.panels)))
+    }
+  }
+
+  totals_of(parts, most)
 }
 
-// Panels can be added one at a time beside a pin. Without one, they have to make a whole run.
 fn counts_on(roof: Roof, run: [Panel]) -> List<Size> {
-  pins = run.count(panel => roof.pins.has(panel))
-  up_to(run.size).filter(count => {
-    if pins > 0 { count >= pins } else { count == 0 or count >= roof.hardware.shortest_run }
-  })
+  claim every count in 0..=run.size {
+    if can_take(roof, run, count_in(run, roof.pins), count) { result.has(count) }
+  }
+
+  pins = count_in(run, roof.pins)
+  up_to(run.size).filter(count => can_take(roof, run, pins, count))
+}
+
+// Panels can be added one at a time beside a pin. Without one, they have to make a long enough run.
+pub fn can_take(roof: Roof, run: [Panel], pins: Size, count: Size) -> Bool {
+  count == run.size
+    or (if pins > 0 { count >= pins } else { count == 0 or count >= roof.hardware.shortest_run })
+}
+
+pub fn count_in(run: [Panel], panels: [Panel]) -> Size { run.count(panel => panels.has(panel)) }
+
+// Whether they're some of the layout's panels, with a number from each run that it can take.
+pub fn is_choice(full: Layout, chosen: [Panel]) -> Bool {
+  (roof, runs) = (full.roof, in_runs(full.roof.hardware, full.panels))
+  chosen.size <= full.panels.size
+    and chosen.all(panel => full.panels.has(panel))
+    and runs.sum(run => count_in(run, chosen)) == chosen.size
+    and runs.all(run => can_take(roof, run, count_in(run, roof.pins), count_in(run, chosen)))
 }
 
 fn Candidate.holding(self, count: Size) -> Outcome {
@@ -164,6 +236,9 @@ fn Candidate.holding(self, count: Size) -> Outcome {
   claim if result is :offered(placed) {
     placed.panels.size == count and @full is :offered(full) and is_part_of(placed, full)
   }
+
+  claim if @most is none or count <= (@most else 0) { can_hold(self, result) }
+  claim if count == @outcome().panel_count() { result == @outcome() }
 
   outcome = @outcome()
   if outcome is :offered(layout) and count != layout.panels.size {
@@ -175,7 +250,7 @@ fn Candidate.holding(self, count: Size) -> Outcome {
 
 fn thinned(layout: Layout, count: Size) -> Layout? {
   chosen = try choose(layout.roof, layout.panels, count)
-  if chosen.size != count or not chosen.all(panel => layout.panels.has(panel)) { return none }
+  if chosen.size != count or not is_choice(layout, chosen) { return none }
   Layout.checked(layout.roof, chosen, layout.walkway)
 }
 
