@@ -9,7 +9,7 @@ import ../rules/outline { Corner, EdgeKind, Outline }
 import ../rules/roof { Arrangement, Roof }
 import ../rules/settings { Panel }
 import ./placing { turned }
-import ./remembering { to_remember }
+import ./remembering { is_safe, to_remember }
 import ./targets { Target }
 
 // A face that's being changed. The selection goes with it, since a panel is known by its place.
@@ -128,10 +128,21 @@ pub fn Draft.pin(edit self, roof: Roof, panel: Panel, instead_of: Panel? = none)
     fails or pin == panel or (some(pin) != instead_of and (old @face.pins).has(pin))
   }
 
+  // A pin that adds to their number never takes them past a limit.
+  claim if @face.pins.size > (old @face.pins).size {
+    @face.pins.size == (old @face.pins).size + 1
+      and (if @limits is some(limits) { limits.excess_with(@face.pins.size) is none })
+  }
+
   claim @face == Face { ..old @face, pins: @face.pins, remembered: @face.remembered }
   claim if succeeds and @shown is some(shown) and shown.panels.has(panel) {
-    @face.remembered
-      == to_remember(Roof { ..roof, pins: @face.pins }, @face.style, shown, @limits, panel)
+    @face.remembered is some(it)
+      and it.panels == shown.panels
+      and it.walkway == shown.walkway
+      and (@limits is not none or it == shown)
+      and (if shown.head_start == 0 and @limits is some(limits) and limits.is_placed(panel) {
+        is_safe(Roof { ..roof, pins: @face.pins, remembered: it }, @face.style, limits)
+      })
   }
 
   others = @face.pins.filter(pin => some(pin) != instead_of)

@@ -3,7 +3,6 @@ import random
 import ../fitter/random_roofs { random_roof }
 import ../job/job { FaceLimit, Sold }
 import ../job/starters { Shape }
-import ../limits/placement { Limits, Sale }
 import ../rules/helpers { crooked, sideways }
 import ../rules/outline { Corner, Outline }
 import ../rules/settings { PanelGap }
@@ -59,7 +58,7 @@ fn sale_of(job: Job) -> Sale {
 // Pins a panel on the face at `index`, and gives the job as it's read back.
 fn with_a_pin(take job: Job, sale: Sale, index: Size, panel: Panel) -> Job {
   (face, shown) = (copy job.faces[index], sale.faces[index].full.layout()?.arrangement())
-  var draft = Draft { face, shown, limits: Limits { sale, index } }
+  var draft = Draft { face, shown, limits: sale.limits_on(index) }
   draft.toggle_pin(job.roof(face), panel)
   job.faces[index] = draft.face
   json.try_decode<Job>(json.encode(job)) else panic("it can't be read back")

@@ -29,13 +29,38 @@ pub fn fit(roof: Roof, style: Style) -> Outcome {
     result is :offered(layout) and layout.panels.size >= it.panels.size
   }
 
+  // It has at least what a fresh search finds, unless the remembered layout's head start holds.
+  spec afresh = fresh_count(Roof { ..roof, remembered: none }, style)
+  claim if (roof.remembered?.head_start else 0) == 0 { result.panel_count() >= afresh }
+  claim if roof.remembered is some(it)
+      and keeps_the_rules(roof, it.panels, it.walkway)
+      and is_tidy(roof, style, it.panels)
+      and afresh < it.panels.size + it.head_start {
+    result is :offered(layout) and layout.panels == it.panels
+  }
+
   found = search(roof, style)
   Arrangement { panels, walkway, head_start } = roof.remembered else return found
   if found is :offered(layout) and layout.panels.size >= panels.size + head_start { return found }
   :offered(checked(roof, style, panels, walkway) else return found)
 }
 
+pub spec fn fresh_count(roof: Roof, style: Style) -> Int {
+  opaque
+
+  if clashing_pins(roof).is_empty() and propose(roof, style) is some((panels, _)) {
+    panels.size
+  } else {
+    0
+  }
+}
+
 fn search(roof: Roof, style: Style) -> Outcome {
+  claim result.panel_count() == fresh_count(Roof { ..roof, remembered: none }, style)
+  claim if result is :offered(layout) {
+    layout.roof == roof and is_tidy(roof, style, layout.panels)
+  }
+
   afresh = Roof { ..roof, remembered: none }
   if clashing_pins(afresh).first() is some((_, clash)) { return :refused(:pin_clashes(clash)) }
   (panels, walkway) = propose(afresh, style) else return :refused(why_no_walkway(afresh))

@@ -107,6 +107,11 @@ fn Sale.excess(self, more: Size) -> Excess? {
   if pins > sold { :over_sold(pins, sold) } else { none }
 }
 
+// It's none if no limit bears on that face.
+pub fn Sale.limits_on(self, index: Size) -> Limits? {
+  if @sold is none and @faces[index].most is none { none } else { Limits { sale: self, index } }
+}
+
 // The sale once the face has another full layout.
 pub fn Limits.refitted(self, full: Outcome) -> Sale {
   var sale = copy @sale
@@ -120,6 +125,13 @@ pub fn Limits.is_placed(self, panel: Panel) -> Bool {
 
 // Whether a new pin, which would bring the face's to `pins`, would pass a limit.
 pub fn Limits.excess_with(self, pins: Size) -> Excess? {
+  spec own = @sale.faces[@index]
+  spec on_the_roof = pins_that_count(@sale) + (if has_a_layout(own) { 1 } else { 0 })
+
+  claim (result is none)
+    == ((if own.most is some(most) { pins <= most })
+      and (if @sale.sold is some(sold) { on_the_roof <= sold }))
+
   face = @sale.faces[@index]
   if excess_on_face(pins, face.most) is some(excess) { return excess }
   @sale.excess(if face.outcome() is :offered(_) { 1 } else { 0 })

@@ -5,7 +5,6 @@ import ../editing/gesture { Gesture, Press, Tool }
 import ../editing/targets { Target, targets_on }
 import ../fitter/fit { fit }
 import ../job/job { Job }
-import ../limits/placement { Limits }
 import ../rules/geometry { Point }
 import ../rules/settings { Panel }
 import ../words/sentences { about_refused_edit }
@@ -32,11 +31,7 @@ pub live outcome = totals.outcomes[workspace.face_index]
 pub live is_held_back = @outcome.panel_count() < @full.panel_count()
 live shown = @full.layout()?.arrangement()
 
-live limits: Limits? = if has_limits() {
-  Limits { sale: totals.sale, index: workspace.face_index }
-} else {
-  none
-}
+live limits = totals.sale.limits_on(workspace.face_index)
 
 // With no layout, the pins are still there to be moved or unpinned.
 pub live panels = if @outcome is :offered(layout) { layout.panels } else { @face.pins }
@@ -62,10 +57,6 @@ pub live selected: Target? = if @gesture is some(it) {
 
 // Where the keyboard uses a tool. It starts in the middle of the face.
 pub live aim = workspace.roof.bounds.nearest_to(@aimed else workspace.roof.bounds.center())
-
-fn has_limits() -> Bool {
-  workspace.job.sold is not none or workspace.face.most is not none
-}
 
 // Once panels are sold, what a pin may do depends on the other faces too.
 fn is_current(press: Press) -> Bool {
