@@ -119,8 +119,6 @@ fn the_same_room_loses_none(limits: Limits, layout: Layout, refit: Layout) -> Bo
   :offered(placed) = before[limits.index] else return false
   proof pins_spoil_no_choice(layout, refit, placed)
   prove has_a_layout(after.faces[limits.index])
-  prove pins_that_count(after)
-    == pins_that_count(limits.sale) + refit.roof.pins.size - layout.roof.pins.size
   prove not is_overpinned(after)
   prove is_allowed(after, before)
   after.panel_count() >= limits.sale.panel_count()

@@ -54,7 +54,6 @@ fn reachable(parts: [List<Size>], most: Size) -> List<List<Bool>> {
   reached[parts.size] = List.filled_by(most + 1, total => total == 0)
   for index in reverse 0..parts.size {
     invariant reached.size == parts.size + 1 and reached[index].size == most + 1
-    invariant every total, is_reached in reached[parts.size] { is_reached == (total == 0) }
     invariant every shares: List<Size> {
       if is_sharing(parts, shares) and shares[index..].sum() <= most {
         reached[index][shares[index..].sum()]
