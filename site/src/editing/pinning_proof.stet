@@ -4,10 +4,9 @@ import ../fitter/fit { fit }
 import ../fitter/rows { Style }
 import ../fitter/tidiness { is_tidy }
 import ../job/job { Face, Job }
+import ../limits/candidate { count_in, has_a_layout, is_choice }
 import ../limits/choice { in_runs }
-import ../limits/placement {
-  Limits, Sale, count_in, has_a_layout, is_allowed, is_choice, is_overpinned, pins_that_count,
-}
+import ../limits/placement { Limits, Sale, is_allowed, is_overpinned }
 import ../rules/layout { Layout, keeps_the_rules }
 import ../rules/roof { Roof }
 import ../rules/settings { Panel }

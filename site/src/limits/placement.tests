@@ -1,5 +1,7 @@
 import random
+import ../job/job { FaceLimit }
 import ../rules/geometry { Point }
+import ../rules/layout { Layout }
 import ./models { best_placement, random_rows }
 
 fn random_sale(seed: u32) -> Sale {
