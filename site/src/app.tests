@@ -1,6 +1,7 @@
 import test_tabs { css, open_tab }
 import ./job/job { Face, Job }
 import ./rules/helpers { gable }
+import ./rules/settings { Hardware }
 import ./ui/pages { enter, open_job, panel_count, saved_job }
 
 with test_tabs
@@ -28,6 +29,17 @@ test "the largest face is fitted" {
 
   // Beside the walkway and the setbacks, there are 1,152 by 570 inches.
   expect panel_count(tab) == 25 * 8
+}
+
+test "the most that can be sold are chosen from the largest faces, with the smallest panels" {
+  set_time_limit(120s)
+  barn = Face { name: "Barn", outline: gable(1200, 600), style: :upright }
+  hardware = Hardware { length: 20, width: 20, gap: 0, shortest_run: 12 }
+  tab = open_job(Job { hardware, sold: 999, faces: [Face { ..barn, most: 990 }, barn] })
+
+  // There are 28 rows of 57. The first face gives up three, so that the second has a run of 12.
+  expect panel_count(tab) == 987 and tab.count(css(".spare")) == 28 * 57 - 987
+  expect tab.count(css("#plan .rail")) == 2 * 18 and tab.is_visible("999 of 999 sold")
 }
 
 test "the help opens and closes" {

@@ -100,6 +100,7 @@ test "if just one short run was sold, pinning any of its panels keeps them all" 
   placed = sale.place()[0].layout() else panic("it has a layout")
   expect placed.panels.size == sold
   for panel in placed.panels {
+    expect pinning_costs_the_roof_no_panel(job, job.faces[0], sale, 0, panel, true)
     expect sale_of(with_a_pin(job, sale, 0, panel)).panel_count() == sold
   }
 }
