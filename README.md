@@ -74,10 +74,24 @@ and not outside it or in a notch.
 - Painting, erasing, reshaping, a setting or a change of layout leaves every pin as it was.
 - A drag, or the pin tool, moves or removes no pin but the one that was pressed on. A key, a field
   or a button that edits the selection moves or removes no pin but the selected one.
+- Moving a face earlier or later changes nothing but the order of the faces.
 - This covers every handler on the page, and any that's added, apart from the ways to let pins go:
   "Unpin all", unpinning those in red, removing a face, replacing the job, Undo and Redo.
-- If a panel of a face's layout is pinned where it stands, the face that results is fitted with at
-  least as many, whatever was pinned already.
+- If a panel of a face's full layout is pinned where it stands, the full layout that results has at
+  least as many, whatever was pinned already. If it was a placed panel, so does the whole roof,
+  whatever the limits and the other faces are.
+
+**Limits.**
+
+- The roof never gets more panels than were sold, nor a face more than its own limit.
+- What's placed is part of the face's full layout, with the same walkway. It's a `Layout` too, so it
+  has every pin. With no limits, it's the whole full layout.
+- The limits take away a face's layout just when its pins pass its own limit, or the pins of the
+  faces that have a layout pass the panels sold.
+- No way of taking an allowed number from each run gives the roof more panels within the limits.
+  That those are just the numbers that keep the pins and leave no run too short is only tested.
+- A pin that adds to their number is refused if they would then pass a limit. That the page gives
+  each edit the right limits is only tested.
 
 **New and Open.** No handler opens another job unless it has found that there's no unsaved work, or
 the question was being asked. What counts as unsaved, and what each answer does, is only tested.
@@ -87,6 +101,8 @@ the question was being asked. What counts as unsaved, and what each answer does,
 - The fitter's search isn't proved. Its answer is checked on every call, and that check is proved to
   accept only layouts that keep the rules. A bad answer would be a panic, and not a drawing. That it
   accepts the good ones is only tested.
+- Nor is the choice of which panels to place. It's checked on every call to be the right number of
+  the full layout's panels, and to keep the rules.
 - The few inches of rail between two panels aren't held to the setbacks, so the tip of a notch, or
   of its setback, may reach them.
 - No proof says what a view draws, or that it's given the right face's layout.
@@ -103,8 +119,12 @@ the question was being asked. What counts as unsaved, and what each answer does,
   worked out by hand. Printing is tested by print styles, and not on paper.
 - That the plan draws the panels that it counts, and all else that the page does. For pins, that
   includes Undo, saving, other tabs, and that an edit is made to the face that's shown.
-- That any panel that's shown can be pinned, that each way of pinning is given the layout that's
-  shown, and that the count outlasts a reload.
+- That any placed panel can be pinned, that each way of pinning is given the layout that's shown,
+  and that the count outlasts a reload.
+- That under a limit no run is left too short, earlier faces get the most, each uses the fewest runs
+  and the earliest panels win. These are compared with a slow model that tries every choice, on up
+  to three small faces.
+- Spare places, how the roof is said to stand, and which faces get a sheet.
 - That the check of a layout's tidiness is right: its style, its level rows and its shortest run.
 - That the fitter's answers pass the check, on random roofs.
 - That the check of an outline is right, and that no part of a face is taken to be off it. Both are
@@ -137,6 +157,7 @@ missed, and the face then gets no layout.
 - When a panel is pinned where it stands, the face remembers the layout that was shown, which is
   saved with the job. It's offered if it has more panels than a fresh search finds, for as long as
   it keeps every rule and suits the style and the settings. It's forgotten with the last pin.
+  Under a limit it may be kept in one more case, which is given below.
 - The browser keeps one job, which every tab shares. Before New or Open replaces it, the page offers
   to save it to a file, to go on without saving, or to cancel. It doesn't ask about the untouched
   sample, or a job that's just as New or Open left it or as it was last saved. A tab knows only of
@@ -179,13 +200,14 @@ missed, and the face then gets no layout.
 
 ## The code
 
-It's all in site/src. The first five folders have no vars or views.
+It's all in site/src. The first six folders have no vars or views.
 
 | Folder | What's in it |
 |-|-|
 | rules | Geometry, the rules and their proofs. Start with layout.stet |
 | fitter | The search for rows and walkways |
 | job | What's saved, the starting shapes, and the proof that a layout is on its face |
+| limits | Which panels of the full layouts are placed. Start with placement.stet |
 | editing | What each tool and gesture does to a face, and the proof that a pin loses no panel |
 | words | Lengths and sentences |
 | drawing | The picture that the plan and the sheets share |
@@ -200,4 +222,6 @@ data_table and zoomable. These were left out:
 - extra/zoomable on the plan, since it takes drags and the arrow keys, which paint and nudge there.
   The sheets use it.
 - extra/data_table for the costs, which are a ranked list of buttons with bars.
+- extra/sortable for the order of faces. They're tabs, and it draws a list of its own, so two
+  buttons beside the tabs move the face that's shown.
 - extra/panes, since the side columns have a natural width, and have to stack on a phone.
