@@ -74,7 +74,7 @@ and not outside it or in a notch.
 - Painting, erasing, reshaping, a setting or a change of layout leaves every pin as it was.
 - A drag, or the pin tool, moves or removes no pin but the one that was pressed on. A key, a field
   or a button that edits the selection moves or removes no pin but the selected one.
-- Moving a face earlier or later changes nothing but the order of the faces.
+- Moving a face earlier or later leaves every face just as it was, pins and all.
 - This covers every handler on the page, and any that's added, apart from the ways to let pins go:
   "Unpin all", unpinning those in red, removing a face, replacing the job, Undo and Redo.
 - If a panel of a face's full layout is pinned where it stands, the full layout that results has at
