@@ -15,7 +15,13 @@ import ./remembering { is_safe }
 
 // A move that ends where it began pins a panel too. The second fit is given nothing but what's
 // saved, so a reload gives the same.
-pub fn pinning_loses_no_panel(job: Job, face: Face, panel: Panel, is_a_move: Bool) -> Bool {
+pub fn pinning_loses_no_panel(
+  job: Job,
+  face: Face,
+  limits: Limits?,
+  panel: Panel,
+  is_a_move: Bool,
+) -> Bool {
   claim result
 
   roof = job.roof(face)
@@ -23,7 +29,7 @@ pub fn pinning_loses_no_panel(job: Job, face: Face, panel: Panel, is_a_move: Boo
   if not layout.panels.has(panel) { return true }
 
   // A pin that's refused changes nothing.
-  var draft = Draft { face, shown: layout.arrangement(), limits: none }
+  var draft = Draft { face, shown: layout.arrangement(), limits }
   draft.pin(roof, panel, instead_of: if is_a_move { panel } else { none }) catch _ { return true }
   pinned = job.roof(draft.face)
   prove pinned == Roof { ..roof, pins: pinned.pins, remembered: pinned.remembered }
