@@ -168,8 +168,25 @@ missed, and the face then gets no layout.
 - A mark's cost is the panels gained by refitting without that one mark, so costs don't add up.
 - A row runs level across the whole face, and its panels face one way. Panels side by side are a
   run, which shares two rails. With "Rows share a rail", rows that meet use one rail between them.
-  A rail is counted as one however long it is, with no overhang.
+  A rail is counted as one however long it is.
 - Runs shorter than "Fewest on a rail" are left out, unless they include a pinned panel.
+
+### Rail overhang
+
+- "Rail overhang" is whole inches, from 0 to 6, and a bad entry changes nothing. The sample and old
+  jobs have 0, with which a job is fitted and printed just as it was before there was an overhang.
+- Each rail goes that far past the first and the last of the panels that it carries. So does a
+  shared rail, and one whose run a limit has cut short.
+- Rails that then overlap along one line are one rail, though their runs are still listed apart.
+  Rails that only meet end to end are two.
+- The drawings, the cut list and the totals use a rail's whole length. A run's position and size,
+  and the dimensions, are those of its panels. A sheet gives the overhang, unless it's 0.
+- **A rail's end keeps every clearance that the rest of it does.** It stays on the roof, and out of
+  the setbacks, the margins and the walkway, painted or required. It may lie in shade, or pass under
+  another panel. So an overhang can cost panels, and a pin whose rail would break a rule turns red.
+- A panel stands further from a margin or a setback only where a rail's end would be in it. The strip
+  between the two ends keeps the setbacks too. The required walkway keeps the overhang from a
+  panel's whole side, so it never turns in between the ends.
 
 ### Limits
 
