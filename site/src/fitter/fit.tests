@@ -5,6 +5,7 @@ import ../rules/outline { Outline }
 import ../rules/rails { rails_of, runs_of }
 import ../rules/settings { Hardware, PanelGap, RunLength, WalkwayWidth }
 import ./random_roofs { random_roof }
+import ./refusals { Clash }
 
 test "the walkway takes its width out of each row" {
   (width, count) = each((236, 10), (235, 8))
@@ -44,6 +45,16 @@ test "a pin that clashes is never moved or dropped" {
     == :refused(:pin_clashes(:another_pin))
   expect fit(Roof { ..roof, pins: [sideways(30, 0), sideways(110, 0)] }, :mixed)
     == :refused(:pins_block_walkway)
+}
+
+test "a pin whose rail's end would break a rule is told what it runs into" {
+  var roof = plain_roof(gable(200, 120), marks: [(:vent, Rect(150, 70, 10, 10))])
+  (pin, clash) =
+    each((upright(159, 0), Clash.setback(:rake)), (upright(109, 60), Clash.mark("Vent 1")))
+  (roof.pins, roof.hardware.overhang) = ([pin], 1)
+  expect fit(roof, :upright) is :offered(_)
+  roof.hardware.overhang = 2
+  expect fit(roof, :upright) == :refused(:pin_clashes(clash))
 }
 
 test "a mark costs the panels that would be gained without it" {

@@ -19,9 +19,9 @@ pub type Refusal =
 
 // What a pinned panel would run into.
 pub fn clash_of(roof: Roof, panel: Panel, other_pins: [Panel]) -> Clash? {
-  footprint = roof.hardware.footprint(panel)
+  areas = [roof.hardware.footprint(panel), roof.hardware.rack(panel)]
   for edge in roof.edges {
-    if not footprint.is_clear_of(edge.segment, roof.clearances.from_edge(edge.kind)) {
+    if not areas.all(area => area.is_clear_of(edge.segment, roof.clearances.from_edge(edge.kind))) {
       return :setback(edge.kind)
     }
   }

@@ -38,10 +38,18 @@ pub fn free_stretches(roof: Roof, orientation: Orientation, y: Int) -> List<Stre
 // Where each thing that's in this panel's row begins and ends.
 fn blockages(roof: Roof, panel: Panel) -> List<(Int, Int)> {
   (rect, footprint) = (roof.hardware.rect(panel), roof.hardware.footprint(panel))
+  (rack, overhang) = (roof.hardware.rack(panel), roof.hardware.overhang)
   var found = roof.edges.filter_map(edge => edge_blockage(roof, edge, footprint))
+  if overhang > 0 {
+    for edge in roof.edges {
+      (from, to) = edge_blockage(roof, edge, rack) else continue
+      found.push((from - overhang, to + overhang))
+    }
+  }
+
   for mark in roof.marks {
     for part in mark.parts {
-      add_if_in_row(edit found, roof.zone_around(mark.kind, part), rect)
+      add_if_in_row(edit found, roof.zone_around(mark.kind, part, rack), rect)
     }
   }
 

@@ -1,4 +1,5 @@
 import ../rules/helpers { gable, plain_roof, upright }
+import ../rules/settings { Hardware, Overhang }
 import ./random_roofs { random_roof }
 
 test "a vent splits only the rows that it's in" {
@@ -29,9 +30,10 @@ test "the stretches hold exactly the panels that the rules allow" (
   orientation: Orientation,
   height: u8,
   rows_share_rails: Bool,
+  overhang: Overhang,
 ) {
   var roof = random_roof(seed)
-  roof.hardware.rows_share_rails = rows_share_rails
+  roof.hardware = Hardware { ..roof.hardware, rows_share_rails, overhang }
   y = Int(height) % 80 - 8
   stretches = free_stretches(roof, orientation, y)
   for x in roof.bounds.left - 2..roof.bounds.right {

@@ -37,6 +37,10 @@ pub fn Rect.grown(self, margin: Int) -> Rect {
   }
 }
 
+pub fn Rect.widened(self, margin: Int) -> Rect {
+  Rect { ..self, left: @left - margin, right: @right + margin }
+}
+
 pub fn Rect.moved(self, offset: Point) -> Rect {
   Rect(@left + offset.x, @bottom + offset.y, @width(), @height())
 }

@@ -38,19 +38,25 @@ pub fn Roof.keeps_setbacks(self, rect: Rect) -> Bool {
     and encloses(@edges, rect.center())
 }
 
-// Where no panel may be, for the sake of one part of a mark. Only shade may have a rail in it.
-pub fn Roof.zone_around(self, kind: MarkKind, part: Rect) -> Rect {
-  if kind == :shade { part } else { @hardware.berth(part.grown(@clearances.around(kind))) }
+// Where no panel with rails at this rack's heights may be, for the sake of one part of a mark. Only
+// shade may have a rail in it, but the rails' ends may pass above and below any mark.
+pub fn Roof.zone_around(self, kind: MarkKind, part: Rect, rack: Rect) -> Rect {
+  if kind == :shade { return part }
+  area = part.grown(@clearances.around(kind))
+  is_in_line = area.bottom < rack.bottom < area.top or area.bottom < rack.top < area.top
+  @hardware.berth(area).joined(area.widened(if is_in_line { @hardware.overhang } else { 0 }))
 }
 
 pub fn Roof.keeps_clear_of(self, mark: Mark, panel: Panel) -> Bool {
-  rect = @hardware.rect(panel)
-  mark.parts.all(part => not rect.overlaps(@zone_around(mark.kind, part)))
+  (rect, rack) = (@hardware.rect(panel), @hardware.rack(panel))
+  mark.parts.all(part => not rect.overlaps(@zone_around(mark.kind, part, rack)))
 }
 
 // Whether a panel could go here, if it were the only one.
 pub fn Roof.allows(self, panel: Panel) -> Bool {
-  @keeps_setbacks(@hardware.footprint(panel)) and @marks.all(mark => @keeps_clear_of(mark, panel))
+  @keeps_setbacks(@hardware.footprint(panel))
+    and @keeps_setbacks(@hardware.rack(panel))
+    and @marks.all(mark => @keeps_clear_of(mark, panel))
 }
 
 // Clearances are for panels and rails. A person may walk right up to an edge or a chimney.

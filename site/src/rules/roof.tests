@@ -1,4 +1,4 @@
-import ./helpers { gable, plain_roof, polygon, sideways, upright }
+import ./helpers { gable, no_clearances, plain_roof, polygon, sideways, upright }
 import ./marks { MarkKind }
 
 // No two are alike, so a clearance that's used in the wrong place shows.
@@ -42,6 +42,46 @@ test "each kind of mark has its own margin" {
 
   expect roof.allows(upright(50 + margin, 20)) and not roof.allows(upright(49 + margin, 20))
   expect roof.allows(upright(20, 50 + margin)) and not roof.allows(upright(20, 49 + margin))
+}
+
+fn overhanging(take roof: Roof, rows_share_rails: Bool = false) -> Roof {
+  roof.hardware = Hardware { ..roof.hardware, overhang: 4, rows_share_rails }
+  Roof { ..roof, clearances: town }
+}
+
+test "a rail's end keeps the setback from a rake, and needs no more room above or below" {
+  roof = overhanging(plain_roof(gable(200, 100)), rows_share_rails: each(false, true))
+  expect roof.allows(each(upright(7, 1), upright(153, 38)))
+  expect not roof.allows(each(upright(6, 1), upright(154, 38)))
+}
+
+test "a shared rail that lies along the eave doesn't run on past the corner" {
+  var roof = overhanging(plain_roof(gable(200, 60)), rows_share_rails: true)
+  roof.clearances = no_clearances
+  expect roof.allows(upright(156, 0)) and not roof.allows(upright(157, 0))
+}
+
+// The hip leans 9 inches between the panel's corner and the rail under it, which is room enough.
+test "beside a hip, only a rail at the panel's corner needs more room" {
+  outline = polygon([(0, 0), (400, 0), (700, 400), (300, 400)])
+  (rows_share_rails, x) = each((false, 103), (true, 107))
+  roof = overhanging(plain_roof(outline), rows_share_rails: rows_share_rails)
+  expect roof.allows(upright(x, 60)) and not roof.allows(upright(x - 1, 60))
+}
+
+test "a rail's end may lie in shade, but not on any other mark or in its margin" {
+  (kind, room) =
+    each((MarkKind.vent, 10), (:chimney, 11), (:skylight, 12), (:shade, 0), (:walkway, 4))
+  roof = overhanging(plain_roof(gable(200, 200), marks: [(kind, Rect(90, 40, 10, 10))]))
+  expect roof.allows(upright(100 + room, 33)) and not roof.allows(upright(99 + room, 33))
+  expect roof.allows(upright(50 - room, 33)) and not roof.allows(upright(51 - room, 33))
+}
+
+// The margin goes from 94 up to 116, and the rails are 12 and 48 inches above the panel's bottom.
+test "a panel stands right against a margin that its rails' ends pass above or below" {
+  roof = overhanging(plain_roof(gable(200, 200), marks: [(:vent, Rect(90, 100, 10, 10))]))
+  expect roof.allows(upright(106, each(46, 68, 82, 104)))
+  expect not roof.allows(upright(106, each(47, 67, 83, 103)))
 }
 
 test "only solid marks and the edges stop a walker" {

@@ -8,6 +8,7 @@ pub type Clearance = Int where 0 <= it <= 120, "Use whole inches, from 0 to 120.
 pub type WalkwayWidth = Int where 12 <= it <= 120, "Use whole inches, from 12 to 120."
 pub type PanelSide = Int where 20 <= it <= 120, "Use whole inches, from 20 to 120."
 pub type PanelGap = Int where 0 <= it <= 6, "Use whole inches, from 0 to 6."
+pub type Overhang = Int where 0 <= it <= 6, "Use whole inches, from 0 to 6."
 pub type Watts = Int where 1 <= it <= 2000, "Use whole watts, from 1 to 2,000."
 pub type RunLength = Int where 1 <= it <= 12, "Use a count from 1 to 12."
 
@@ -59,6 +60,7 @@ pub data Hardware is Json {
   watts: Watts = 420,
   shortest_run: RunLength = 2,
   rows_share_rails: Bool = false,
+  overhang: Overhang = 0,
 }
 
 pub fn Hardware.across(self, orientation: Orientation) -> PanelSide {
@@ -85,10 +87,18 @@ fn Hardware.rail_reach(self) -> (PanelGap, PanelGap) {
   if @rows_share_rails { (@gap / 2, @gap - @gap / 2) } else { (0, 0) }
 }
 
-// A panel together with its rails, which is what has to keep off the edges and the walkway.
+// A panel together with its rails, for the panel's width.
 pub fn Hardware.footprint(self, panel: Panel) -> Rect {
   (rect, (below, above)) = (@rect(panel), @rail_reach())
   Rect { ..rect, bottom: rect.bottom - below, top: rect.top + above }
+}
+
+// From a panel's lower rail to its upper one, and out to where they'd end if it stood alone. The
+// rules hold every panel to this, since a limit may leave any of them at the end of its run.
+pub fn Hardware.rack(self, panel: Panel) -> Rect {
+  area = @footprint(panel).widened(@overhang)
+  inset = if @rows_share_rails { 0 } else { area.height() / 5 }
+  Rect { ..area, bottom: area.bottom + inset, top: area.top - inset }
 }
 
 // What panels have to keep off, for their rails to keep off this area too. Rails bridge the gap
