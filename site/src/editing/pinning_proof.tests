@@ -5,7 +5,7 @@ import ../job/job { FaceLimit, Sold }
 import ../job/starters { Shape }
 import ../rules/helpers { crooked, sideways }
 import ../rules/outline { Corner, Outline }
-import ../rules/settings { PanelGap }
+import ../rules/settings { Overhang, PanelGap }
 
 // Half of them are crooked, and may have a panel that was placed by hand.
 fn random_job(seed: u32) -> Job {
@@ -29,11 +29,13 @@ test "on any roof, no panel that's shown is refused a pin, and the saved job nev
   style: Style,
   gap: PanelGap,
   rows_share_rails: Bool,
+  overhang: Overhang,
 ) {
   set_time_limit(120s)
   var job = random_job(seed), dice = random.new(seed), count = 0
   job.hardware.gap = gap
   job.hardware.rows_share_rails = rows_share_rails
+  job.hardware.overhang = overhang
   job.faces[0].style = style
   for _ in 0..6 {
     job = json.try_decode<Job>(json.encode(job)) else panic("it can't be read back")
@@ -67,11 +69,13 @@ fn with_a_pin(take job: Job, sale: Sale, index: Size, panel: Panel) -> Job {
 test "under any limits, no placed panel is refused a pin, and the whole roof never has fewer" (
   seed: u32,
   style: Style,
+  overhang: Overhang,
 ) {
   set_time_limit(120s)
   var job = random_job(seed), dice = random.new(seed)
   job.faces.push(random_job(u32(dice.below(1_000_000))).faces[0])
   job.hardware.shortest_run = 2 + dice.below(3)
+  job.hardware.overhang = overhang
   job.sold = Sold.of(dice.below(12) - 2)
   for edit face in job.faces {
     (face.style, face.most) = (style, FaceLimit.of(dice.below(12) - 5))

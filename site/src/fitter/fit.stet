@@ -88,7 +88,7 @@ fn propose(roof: Roof, style: Style) -> (List<Panel>, List<Point>)? {
 }
 
 fn berths(roof: Roof, walkway: [Point]) -> List<Rect> {
-  roof.legs(walkway).map(leg => roof.hardware.berth(leg))
+  roof.legs(walkway).map(leg => roof.hardware.berth(leg).widened(roof.hardware.overhang))
 }
 
 // The way that least disturbs the panels that would fit if no walkway were needed.

@@ -3,13 +3,28 @@ import ../rules/helpers { corners_at, crooked, gable, plain_roof, polygon, sidew
 import ../rules/marks { MarkKind }
 import ../rules/outline { Outline }
 import ../rules/rails { rails_of, runs_of }
-import ../rules/settings { Hardware, PanelGap, RunLength, WalkwayWidth }
+import ../rules/settings { Hardware, Overhang, PanelGap, RunLength, WalkwayWidth }
 import ./random_roofs { random_roof }
 import ./refusals { Clash }
 
 test "the walkway takes its width out of each row" {
   (width, count) = each((236, 10), (235, 8))
   expect fit(plain_roof(gable(width, 120)), :upright).panel_count() == count
+}
+
+test "each row leaves room for its rails' ends, at the walkway and at the edge" {
+  (width, count) = each((242, 10), (241, 8))
+  var roof = plain_roof(gable(width, 120))
+  roof.hardware.overhang = 3
+  expect fit(roof, :upright).panel_count() == count
+}
+
+test "the ends of pinned panels' rails don't narrow the walkway" {
+  var roof = plain_roof(gable(124, 60))
+  (roof.pins, roof.hardware.overhang) = ([upright(2, 0), upright(82, 0)], 2)
+  expect fit(roof, :upright).layout()?.walkway == [Point(44, 0), Point(44, 24)]
+  roof.pins[1] = upright(81, 0)
+  expect fit(roof, :upright) == :refused(:pins_block_walkway)
 }
 
 test "the walkway goes where it costs nothing, such as through shade" {
@@ -90,8 +105,10 @@ test "any roof with a walkway gets a layout, and keeps it when panels are pinned
   style: Style,
   later: Style,
   picks: List<u8>,
+  overhang: Overhang,
 ) {
   var roof = random_roof(seed)
+  roof.hardware.overhang = overhang
   :offered(layout) = fit(roof, style) else {
     expect find_walkway(roof, []) is none and straight_walkways(roof).is_empty()
     return
@@ -154,10 +171,12 @@ test "odd outlines, hardware and pins are fitted, and the runs list just the pan
 test "a face with any number of notches and spikes is fitted, unless it has no walkway" (
   seed: u32,
   style: Style,
+  overhang: Overhang,
 ) {
   set_time_limit(120s)
   outline = crooked(seed)
-  roof = Roof { ..random_roof(seed), edges: outline.edges(), bounds: outline.bounds() }
+  var roof = Roof { ..random_roof(seed), edges: outline.edges(), bounds: outline.bounds() }
+  roof.hardware.overhang = overhang
   expect fit(roof, style) is :offered(_) or find_walkway(roof, []) is none
 }
 

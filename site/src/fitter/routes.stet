@@ -115,7 +115,7 @@ fn turns_of(grid: Grid, walks: [Walk]) -> List<Point> {
 fn Grid.new(roof: Roof, panels: [Panel], sparing: [Panel]) -> Grid {
   things = roof.edges.map(edge => Rect.between(edge.segment.from, edge.segment.to))
     + roof.marks.filter(mark => mark.kind != :shade).flat_map(mark => mark.parts)
-    + (panels.list() + sparing.list()).map(panel => roof.hardware.footprint(panel))
+    + (panels.list() + sparing.list()).map(panel => roof.hardware.envelope(panel))
 
   width = roof.clearances.walkway
   xs = grid_lines(
@@ -140,7 +140,7 @@ fn Grid.new(roof: Roof, panels: [Panel], sparing: [Panel]) -> Grid {
 }
 
 fn panels_in(roof: Roof, panels: [Panel], band: Rect) -> List<Rect> {
-  panels.map(panel => roof.hardware.footprint(panel)).filter(rect => rect.overlaps(band))
+  panels.map(panel => roof.hardware.envelope(panel)).filter(rect => rect.overlaps(band))
 }
 
 fn grid_lines(sides: [Int], from: Int, to: Int, width: Int) -> List<Int> {

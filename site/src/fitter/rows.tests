@@ -1,6 +1,6 @@
 import ../rules/geometry { Point }
 import ../rules/helpers { gable, plain_roof }
-import ../rules/settings { Panel }
+import ../rules/settings { Overhang, Panel }
 import ./random_roofs { random_roof }
 
 fn heights(roof: Roof, style: Style) -> List<(Orientation, Int)> {
@@ -52,9 +52,11 @@ fn slow_most(roof: Roof, style: Style, lane: Rect) -> Int {
   below[below.size - 1]
 }
 
-test "no other rows hold more panels" (seed: u32, style: Style, x: u8) {
+test "no other rows hold more panels" (seed: u32, style: Style, x: u8, overhang: Overhang) {
   set_time_limit(120s)
-  (roof, lane) = (random_roof(seed), Rect(Int(x) % 100, 30, 15, 200))
+  var roof = random_roof(seed)
+  roof.hardware.overhang = overhang
+  lane = Rect(Int(x) % 100, 30, 15, 200)
   rows = Choices(roof).only(style).best_rows([lane])
   count = rows.sum(row => row.stretches.sum(it => capacity(roof.hardware, row.orientation, it)))
   expect count == slow_most(roof, style, lane)

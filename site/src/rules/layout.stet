@@ -38,11 +38,12 @@ spec fn is_open(roof: Roof, panels: [Panel], from: Point, to: Point) -> Bool {
     and (every panel in panels { not is_in_the_way(roof.hardware, panel, roof.leg(from, to)) })
 }
 
-// Whether the leg meets the panel, or a shared rail in the gap below it or above it.
+// Whether the leg meets the panel, a shared rail in the gap below it or above it, or the overhang
+// on either side.
 spec fn is_in_the_way(hardware: Hardware, panel: Panel, leg: Rect) -> Bool {
   gap = if hardware.rows_share_rails { Int(hardware.gap) } else { 0 }
-  panel.at.x < leg.right
-    and leg.left < panel.at.x + hardware.across(panel.orientation)
+  panel.at.x - hardware.overhang < leg.right
+    and leg.left < panel.at.x + hardware.across(panel.orientation) + hardware.overhang
     and panel.at.y - gap / 2 < leg.top
     and leg.bottom < panel.at.y + hardware.up(panel.orientation) + gap - gap / 2
 }
@@ -89,7 +90,7 @@ fn can_walk(roof: Roof, panels: [Panel], stops: [Point]) -> Bool {
 pub fn is_blocked(roof: Roof, panels: [Panel], leg: Rect) -> Bool {
   claim result == (any panel in panels { is_in_the_way(roof.hardware, panel, leg) })
 
-  panels.any(panel => roof.hardware.footprint(panel).overlaps(leg))
+  panels.any(panel => roof.hardware.envelope(panel).overlaps(leg))
 }
 
 // Whether the panel is on one of the others, or nearer to it than the gap.

@@ -42,6 +42,20 @@ test "a walkway that crosses the roof keeps off a shared rail, above a panel or 
     == (is_clear_of_rails or not roof.hardware.rows_share_rails)
 }
 
+test "a walkway keeps off the ends of the rails on either side of it" {
+  var roof = plain_roof(gable(200, 120))
+  roof.hardware.overhang = 3
+  (x, is_clear) = each((37, true), (38, false), (118, false), (119, true))
+  expect (Layout.checked(roof, [upright(x, 0)], [Point(80, 0), Point(80, 84)]) is not none)
+    == is_clear
+}
+
+test "a rail's end may pass under another panel" {
+  var roof = plain_roof(gable(200, 120))
+  roof.hardware.overhang = 6
+  expect Layout.checked(roof, [upright(60, 0), upright(100, 20)], up_the_left) is not none
+}
+
 test "a pinned panel can't be moved or left out" {
   pins = [upright(50, 5)]
   expect accepts(pins, pins: pins)

@@ -93,10 +93,13 @@ pub fn Hardware.footprint(self, panel: Panel) -> Rect {
   Rect { ..rect, bottom: rect.bottom - below, top: rect.top + above }
 }
 
+// All of a panel and its rails, ends included, which is what has to keep off the walkway.
+pub fn Hardware.envelope(self, panel: Panel) -> Rect { @footprint(panel).widened(@overhang) }
+
 // From a panel's lower rail to its upper one, and out to where they'd end if it stood alone. The
 // rules hold every panel to this, since a limit may leave any of them at the end of its run.
 pub fn Hardware.rack(self, panel: Panel) -> Rect {
-  area = @footprint(panel).widened(@overhang)
+  area = @envelope(panel)
   inset = if @rows_share_rails { 0 } else { area.height() / 5 }
   Rect { ..area, bottom: area.bottom + inset, top: area.top - inset }
 }
