@@ -208,6 +208,28 @@ test "no rail lies in the walkway of any roof" (seed: u32, gap: PanelGap, style:
   expect not has_rail_in_walkway(fit(roof, style).layout() else return)
 }
 
+test "no overhang reaches into the walkway, a margin or a setback" (
+  seed: u32,
+  gap: PanelGap,
+  overhang: Overhang,
+  rows_share_rails: Bool,
+) {
+  set_time_limit(120s)
+  var roof = random_roof(seed)
+  roof.hardware = Hardware { ..roof.hardware, gap, overhang, rows_share_rails }
+  layout = fit(roof, :mixed).layout() else return
+  expect not has_rail_in_walkway(layout)
+  for rail in rails_of(layout) {
+    for end in [rail.from, rail.to - overhang].map(x => Rect(x, rail.y, overhang, 0)) {
+      expect roof.bounds.joined(end) == roof.bounds
+      expect roof.edges.all(it => end.is_clear_of(it.segment, roof.clearances.from_edge(it.kind)))
+      for mark in roof.marks.filter(it => it.kind != :shade) {
+        expect not end.overlaps(mark.parts[0].grown(roof.clearances.around(mark.kind)))
+      }
+    }
+  }
+}
+
 fn with_shared_rails(roof: Roof) -> Roof {
   Roof { ..roof, hardware: Hardware { ..roof.hardware, gap: 6, rows_share_rails: true } }
 }

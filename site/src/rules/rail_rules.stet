@@ -40,9 +40,11 @@ pub spec fn spans(rails: [Rail], y: Int, from: Int, to: Int) -> Bool {
   any rail in rails { rail.y == y and rail.from <= from and to <= rail.to }
 }
 
+// Both rails go under the whole panel, and on past each side by the overhang.
 pub spec fn is_carried(hardware: Hardware, panel: Panel, rails: [Rail]) -> Bool {
   (lower, upper) = rail_heights(hardware, panel)
-  (left, right) = (panel.at.x, panel.at.x + hardware.across(panel.orientation))
+  left = panel.at.x - hardware.overhang
+  right = panel.at.x + hardware.across(panel.orientation) + hardware.overhang
   spans(rails, lower, left, right) and spans(rails, upper, left, right)
 }
 
@@ -70,7 +72,8 @@ pub spec fn are_apart(rails: [Rail]) -> Bool {
   }
 }
 
-// Whether the inch of rail from x to x + 1 is under a panel, or in the gap between two of a run.
+// Whether the inch of rail from x to x + 1 is under a panel, within the overhang of one, or in the
+// gap between two of a run.
 pub spec fn is_needed(hardware: Hardware, panels: [Panel], x: Int, y: Int) -> Bool {
   any first in panels {
     any second in panels { is_on_rail_of(hardware, first, second, x, y) }
@@ -82,7 +85,8 @@ pub spec fn is_on_rail_of(hardware: Hardware, first: Panel, second: Panel, x: In
   (lower, upper) = rail_heights(hardware, first)
   (second == first or follows(hardware, first, second))
     and (y == lower or y == upper)
-    and first.at.x <= x < second.at.x + hardware.across(second.orientation)
+    and first.at.x - hardware.overhang <= x
+    and x < second.at.x + hardware.across(second.orientation) + hardware.overhang
 }
 
 pub spec fn is_all_needed(hardware: Hardware, panels: [Panel], rail: Rail) -> Bool {

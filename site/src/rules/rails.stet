@@ -135,14 +135,8 @@ fn joined(pieces: [Rail]) -> List<Rail> {
 fn rails_under(run: Run, hardware: Hardware) -> List<Rail> {
   claim if run.count >= 1 { are_under(hardware, run, result) }
 
-  rect = run.rect(hardware)
-  heights = if hardware.rows_share_rails {
-    [hardware.footprint(run.first).bottom, hardware.footprint(run.first).top]
-  } else {
-    [rect.bottom + rect.height() / 5, rect.top - rect.height() / 5]
-  }
-
-  heights.map(y => Rail { y, from: rect.left, to: rect.right })
+  rack = hardware.rack(run.first).joined(hardware.rack(run.panel(hardware, run.count - 1)))
+  [rack.bottom, rack.top].map(y => Rail { y, from: rack.left, to: rack.right })
 }
 
 // Longest first.

@@ -17,7 +17,8 @@ spec fn are_under(hardware: Hardware, run: Run, rails: [Rail]) -> Bool {
     and rails[0].y == lower
     and rails[1].y == upper
     and (every rail in rails {
-      rail.from == run.first.at.x and rail.to == rail.from + length
+      rail.from == run.first.at.x - hardware.overhang
+        and rail.to == run.first.at.x + length + hardware.overhang
     })
 }
 
