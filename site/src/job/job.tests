@@ -23,6 +23,7 @@ test "a job reads back from its file, and a damaged one doesn't" {
 
   (good, bad) = each(
     (`"walkway":36`, `"walkway":0`),
+    (`"overhang":0`, `"overhang":7`),
     (`"number":2`, `"number":1`),
     (`"x":528`, `"x":-528`),
     (`"right":372`, `"right":0`),

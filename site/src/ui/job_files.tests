@@ -60,6 +60,24 @@ test "limits are saved and opened with the job, and a new job starts with none" 
   expect saved_job(tab) == job and panel_count(tab) == 18
 }
 
+test "the overhang is saved and opened with the job, and an older file has none" {
+  set_time_limit(120s)
+  var job = blank_job()
+  job.hardware.overhang = 2
+  tab = open_job(job)
+  tab.click("Save")
+  choose_new(tab, "Sample house")
+  expect tab.value("Rail overhang in") == "0"
+  choose_file(tab, tab.downloads()[0].text())
+  expect saved_job(tab) == job and tab.value("Rail overhang in") == "2"
+
+  older = json.encode(sample_job()).replace(`,"overhang":0`, "")
+  expect not older.contains("overhang")
+  choose_file(tab, older)
+  expect saved_job(tab) == sample_job() and tab.value("Rail overhang in") == "0"
+  expect panel_count(tab) == 21 and tab.is_visible("on 10 rails, 172 ft in all")
+}
+
 test "a file that isn't a job changes nothing" {
   tab = open_job(shed())
   text = each("", "hello", json.encode(shed()).replace(`"width":40`, `"width":0`))

@@ -120,6 +120,15 @@ pub view HardwareForm() {
         on.change={change(job => job.hardware.shortest_run = value)}
       />
     </Setting>
+    <Setting label="Rail overhang" unit="in">
+      <input
+        type="number"
+        min="0"
+        max="6"
+        value={now.overhang}
+        on.change={change(job => job.hardware.overhang = value)}
+      />
+    </Setting>
     <label>
       <input
         type="checkbox"

@@ -1,7 +1,9 @@
-import test_tabs { css }
+import test_tabs { css, open_tab }
 import ../rules/geometry { Rect }
 import ../job/sheds { shed }
-import ./pages { drawn, enter, open_job, panel_count, refusal }
+import ../job/starters { blank_job }
+import ../rules/helpers { upright }
+import ./pages { drawn, enter, expect_placed, open_job, panel_count, refusal, saved_job }
 
 with test_tabs
 
@@ -68,4 +70,43 @@ test "an entry that isn't allowed changes nothing" {
   tab.type("Walkway width in", each("", "3", "-40", "40.5", "999"))
   tab.focus("From eaves in")
   expect tab.value("Walkway width in") == "36" and tab.is_disabled("Undo")
+}
+
+test "the overhang ignores a bad entry, outlasts a reload, and can be undone" {
+  set_time_limit(120s)
+  tab = open_job(blank_job())
+  enter(tab, "Rail overhang in", "2")
+  job = saved_job(tab)
+  expect job.hardware.overhang == 2
+  for text in ["-1", "7", "1.5", ""] {
+    tab.type("Rail overhang in", text)
+    tab.focus("From eaves in")
+    expect saved_job(tab) == job and tab.value("Rail overhang in") == "2"
+  }
+
+  tab.reload()
+  expect tab.value("Rail overhang in") == "2"
+  enter(tab, "Rail overhang in", "4")
+  expect saved_job(tab).hardware.overhang == 4
+  tab.click("Undo")
+  expect saved_job(tab) == job and tab.value("Rail overhang in") == "2"
+}
+
+test "the sample has no overhang" {
+  set_time_limit(120s)
+  tab = open_tab("/")
+  expect tab.value("Rail overhang in") == "0"
+  expect_placed(tab, "a b c d e", "f g")
+  expect tab.is_visible("on 10 rails, 172 ft in all")
+}
+
+test "a pin stays put, and turns red, if the overhang takes its rail into a setback" {
+  var job = blank_job()
+  job.faces[0].pins = [upright(326, 12)]
+  tab = open_job(job)
+  enter(tab, "Rail overhang in", "1")
+  expect drawn(tab, ".panel").has(Rect(326, 12, 45, 68))
+  enter(tab, "Rail overhang in", "2")
+  expect refusal(tab) == "A pinned panel is too close to the rake."
+  expect drawn(tab, ".clashing") == [Rect(326, 12, 45, 68)]
 }
