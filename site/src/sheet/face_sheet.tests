@@ -5,7 +5,7 @@ import ../job/starters { Shape }
 import ../rules/helpers { gable }
 import ../rules/marks { MarkKind }
 import ../rules/outline { Corner, Outline }
-import ../rules/settings { Clearances, Hardware, Panel }
+import ../rules/settings { Clearances, Hardware, Overhang, Panel }
 import ../ui/pages { drawn, each_match, number, open_sheets }
 
 with test_tabs
@@ -108,15 +108,15 @@ fn check_panels(sheet: Sheet, hardware: Hardware) -> Int {
 }
 
 // Gives the length of each rail that's drawn.
-fn check_rails(sheet: Sheet) -> List<Int> {
+fn check_rails(sheet: Sheet, overhang: Int) -> List<Int> {
   rails = each_match(sheet.tab, ".rail", sheet.selector).map(target => {
     n = ["x1", "y1", "x2", "y2"].map(name => number(sheet.tab, target, name))
     Rect { left: n[0], bottom: -n[1], right: n[2], top: -n[3] }
   })
 
   for panel in drawn(sheet.tab, ".panel", within: sheet.selector) {
-    reach = Rect { ..panel, bottom: panel.bottom - 3, top: panel.top + 3 }
-    under = rails.filter(rail => rail.left <= panel.left and panel.right <= rail.right)
+    reach = Rect { ..panel.widened(overhang), bottom: panel.bottom - 3, top: panel.top + 3 }
+    under = rails.filter(rail => rail.left <= reach.left and reach.right <= rail.right)
     expect under.count(rail => reach.bottom <= rail.top <= reach.top) >= 2
   }
 
@@ -173,8 +173,15 @@ fn check_rulers(sheet: Sheet, size: Point) {
 
 test "on every sheet, the tables, the counts and the drawing agree with each other and the job" {
   set_time_limit(120s)
-  (rows_share_rails, most) = each<(Bool, FaceLimit?)>((false, none), (true, none), (true, 5))
+  (rows_share_rails, most, overhang) = each<(Bool, FaceLimit?, Overhang)>(
+    (false, none, 0),
+    (true, none, 0),
+    (true, 5, 0),
+    (false, 5, 2),
+    (true, none, 4),
+  )
   var job = manor(rows_share_rails)
+  job.hardware.overhang = overhang
   for edit face in job.faces { face.most = most }
   tab = open_sheets(job)
   var panels = 0, rails = List<Int>()
@@ -184,7 +191,7 @@ test "on every sheet, the tables, the counts and the drawing agree with each oth
       == ["Solar layout, sheet {index + 1} of 5", face.name]
     check_outline(sheet, face)
     panels += check_panels(sheet, job.hardware)
-    rails.extend(check_rails(sheet))
+    rails.extend(check_rails(sheet, overhang))
     check_kept_clear(sheet, face)
     check_rulers(sheet, Point(face.outline.bounds().width(), face.outline.bounds().height()))
   }

@@ -1,12 +1,12 @@
 import test_tabs { BrowserTab, css }
 import ../fitter/rows { Style }
-import ../job/job { Face, Job }
+import ../job/job { Face, Job, Sold }
 import ../job/sheds { shed }
-import ../job/starters { sample_job }
+import ../job/starters { blank_job, sample_job }
 import ../rules/geometry { Rect }
-import ../rules/helpers { gable, polygon }
-import ../rules/settings { Clearances, Hardware }
-import ../ui/pages { drawn, enter, hold, open_job, open_sheets, sample_panels, standing }
+import ../rules/helpers { gable, polygon, upright }
+import ../rules/settings { Clearances, Hardware, Overhang }
+import ../ui/pages { drawn, enter, hold, open_job, open_sheets, rail_ends, sample_panels, standing }
 
 with test_tabs
 
@@ -211,4 +211,81 @@ test "if no sheets are left, the page says why" {
     css(".no-sheets"),
     "There are no sheets, because the limits leave no panels on any face. A run needs at least 2 panels",
   )
+}
+
+// It has two runs of seven.
+fn upright_blank(overhang: Overhang) -> Job {
+  var job = blank_job()
+  (job.faces[0].style, job.hardware.overhang) = (:upright, overhang)
+  job
+}
+
+fn rail_order(tab: BrowserTab) -> List<Text> { tab.texts(css(".this-face p, .this-face li"))[1..] }
+
+// The panels and the size of each run.
+fn run_sizes(tab: BrowserTab) -> List<Text> {
+  tab.texts(css(".runs tbody tr:has(td + td) > :is(:nth-child(2), :last-child)"))
+}
+
+test "the overhang lengthens the rails and not the runs, and the sheet gives it unless it's 0" {
+  (overhang, feet, cut, note) = each<(Overhang, Int, Text, Text)>(
+    (0, 107, `4 at 26'-9"`, ""),
+    (2, 109, `4 at 27'-1"`, `Rails overhang 2" at each end; `),
+    (6, 111, `4 at 27'-9"`, `Rails overhang 6" at each end; `),
+  )
+  tab = open_job(upright_blank(overhang))
+  expect tab.texts(css(".summary p"))[..2] == ["14 panels 5.88 kW", "on 4 rails, {feet} ft in all"]
+  tab.click("Permit sheets")
+  expect rail_order(tab) == ["4 rails, {feet} ft", cut]
+  expect run_sizes(tab) == ["7 upright", `26'-9" × 5'-8"`, "7 upright", `26'-9" × 5'-8"`]
+  expect tab.texts(css(".hardware p")).join("; ")
+    == "68\" × 45\", 420 W, 1\" apart; {note}Two rails under each run"
+}
+
+test "a shared rail overhangs too, and so does a run that's cut short" {
+  (sold, is_shared, second_run, order) = each<(Sold?, Bool, Text, List<Text>)>(
+    (none, true, "7 upright", ["3 rails, 82 ft", `3 at 27'-1"`]),
+    (10, false, "3 upright", ["4 rails, 78 ft", `2 at 27'-1"`, `2 at 11'-9"`]),
+    (10, true, "3 upright", ["3 rails, 66 ft", `2 at 27'-1"`, `1 at 11'-9"`]),
+  )
+  var job = upright_blank(2)
+  (job.sold, job.hardware.rows_share_rails) = (sold, is_shared)
+  tab = open_sheets(job)
+  expect rail_order(tab) == order
+  expect tab.texts(css(".runs tbody tr > :nth-child(2)")) == ["7 upright", second_run]
+}
+
+test "the plan and the sheet draw a rail's whole length, and the dimensions are the panel's" {
+  var job = upright_blank(3)
+  (job.sold, job.faces[0].pins) = (1, [upright(120, 12)])
+  tab = open_job(job)
+  expect rail_ends(tab) == [(117, 168); 2]
+  tab.click("Permit sheets")
+  expect rail_ends(tab, within: ".sheet") == [(117, 168); 2]
+  expect rail_order(tab) == ["2 rails, 9 ft", `2 at 4'-3"`]
+  expect tab.texts(css(".runs tbody tr:has(td + td)"))
+    == [`R1 1 upright 10'-0" 1'-0" 3'-9" × 5'-8"`]
+  expect [`10'-0"`, `13'-9"`].all(side => tab.texts(css(".across text")).has(side))
+}
+
+test "two runs whose rails overlap are on the same rails, and are still listed apart" {
+  (overhang, order, ends) = each<(Overhang, List<Text>, List<(Int, Int)>)>(
+    (1, ["4 rails, 16 ft", `4 at 3'-11"`], [(119, 166), (167, 214)]),
+    (2, ["2 rails, 17 ft", `2 at 8'-1"`], [(118, 215)]),
+  )
+  var job = upright_blank(overhang)
+  (job.sold, job.faces[0].pins) = (2, [upright(120, 12), upright(168, 12)])
+  tab = open_sheets(job)
+  expect rail_order(tab) == order and rail_ends(tab, within: ".sheet") == ends + ends
+  expect run_sizes(tab) == ["1 upright", `3'-9" × 5'-8"`, "1 upright", `3'-9" × 5'-8"`]
+}
+
+test "every sheet gives the overhang, and still fits its page" {
+  var job = Job { ..sample_job(), sold: 32 }
+  job.hardware.overhang = 2
+  tab = open_sheets(job)
+  tab.resize(979, 717)
+  tab.set_printing(true)
+  expect tab.texts(css(".hardware p", showing: "overhang")) == [`Rails overhang 2" at each end`; 2]
+  expect tab.bounding_boxes(css(".sheet")).all(sheet => sheet.height <= 717.0)
 }

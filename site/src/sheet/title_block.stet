@@ -37,6 +37,7 @@ pub view TitleBlock(job: Job, index: Size, page: (Int, Int), layout: Layout?, wh
     <section class="hardware">
       <h3>"Panels"</h3>
       <p>"{hardware.length}\" × {hardware.width}\", {hardware.watts} W, {hardware.gap}\" apart"</p>
+      if hardware.overhang > 0 { <p>"Rails overhang {hardware.overhang}\" at each end"</p> }
       <p>
         if hardware.rows_share_rails {
           "Rows that meet share a rail"

@@ -35,6 +35,11 @@ pub fn drawn(tab: BrowserTab, selector: Str, within: Str = "#plan") -> List<Rect
   })
 }
 
+// Where each rail that's drawn starts and ends.
+pub fn rail_ends(tab: BrowserTab, within: Str = "#plan") -> List<(Int, Int)> {
+  each_match(tab, ".rail", within).map(it => (number(tab, it, "x1"), number(tab, it, "x2")))
+}
+
 // A target for each of some siblings.
 pub fn each_match(tab: BrowserTab, selector: Str, within: Str) -> List<Text> {
   List.filled_by(
