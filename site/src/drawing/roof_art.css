@@ -4,7 +4,7 @@
 .hatch { fill: var(--keep-clear) }
 .hatch-line { fill: var(--keep-clear-line) }
 
-.border, .margin, .mark > *, .panel, .cells, .rail, .footsteps { vector-effect: non-scaling-stroke }
+.border, .margin, .mark > *, .panel, .cells, .rail, .bare-rails, .footsteps { vector-effect: non-scaling-stroke }
 
 .deck { fill: var(--deck, url(#shingles)) }
 .border { fill: none; stroke: var(--ink); stroke-width: 2; stroke-linejoin: round }
@@ -24,3 +24,4 @@
 .panel { fill: var(--panel, url(#glass)); stroke: var(--panel-frame, #dfe8f7) }
 .cells { stroke: var(--panel-cells, #ffffff1f) }
 .rail { stroke: var(--rail, #cfdcf2b0); stroke-width: 1.5; stroke-dasharray: 7 3 }
+.bare-rails { stroke: var(--rail, var(--ink)); stroke-width: 2 }

@@ -85,13 +85,21 @@ view MarkArt(mark: Mark) {
 }
 
 pub view LayoutArt(layout: Layout, unit: F64) {
+  rails = rails_of(layout)
+
   <WalkwayArt layout={layout} unit={unit}/>
+
+  // The dashes are too pale to see on the shingles, and may stop short of a rail's end. So a solid
+  // line goes below the panels, and shows where a rail sticks out.
+  if layout.roof.hardware.overhang > 0 {
+    <path class="bare-rails" d={rails.map(it => "M{it.from} {-it.y}H{it.to}").join("")}/>
+  }
   for index, panel in layout.panels key index {
     area = layout.roof.hardware.rect(panel)
     <Block class="panel" area={area} rx="1"/>
     <path class="cells" d={cell_lines(area)}/>
   }
-  for index, rail in rails_of(layout) key index {
+  for index, rail in rails key index {
     <line class="rail" x1={rail.from} x2={rail.to} y1={-rail.y} y2={-rail.y}/>
   }
 }

@@ -237,6 +237,7 @@ test "the overhang lengthens the rails and not the runs, and the sheet gives it 
   expect tab.texts(css(".summary p"))[..2] == ["14 panels 5.88 kW", "on 4 rails, {feet} ft in all"]
   tab.click("Permit sheets")
   expect rail_order(tab) == ["4 rails, {feet} ft", cut]
+  expect tab.count(css(".sheet .bare-rails")) == min(overhang, 1)
   expect run_sizes(tab) == ["7 upright", `26'-9" × 5'-8"`, "7 upright", `26'-9" × 5'-8"`]
   expect tab.texts(css(".hardware p")).join("; ")
     == "68\" × 45\", 420 W, 1\" apart; {note}Two rails under each run"
@@ -260,6 +261,7 @@ test "the plan and the sheet draw a rail's whole length, and the dimensions are 
   (job.sold, job.faces[0].pins) = (1, [upright(120, 12)])
   tab = open_job(job)
   expect rail_ends(tab) == [(117, 168); 2]
+  expect tab.attribute(css("#plan .bare-rails"), "d") == "M117 -25H168M117 -67H168"
   tab.click("Permit sheets")
   expect rail_ends(tab, within: ".sheet") == [(117, 168); 2]
   expect rail_order(tab) == ["2 rails, 9 ft", `2 at 4'-3"`]
