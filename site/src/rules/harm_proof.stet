@@ -3,7 +3,7 @@ import ./geometry { Rect }
 import ./layout { Layout }
 import ./marks { Mark }
 import ./outline { Edge, EdgeKind }
-import ./rail_rules { rail_heights }
+import ./rail_rules { is_needed, rail_heights }
 import ./rails { Rail, rails_of }
 import ./roof { Roof }
 import ./settings { Panel }
@@ -50,6 +50,9 @@ pub proof fn no_rail_is_in_a_margin(layout: Layout, rail: Rail, mark: Mark, x: I
     not (is_within(layout.roof, mark, part, x, rail.y - 1)
       and is_within(layout.roof, mark, part, x, rail.y))
   }
+
+  prove is_needed(layout.roof.hardware, layout.panels, x, rail.y)
+  prove every panel in layout.panels { layout.roof.keeps_clear_of(mark, panel) }
 }
 
 // Whether the square inch is on this part of a mark, or in its margin.
@@ -78,6 +81,7 @@ pub proof fn no_panel_or_its_rails_is_in_a_setback(layout: Layout, panel: Panel,
   }
 
   claim layout.roof.hardware.footprint(panel).is_clear_of(edge.segment, setback)
+  claim layout.roof.hardware.rack(panel).is_clear_of(edge.segment, setback)
 }
 
 // So what's proved of a footprint is true of the panel, and of its rails for the panel's width.
@@ -88,6 +92,15 @@ pub proof fn a_footprint_holds_the_panel_and_its_rails(roof: Roof, panel: Panel,
   spec heights = rail_heights(roof.hardware, panel)
   claim area.left <= x < area.right and area.bottom <= y < area.top
   claim area.bottom <= heights.0 < heights.1 <= area.top
+}
+
+// And what's proved of a rack is true of the panel's rails, out to the ends of their overhang.
+pub proof fn a_rack_holds_the_overhang(roof: Roof, panel: Panel, x: Int, y: Int) {
+  require covers(roof, panel, x, y)
+
+  spec (area, overhang) = (roof.hardware.rack(panel), roof.hardware.overhang)
+  claim area.left <= x - overhang and x + overhang < area.right
+  claim (area.bottom, area.top) == rail_heights(roof.hardware, panel)
 }
 
 // Whether this square inch is under someone who's as wide and as deep as the town's walkway, at
@@ -142,17 +155,20 @@ pub proof fn a_walker_covers_the_whole_slope(layout: Layout, edge: Edge) {
   }
 }
 
-// One is near the panel's bottom and the other is near its top, and neither stops short.
+// One is near the panel's bottom and the other is near its top, and neither stops short of the
+// overhang that the end clamps need.
 pub proof fn no_panel_lacks_a_rail(layout: Layout, panel: Panel, x: Int, y: Int) {
   require layout.panels.has(panel) and covers(layout.roof, panel, x, y)
 
   spec (bottom, height) = (panel.at.y, layout.roof.hardware.up(panel.orientation))
+  spec overhang = layout.roof.hardware.overhang
   claim any rail in rails_of(layout) {
-    rail.from <= x < rail.to and bottom - 3 <= rail.y <= bottom + height / 4
+    rail.from + overhang <= x < rail.to - overhang and bottom - 3 <= rail.y <= bottom + height / 4
   }
 
   claim any rail in rails_of(layout) {
-    rail.from <= x < rail.to and bottom + height - height / 4 <= rail.y <= bottom + height + 3
+    rail.from + overhang <= x < rail.to - overhang
+      and bottom + height - height / 4 <= rail.y <= bottom + height + 3
   }
 }
 

@@ -52,14 +52,18 @@ proof fn is_needed_by_its_panels(hardware: Hardware, run: Run, panels: [Panel], 
 proof fn inch_is_needed(hardware: Hardware, run: Run, panels: [Panel], x: Int) {
   spec pitch = hardware.across(run.first.orientation) + hardware.gap
   spec heights = rail_heights(hardware, run.first)
+  spec length = run.count * pitch - hardware.gap
 
   require is_made_of(hardware, run, panels)
-  require 0 <= x - run.first.at.x < run.count * pitch - hardware.gap
+  require -hardware.overhang <= x - run.first.at.x < length + hardware.overhang
 
   claim is_needed(hardware, panels, x, heights.0) and is_needed(hardware, panels, x, heights.1)
 
+  // An inch of overhang is needed by the panel at that end.
+  along = max(0, min(x - run.first.at.x, length - 1))
+
   // These are the same panel, unless the inch is in a gap.
-  (before, after) = ((x - run.first.at.x) / pitch, (x - run.first.at.x + hardware.gap) / pitch)
+  (before, after) = (along / pitch, (along + hardware.gap) / pitch)
   prove any panel in panels { is_nth(hardware, run, before, panel) }
   prove any panel in panels { is_nth(hardware, run, after, panel) }
 }
