@@ -1,7 +1,7 @@
 import test_tabs { css, open_tab }
 import ./job/job { Face, Job }
 import ./rules/helpers { gable }
-import ./rules/settings { Hardware }
+import ./rules/settings { Hardware, Overhang }
 import ./ui/pages { enter, open_job, panel_count, saved_job }
 
 with test_tabs
@@ -25,10 +25,12 @@ test "a saved job that can't be read is reported, and isn't written over" {
 
 test "the largest face is fitted" {
   set_time_limit(120s)
-  tab = open_job(Job { faces: [Face { name: "Barn", outline: gable(1200, 600), style: :upright }] })
+  (overhang, in_a_row) = each<(Overhang, Int)>((0, 25), (1, 25), (6, 24))
+  barn = Face { name: "Barn", outline: gable(1200, 600), style: :upright }
+  tab = open_job(Job { hardware: Hardware { overhang }, faces: [barn] })
 
-  // Beside the walkway and the setbacks, there are 1,152 by 570 inches.
-  expect panel_count(tab) == 25 * 8
+  // Beside the walkway and the setbacks, there are 1,152 by 570 inches. A run of 25 is 1,149 long.
+  expect panel_count(tab) == in_a_row * 8
 }
 
 test "the most that can be sold are chosen from the largest faces, with the smallest panels" {
