@@ -18,7 +18,8 @@ been tried only in Chromium.
    Click an edge to say what kind it is, or to add a corner.
 2. **Paint what's in the way.** Click to add the usual size, or drag. Shade is brushed on. Select
    anything to type exactly where it is, as in `12' 6"`.
-3. **Type the town's clearances** and the panel's size. The starting numbers are only examples.
+3. **Type the town's clearances,** the panel's size and the rail overhang that the end clamps need.
+   The starting numbers are only examples.
 4. **Pick a layout:** upright, sideways or the best mix. Pin a panel or drag it somewhere, and the
    others are fitted round it.
 5. **Type the panels sold,** and the most that any face may have. Move the best face first. The
@@ -48,23 +49,26 @@ hold for every one:
 
 - No two panels overlap, or are nearer than the typed gap, even if they're pinned.
 - No panel is on a mark, or inside the margin that was typed for that kind of mark. Nor is any
-  rail, unless the mark is shade.
+  rail, overhang included, unless the mark is shade.
 - No edge crosses a panel, and every point of a panel is at least the typed setback from every point
-  of every edge, slanted ones included. So are its rails, for the panel's width.
+  of every edge, slanted ones included. So are its rails, for the panel's width and the overhang on
+  each side.
 - A square as wide as the required walkway can slide from an eave to a ridge, meeting both across
   its whole width, without crossing an edge or overlapping a panel, rail, vent, chimney or skylight.
   No level eave is lower than where it starts, and no level ridge is higher than where it ends.
 - Every pinned panel is in the layout, just where it was pinned.
 
 **The face.** A face is fitted to the edges that join its corners, each of the kind that was chosen
-for it. Every point inside a panel, between a panel's rails or inside the walkway is on that face,
-and not outside it or in a notch.
+for it. Every point inside a panel, between a panel's rails as far as their overhang, or inside the
+walkway is on that face, and not outside it or in a notch.
 
 **Counts and rails.**
 
 - The runs list just the layout's panels, and panels that follow each other are in one run.
-- Each panel has two rails along its whole width, and shares them with its neighbors in the run.
-  Every inch of rail carries a panel or bridges the gap between two of a run, and is counted once.
+- Each panel has two rails along its whole width and past each side by the overhang, and shares them
+  with its neighbors in the run. That includes a run that a limit has cut short.
+- Every inch of rail carries a panel, is within the overhang of one that it carries, or bridges the
+  gap between two of a run. No two rails overlap, so each inch is counted once.
 - The totals of panels, watts, rails and inches of rail are those of the layouts.
 - The cut list has the right number of each length, so it adds up to the rails and their inches.
 - The row that's worked out for each run, walkway leg and mark has its own position and size.
@@ -103,8 +107,8 @@ the question was being asked. What counts as unsaved, and what each answer does,
   accepts the good ones is only tested.
 - Nor is the choice of which panels to place. It's checked on every call to be the right number of
   the full layout's panels, and to keep the rules.
-- The few inches of rail between two panels aren't held to the setbacks, so the tip of a notch, or
-  of its setback, may reach them.
+- The few inches of rail between two panels of a run are held to the setbacks only as far as the
+  overhang reaches, so the tip of a notch, or of its setback, may reach the rest.
 - No proof says what a view draws, or that it's given the right face's layout.
 - The proofs are about calls that return, so they don't rule out a panic. Those about handlers rest
   on Stet's model of a page, which is experimental, and start from the edit that a handler makes.
@@ -124,6 +128,8 @@ the question was being asked. What counts as unsaved, and what each answer does,
 - That under a limit no run is left too short, earlier faces get the most, each uses the fewest runs
   and the earliest panels win. These are compared with a slow model that tries every choice, on up
   to three small faces.
+- That an overhang of 0 fits and prints a job as before, that an overhang takes no more room than
+  its rules ask for, and that rails which only meet end to end stay two.
 - Spare places, how the roof is said to stand, and which faces get a sheet.
 - That the check of a layout's tidiness is right: its style, its level rows and its shortest run.
 - That the fitter's answers pass the check, on random roofs.
@@ -175,6 +181,7 @@ missed, and the face then gets no layout.
 
 - "Rail overhang" is whole inches, from 0 to 6, and a bad entry changes nothing. The sample and old
   jobs have 0, with which a job is fitted and printed just as it was before there was an overhang.
+  "Blank roof, same settings" keeps it, like the other settings.
 - Each rail goes that far past the first and the last of the panels that it carries. So does a
   shared rail, and one whose run a limit has cut short.
 - Rails that then overlap along one line are one rail, though their runs are still listed apart.
@@ -184,9 +191,9 @@ missed, and the face then gets no layout.
 - **A rail's end keeps every clearance that the rest of it does.** It stays on the roof, and out of
   the setbacks, the margins and the walkway, painted or required. It may lie in shade, or pass under
   another panel. So an overhang can cost panels, and a pin whose rail would break a rule turns red.
-- A panel stands further from a margin or a setback only where a rail's end would be in it. The strip
-  between the two ends keeps the setbacks too. The required walkway keeps the overhang from a
-  panel's whole side, so it never turns in between the ends.
+- A panel stands further from a margin only where a rail's end would be in it, and from a setback
+  only where an end, or the strip between the two ends, would be. The required walkway stays the
+  overhang away from a panel's whole side, even where it turns.
 
 ### Limits
 
