@@ -44,8 +44,7 @@ field. Help lists the keys, with which every tool can be aimed and used.
 
 ### What's proved
 
-**Panels and the walkway.** The page offers, draws and prints panels only from a `Layout`. These
-hold for every one:
+**Panels and the walkway.** These hold for every layout:
 
 - No two panels overlap, or are nearer than the typed gap, even if they're pinned.
 - No panel is on a mark, or inside the margin that was typed for that kind of mark. Nor is any
@@ -71,7 +70,9 @@ walkway is on that face, and not outside it or in a notch.
   gap between two of a run. No two rails overlap, so each inch is counted once.
 - The totals of panels, watts, rails and inches of rail are those of the layouts.
 - The cut list has the right number of each length, so it adds up to the rails and their inches.
-- The row that's worked out for each run, walkway leg and mark has its own position and size.
+- The sheet's tables have a row for each run, walkway leg and mark. A mark's row gives its position
+  and size, or for shade those of the box round it. The measurements of runs and legs are only
+  tested.
 
 **Pins.**
 
@@ -79,26 +80,26 @@ walkway is on that face, and not outside it or in a notch.
 - A drag, or the pin tool, moves or removes no pin but the one that was pressed on. A key, a field
   or a button that edits the selection moves or removes no pin but the selected one.
 - Moving a face earlier or later leaves every face just as it was, pins and all.
-- This covers every handler on the page, and any that's added, apart from the ways to let pins go:
-  "Unpin all", unpinning those in red, removing a face, replacing the job, Undo and Redo.
-- If a panel of a face's full layout is pinned where it stands, the full layout that results has at
-  least as many, whatever was pinned already. If it was a placed panel, so does the whole roof,
-  whatever the limits and the other faces are.
+- Those three leave out the ways to let pins go: "Unpin all", unpinning those in red, removing a
+  face, replacing the job, Undo and Redo. That these happen only when you ask isn't proved.
+- Pinning a placed panel where it stands never lowers the whole roof's count, whatever the limits
+  and the other pins are. **Pinning a spare place can lower it.**
+- Pinning either one never shrinks the face's *full layout*, which is what it gets with no limits.
 
 **Limits.**
 
 - The roof never gets more panels than were sold, nor a face more than its own limit.
-- What's placed is part of the face's full layout, with the same walkway. It's a `Layout` too, so it
-  has every pin. With no limits, it's the whole full layout.
-- The limits take away a face's layout just when its pins pass its own limit, or the pins of the
-  faces that have a layout pass the panels sold.
-- No way of taking an allowed number from each run gives the roof more panels within the limits.
-  That those are just the numbers that keep the pins and leave no run too short is only tested.
-- A pin that adds to their number is refused if they would then pass a limit. That the page gives
-  each edit the right limits is only tested.
+- What's placed is part of the face's full layout, with the same walkway and every pin. With no
+  limits, it's the whole full layout.
+- The limits take away a face's layout just when it has more pins than its own limit, or the faces
+  that have a layout have more pins than panels were sold.
+- The roof gets as many panels from the full layouts as the limits allow, given the numbers that
+  each run may have. Working those out, from its pins and "Fewest on a rail", is only tested.
+- A new pin is refused if the pins would then pass a limit. That the page checks it against the
+  right limits is only tested.
 
-**New and Open.** No handler opens another job unless it has found that there's no unsaved work, or
-the question was being asked. What counts as unsaved, and what each answer does, is only tested.
+**New and Open.** These replace the job only after finding no unsaved work, or after asking whether
+to save it. What counts as unsaved, and what each answer does, is only tested.
 
 ### Where the proofs stop
 
@@ -110,9 +111,9 @@ the question was being asked. What counts as unsaved, and what each answer does,
 - The few inches of rail between two panels of a run are held to the setbacks only as far as the
   overhang reaches, so the tip of a notch, or of its setback, may reach the rest.
 - No proof says what a view draws, or that it's given the right face's layout.
-- The proofs are about calls that return, so they don't rule out a panic. Those about handlers rest
-  on Stet's model of a page, which is experimental, and start from the edit that a handler makes.
-  The few lines in editor.stet and workspace.stet that then store it are only tested.
+- The proofs are about calls that return, so they don't rule out a panic. Those about keys, fields
+  and buttons rest on Stet's model of a page, which is experimental. They cover the edit that's
+  made, and storing it is only tested.
 - That an outline doesn't cross itself, and that settings are in range, is checked whenever one is
   made or read from a file.
 
@@ -141,8 +142,9 @@ the question was being asked. What counts as unsaved, and what each answer does,
 - Costs, the reason that's given for a refusal, and rounding to kilowatts and feet of rail.
 
 The best layout of all isn't promised. Every straight walkway is tried, but only a few winding ones.
-So a cost may be a panel or so out. A winding way that only just fits beside a slanted edge may be
-missed, and the face then gets no layout.
+So a face may get fewer panels than would fit, and a cost may be wrong, each by 3 in the worst cases
+seen. A winding way beside a slanted edge may be missed even with 10 inches to spare, and the face
+then gets no layout. REVIEWS.md has examples.
 
 ## The rules in detail
 
