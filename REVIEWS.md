@@ -58,3 +58,66 @@ below was seen on the released page, in Chromium.
 7. **A rail can cross the tip of a notch,** as README.md warns. On a face "Cut by a cross gable",
    set valleys to 0 and the gap to 6, share rails, and pin upright panels at (192, 108) and
    (243, 108). Their lower rail passes 3" below the tip, and is off the face for about 5".
+
+## 2027-01-09, second review, at 6c78262
+
+This one looked where the first didn't. Positions and settings are given as above, and each case was
+seen on the released page, in Chromium.
+
+### What was tried
+
+- About 45,000 roofs in a scratch test, for room that's left beside the walkway that's drawn. They
+  include stepped faces, whose lowest eave isn't below their highest ridge.
+- 400 random jobs, some on tiny faces, whose sheets were read back and checked with separate
+  geometry. In the 325 that had a layout, no gap, setback, margin, walkway or count was wrong.
+- Feet, fractions and units in the settings, Ctrl+Z in a field, and corners typed one at a time.
+- Double clicks, a drag let go outside the plan or with the other button down, and touch on a
+  phone's screen with an entry pending.
+- New and Undo while the sheets show, printing from a phone's screen, odd addresses as file names,
+  and a file with a byte order mark. With 20 faces and 1,000 panels, a step takes about a second.
+
+### Bugs
+
+**1. A bare face is said to have "no room for a run of panels", though a run of 8 fits.**
+
+- Input: give a face the corners (0, 0), (180, 0), (180, 72), (624, 72), (624, 204), (444, 204),
+  (444, 168) and (0, 168), as by adding two to an L-shaped one. Paint nothing, and choose Sideways.
+- The page says "0 panels" and "There's no room for a run of panels", and the sheet says "No panels
+  fit". Yet the Best mix card on the same screen shows a run of 8 sideways panels.
+- Sideways should get at least those 8, and it does once a panel is pinned at (266, 86). There's
+  room for 6 even beside the walkway that's drawn.
+- Best mix can fall short too. With the corners (0, 0), (144, 0), (144, 48), (660, 48), (660, 204),
+  (516, 204), (516, 168) and (0, 168), Upright gets 4 and Best mix 10, though 12 upright panels fit.
+  Pin an upright one at (278, 61), and Best mix gets 12.
+- README.md doesn't promise the best layout, but "no room" is false, and README.md gives 3 as the
+  worst shortfall seen. It also says that no other rows hold more beside a given walkway.
+- It's rare. Of 8,406 bare stepped or leaning faces, 25 had more room beside their own walkway, and
+  3 had room for 5 to 8 more. Of 29,865 faces of the menu's shapes with marks, 63 had room for 1 or
+  2 more, and 2 of those were given no panels.
+
+**2. A clearance that's typed in feet is taken as inches, with no warning.**
+
+- Input: on a blank roof, type `3'` or `3 ft` in "From ridges", and press Enter.
+- It should become 36 in, or be refused, as `1' 6"` is in the same field. The measurements beside
+  the plan take feet, so a clerk may well type them here.
+- It becomes 3 in. The page offers 15 panels with the top row 20" from the ridge, where 3 ft allows
+  14. The only signs are the field, which reads "3 in", and `Ridge 3"` on the sheet.
+- Likewise `2'` in "From chimneys" becomes 2 in, and `3' 6"` in "Walkway width" leaves it at 36 in
+  with no notice. `5 cm` in "Rail overhang" becomes 5 in, though the ticket and README.md say that
+  a bad entry there changes nothing.
+
+### For the owner to decide
+
+1. **A rake that's an inch out of square gets a hip's clearance.** On a blank roof, set "From rakes"
+   to 36, and type 31' 11" for the top right corner's "From the left". That edge becomes a hip, and
+   panels come to 23" from it. Only its label says so. Type 16' 1" for that corner's "From the
+   bottom" instead, and the face has no level ridge and no layout. Measured roofs are seldom square.
+2. **A double click paints two marks in one place, and hides what they cost.** On the sample, one
+   click with the Chimney tool at (150, 60) adds the costliest mark, at 5 panels. A double click
+   adds two that look like one, and each "costs nothing".
+3. **"Remove face" appears just where "Remove" was, and doesn't ask.** On the sample, select
+   Chimney 1, click "Remove", and click again 0.6 s later. South is gone, with no notice. Undo
+   brings it back until a reload. A quick double click is safe.
+4. **The leftmost corner doesn't go where it's typed.** On the sample, type 10' for the bottom left
+   corner's "From the left". It then reads 4'-0", since another corner is now the leftmost and
+   positions are measured from that. Typing 10' again moves it 6 ft more.
