@@ -110,3 +110,57 @@ test "a pin stays put, and turns red, if the overhang takes its rail into a setb
   expect refusal(tab) == "A pinned panel is too close to the rake."
   expect drawn(tab, ".clashing") == [Rect(326, 12, 45, 68)]
 }
+
+test "a clearance can be typed in feet, and the field and the sheet then show inches" {
+  set_time_limit(120s)
+  tab = open_job(blank_job())
+  enter(tab, "From ridges in", each("3'", "3 ft", `36"`, "36"))
+  expect tab.value("From ridges in") == "36" and panel_count(tab) == 14
+  tab.click("Permit sheets")
+  expect tab.texts(css(".required li")).has(`Ridge 36"`)
+}
+
+test "feet and inches are added up" {
+  set_time_limit(120s)
+  tab = open_job(shed())
+  (field, typed, inches) = each(
+    ("From ridges in", `1' 6"`, "18"),
+    ("From ridges in", "1.5'", "18"),
+    ("From chimneys in", "2'", "24"),
+    ("Walkway width in", `3' 6"`, "42"),
+    ("Panel length in", `5'-6"`, "66"),
+  )
+  enter(tab, field, typed)
+  expect tab.value(field) == inches
+  tab.reload()
+  expect tab.value(field) == inches
+}
+
+test "no part of an entry is skipped, and a notice says what's allowed" {
+  set_time_limit(120s)
+  tab = open_job(blank_job())
+  (field, entries, notice) = each<(Text, List<Text>, Text)>(
+    ("Rail overhang in", ["5 cm", "1.5", "1'"], "Rail overhang: Use whole inches, from 0 to 6."),
+    ("From ridges in", ["1 1/2", "1.4'", "11'"], "From ridges: Use whole inches, from 0 to 120."),
+    ("Gap between in", ["1/2"], "Gap between: Use whole inches, from 0 to 6."),
+    ("Panel power W", ["4x20"], "Panel power: Use whole watts, from 1 to 2000."),
+    ("Fewest on a rail", ["2'"], "Fewest on a rail: Use a count, from 1 to 12."),
+  )
+  was = tab.value(field)
+  for typed in entries {
+    enter(tab, field, typed)
+    expect saved_job(tab) == blank_job() and tab.value(field) == was and tab.is_disabled("Undo")
+    expect tab.count(css(".toast")) == 1 and tab.has_text(css(".toast"), notice)
+    tab.click("Dismiss")
+  }
+}
+
+test "the up and down keys step a setting from what's in its field" {
+  set_time_limit(120s)
+  tab = open_job(blank_job())
+  tab.press_in("From ridges in", "up")
+  expect tab.value("From ridges in") == "19" and saved_job(tab).clearances.ridge == 19
+  tab.type("From ridges in", "2'")
+  tab.press(each("down", "shift+down"))
+  expect tab.value("From ridges in") == "23" and saved_job(tab).clearances.ridge == 23
+}
