@@ -1,8 +1,11 @@
+import json
+import random
 import test_tabs { css, open_tab }
 import ../rules/geometry { Rect }
+import ../job/job { Job }
 import ../job/sheds { shed }
 import ../job/starters { blank_job }
-import ../rules/helpers { upright }
+import ../rules/helpers { gable, upright }
 import ./pages { drawn, enter, expect_placed, open_job, panel_count, refusal, saved_job }
 
 with test_tabs
@@ -163,4 +166,93 @@ test "the up and down keys step a setting from what's in its field" {
   tab.type("From ridges in", "2'")
   tab.press(each("down", "shift+down"))
   expect tab.value("From ridges in") == "23" and saved_job(tab).clearances.ridge == 23
+}
+
+// Each number that can be set, under its name in a job's file.
+table Saved    | label: Str          | low: Int | high: Int | is_stepped: Bool {
+  walkway      | "Walkway width in"  | 12       | 120       | true
+  eave         | "From eaves in"     | 0        | 120       | true
+  ridge        | "From ridges in"    | 0        | 120       | true
+  rake         | "From rakes in"     | 0        | 120       | true
+  hip          | "From hips in"      | 0        | 120       | true
+  valley       | "From valleys in"   | 0        | 120       | true
+  vent         | "From vents in"     | 0        | 120       | true
+  chimney      | "From chimneys in"  | 0        | 120       | true
+  skylight     | "From skylights in" | 0        | 120       | true
+  length       | "Panel length in"   | 20       | 120       | true
+  width        | "Panel width in"    | 20       | 120       | true
+  gap          | "Gap between in"    | 0        | 6         | true
+  overhang     | "Rail overhang in"  | 0        | 6         | true
+  watts        | "Panel power W"     | 1        | 2000      | true
+  shortest_run | "Fewest on a rail"  | 1        | 12        | true
+  sold         | "Panels sold"       | 1        | 999       | false
+  most         | "Most on this face" | 0        | 999       | false
+}
+
+// It's small so that it's quick to fit, and it has both limits so that they're in its file.
+fn hut() -> Job {
+  var job = Job { ..shed(), sold: 500 }
+  (job.faces[0].outline, job.faces[0].most) = (gable(48, 48), 500)
+  job
+}
+
+// A way to write the number, and whether that's a way to write it in this setting.
+fn spelled(setting: Saved, n: Int, choice: Int) -> (Text, Bool) {
+  (feet, inches, is_length) = (n / 12, n % 12, setting.label.ends_with(" in"))
+  match choice {
+    0 | 1 => ("{n}", true)
+    2 => ("{n}\"", is_length)
+    3 => ("{feet}' {inches}\"", is_length)
+    4 => ("{feet}'-{inches}", is_length)
+    5 => ("{feet} ft {inches} in", is_length)
+    6 => ("{feet}' {inches}\" 6", false)
+    7 => ("{n}.25", false)
+    8 => ("{n}.000000000000000001", false)
+    else => ("{feet}.1' {inches}\"", false)
+  }
+}
+
+test "every setting becomes just what was typed, or else stays as it was and says so" (seed: u32) {
+  set_time_limit(120s)
+  var dice = random.new(seed)
+  tab = open_job(hut())
+  expect tab.count(css(".settings input:not([role=switch])")) == Saved.all.count(it => it != :most)
+  for setting in Saved.all {
+    n = [setting.low, setting.high, setting.high + 1, dice.below(setting.high)][dice.below(4)]
+    var (typed, is_good) = spelled(setting, n, dice.below(10))
+    if dice.below(3) == 0 {
+      (at, stray) = (dice.below(typed.size + 1), ["x", "/", " cm", "#", "%", "?"][dice.below(6)])
+      (typed, is_good) = ("{typed[..at]}{stray}{typed[at..]}", false)
+    }
+
+    is_taken = is_good and setting.low <= n <= setting.high
+    (file, was) = (json.encode(saved_job(tab)), tab.value(setting.label))
+    now = if is_taken { "{n}" } else { was }
+    tab.type(setting.label, typed)
+    tab.focus("Name")
+    expect (typed, tab.value(setting.label)) == (typed, now)
+    expect json.encode(saved_job(tab))
+      == file.replace("\"{setting.name}\":{was}", "\"{setting.name}\":{now}")
+    expect tab.is_visible("Dismiss") == not is_taken
+    if not is_taken { tab.click("Dismiss") }
+  }
+}
+
+test "the keys step every setting but the two limits, as far as the ends of its range" {
+  set_time_limit(120s)
+  tab = open_job(hut())
+  for setting in Saved.all {
+    step = if setting.is_stepped { 1 } else { 0 }
+    for (end, out, back, stepped) in [
+      (setting.low, "down", "up", setting.low + step),
+      (setting.high, "up", "down", setting.high - step),
+    ] {
+      enter(tab, setting.label, "{end}")
+      tab.press(out)
+      expect tab.value(setting.label) == "{end}"
+      tab.press(back)
+      expect json.encode(saved_job(tab)).contains("\"{setting.name}\":{stepped}")
+      expect tab.value(setting.label) == "{stepped}" and not tab.is_visible("Dismiss")
+    }
+  }
 }
