@@ -19,7 +19,7 @@ been tried only in Chromium.
 2. **Paint what's in the way.** Click to add the usual size, or drag. Shade is brushed on. Select
    anything to type exactly where it is, as in `12' 6"`.
 3. **Type the town's clearances,** the panel's size and the rail overhang that the end clamps need.
-   The starting numbers are only examples.
+   Any of them can be in feet, as in `3'` or `1' 6"`. The starting numbers are only examples.
 4. **Pick a layout:** upright, sideways or the best mix. Pin a panel or drag it somewhere, and the
    others are fitted round it.
 5. **Type the panels sold,** and the most that any face may have. Move the best face first. The
@@ -41,6 +41,7 @@ field. Help lists the keys, with which every tool can be aimed and used.
 5. Pinning a panel where it stands never lowers the whole roof's count, then or after a reload.
 6. New and Open never replace unsaved work without asking.
 7. The roof never gets more panels than were sold, nor a face more than its own limit.
+8. A setting becomes just what was typed, or stays as it was.
 
 ### What's proved
 
@@ -131,6 +132,7 @@ to save it. What counts as unsaved, and what each answer does, is only tested.
   to three small faces.
 - That an overhang of 0 fits and prints a job as before, that an overhang takes no more room than
   its rules ask for, and that rails which only meet end to end stay two.
+- That a setting becomes just what was typed, or stays as it was.
 - Spare places, how the roof is said to stand, and which faces get a sheet.
 - That the check of a layout's tidiness is right: its style, its level rows and its shortest run.
 - That the fitter's answers pass the check, on random roofs.
@@ -171,6 +173,11 @@ then gets no layout. REVIEWS.md has examples.
   sample, or a job that's just as New or Open left it or as it was last saved. A tab knows only of
   what it has opened and saved itself since it was loaded, and otherwise asks. The page can't tell
   if the browser's download is canceled, but Undo brings the old job back.
+- A setting in inches takes feet and inches, spelled as in the measurements beside the plan, and
+  then shows inches. A bare number is inches. Unlike a measurement, it's never rounded, so `1.5'` is
+  18 and `1.4'` is refused. Watts and counts are plain whole numbers. A refused entry changes
+  nothing, and a notice says what's allowed. The up and down keys step from what's in the field,
+  except in "Panels sold" and "Most on this face".
 - Lengths are whole inches, along the slope. A face can be up to 100 by 50 feet, with 24 corners.
 - A mark's margin has square corners.
 - A mark's cost is the panels gained by refitting without that one mark, so costs don't add up.

@@ -1,5 +1,7 @@
 // What was sold, the town's clearances and the hardware, which apply to every face of the job.
+import widgets/toasts
 import ../rules/settings { Clearance }
+import ../words/lengths { read_whole_inches }
 import ./workspace { change }
 
 pub view SaleForm() {
@@ -21,15 +23,13 @@ pub view ClearancesForm() {
 
   <section>
     <h2>"Town clearances"</h2>
-    <Setting label="Walkway width" unit="in">
-      <input
-        type="number"
-        min="12"
-        max="120"
-        value={now.walkway}
-        on.change={change(job => job.clearances.walkway = value)}
-      />
-    </Setting>
+    <NumberField
+      label="Walkway width"
+      number={now.walkway}
+      least={12}
+      most={120}
+      on.set={change(job => job.clearances.walkway = value)}
+    />
     <Margin
       label="From eaves"
       inches={now.eave}
@@ -75,60 +75,50 @@ pub view HardwareForm() {
 
   <section>
     <h2>"Panels and rails"</h2>
-    <Setting label="Panel length" unit="in">
-      <input
-        type="number"
-        min="20"
-        max="120"
-        value={now.length}
-        on.change={change(job => job.hardware.length = value)}
-      />
-    </Setting>
-    <Setting label="Panel width" unit="in">
-      <input
-        type="number"
-        min="20"
-        max="120"
-        value={now.width}
-        on.change={change(job => job.hardware.width = value)}
-      />
-    </Setting>
-    <Setting label="Gap between" unit="in">
-      <input
-        type="number"
-        min="0"
-        max="6"
-        value={now.gap}
-        on.change={change(job => job.hardware.gap = value)}
-      />
-    </Setting>
-    <Setting label="Panel power" unit="W">
-      <input
-        type="number"
-        min="1"
-        max="2000"
-        value={now.watts}
-        on.change={change(job => job.hardware.watts = value)}
-      />
-    </Setting>
-    <Setting label="Fewest on a rail" unit="">
-      <input
-        type="number"
-        min="1"
-        max="12"
-        value={now.shortest_run}
-        on.change={change(job => job.hardware.shortest_run = value)}
-      />
-    </Setting>
-    <Setting label="Rail overhang" unit="in">
-      <input
-        type="number"
-        min="0"
-        max="6"
-        value={now.overhang}
-        on.change={change(job => job.hardware.overhang = value)}
-      />
-    </Setting>
+    <NumberField
+      label="Panel length"
+      number={now.length}
+      least={20}
+      most={120}
+      on.set={change(job => job.hardware.length = value)}
+    />
+    <NumberField
+      label="Panel width"
+      number={now.width}
+      least={20}
+      most={120}
+      on.set={change(job => job.hardware.width = value)}
+    />
+    <NumberField
+      label="Gap between"
+      number={now.gap}
+      least={0}
+      most={6}
+      on.set={change(job => job.hardware.gap = value)}
+    />
+    <NumberField
+      label="Panel power"
+      unit={:watts}
+      number={now.watts}
+      least={1}
+      most={2000}
+      on.set={change(job => job.hardware.watts = value)}
+    />
+    <NumberField
+      label="Fewest on a rail"
+      unit={:count}
+      number={now.shortest_run}
+      least={1}
+      most={12}
+      on.set={change(job => job.hardware.shortest_run = value)}
+    />
+    <NumberField
+      label="Rail overhang"
+      number={now.overhang}
+      least={0}
+      most={6}
+      on.set={change(job => job.hardware.overhang = value)}
+    />
     <label>
       <input
         type="checkbox"
@@ -143,8 +133,66 @@ pub view HardwareForm() {
 }
 
 view Margin(label: Str, inches: Clearance, on.set: Clearance) {
-  <Setting label={label} unit="in">
-    <input type="number" min="0" max="120" value={inches} on.change={on.set(value)}/>
+  <NumberField label={label} number={inches} least={0} most={120} on.set={on.set(value)}/>
+}
+
+table Measure | symbol: Str | allowed: Str {
+  inches      | "in"        | "whole inches"
+  watts       | "W"         | "whole watts"
+  count       | ""          | "a count"
+}
+
+// It's a text field, since the browser's number field drops letters and marks as they're typed, and
+// so makes 3 of 3'.
+view NumberField(
+  label: Str,
+  number: Int,
+  least: Int,
+  most: Int,
+  unit: Measure = :inches,
+  on.set: Int,
+) {
+  // This is here so that a key can replace what was typed, even if the number stays the same.
+  var pending: Text? = none
+
+  fn accept(typed: Str, step: Int) {
+    @pending = none
+    entered = if unit == :inches { read_whole_inches(typed) } else { typed.trim().to_int() }
+    if entered is some(it) and least <= it <= most {
+      on.set((it + step).clamp(least, most))
+    } else {
+      toasts.show("{label}: Use {unit.allowed}, from {least} to {most}.", kind: :warning)
+    }
+  }
+
+  // The browser reports no change if the text is as it was before a step.
+  fn finish() {
+    if copy @pending is some(typed) { accept(typed, 0) }
+  }
+
+  <Setting label={label} unit={unit.symbol}>
+    <input
+      role="spinbutton"
+      aria-valuemin={least}
+      aria-valuemax={most}
+      aria-valuenow={number}
+      inputmode={if unit == :inches { "text" } else { "numeric" }}
+      autocomplete="off"
+      value={@pending else "{number}"}
+      on.input={@pending = value}
+      on.change={accept(value, 0)}
+      on.keyup.enter={finish()}
+      on.blur={finish()}
+      on.keydown={
+        if event.ctrl or event.meta or event.alt { return }
+        match event.key {
+          "ArrowUp" => accept(value, 1)
+          "ArrowDown" => accept(value, -1)
+          else => return
+        }
+        event.prevent_default()
+      }
+    />
   </Setting>
 }
 

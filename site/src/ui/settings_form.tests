@@ -166,6 +166,14 @@ test "the up and down keys step a setting from what's in its field" {
   tab.type("From ridges in", "2'")
   tab.press(each("down", "shift+down"))
   expect tab.value("From ridges in") == "23" and saved_job(tab).clearances.ridge == 23
+  for typed in ["22", "5 cm"] {
+    tab.type("From ridges in", typed)
+    tab.press("up")
+    expect tab.value("From ridges in") == "23" and saved_job(tab).clearances.ridge == 23
+  }
+
+  enter(tab, "From ridges in", "19")
+  expect saved_job(tab).clearances.ridge == 19
 }
 
 // Each number that can be set, under its name in a job's file.
@@ -212,9 +220,9 @@ fn spelled(setting: Saved, n: Int, choice: Int) -> (Text, Bool) {
   }
 }
 
-test "every setting becomes just what was typed, or else stays as it was and says so" (seed: u32) {
+test "every setting becomes just what was typed, or else stays as it was and says so" {
   set_time_limit(120s)
-  var dice = random.new(seed)
+  var dice = random.new(each(0..8))
   tab = open_job(hut())
   expect tab.count(css(".settings input:not([role=switch])")) == Saved.all.count(it => it != :most)
   for setting in Saved.all {
