@@ -1,6 +1,9 @@
-import test_tabs { css }
+import test_tabs { BrowserTab, css }
+import ../job/job { Job }
 import ../job/sheds { shed }
-import ../rules/helpers { upright }
+import ../job/starters { blank_job }
+import ../rules/helpers { polygon, upright }
+import ../rules/settings { Clearances }
 import ./pages { drawn, enter, open_job, outline_of, panel_count, refusal, use_tool }
 
 with test_tabs
@@ -66,4 +69,57 @@ test "a position is measured from where the face's edges are now" {
   use_tool(tab, "Move", [(150, 0), (150, 12)])
   tab.click(css(".cost"))
   expect tab.value("From the left") == `6'-4"` and tab.value("From the bottom") == `4'-0"`
+}
+
+// The face has no marks, so this corner is the fifth thing that Enter selects. Gives `edge_kinds`.
+fn move_top_right(tab: BrowserTab, field: Str, typed: Str) -> List<Text> {
+  tab.press_in(css("#plan"), "escape")
+  for _ in 0..5 { tab.press("enter") }
+  enter(tab, field, typed)
+  edge_kinds(tab)
+}
+
+fn edge_kinds(tab: BrowserTab) -> List<Text> {
+  tab.texts(css(".edge-label")).map(label => Text(label.cut(' ').0))
+}
+
+fn with_wide_rakes() -> Job { Job { ..blank_job(), clearances: Clearances { rake: 36 } } }
+
+test "a rake that's a little out of square keeps a rake's clearance" {
+  set_time_limit(120s)
+  tab = open_job(with_wide_rakes())
+  expect move_top_right(tab, "From the left", `31' 11"`) == ["Eave", "Rake", "Ridge", "Rake"]
+  expect panel_count(tab) == 14 and drawn(tab, ".panel").all(panel => panel.right <= 383 - 36)
+  for (typed, kind) in [(`32' 1"`, "Rake"), (`30' 8"`, "Rake"), (`30' 7"`, "Hip")] {
+    expect move_top_right(tab, "From the left", typed)[1] == kind
+  }
+}
+
+test "a kind that's chosen for such an edge wins, also after a reload" {
+  set_time_limit(120s)
+  tab = open_job(with_wide_rakes())
+  _ = move_top_right(tab, "From the left", `31' 11"`)
+  tab.press_in(css("#plan"), "shift+enter")
+  tab.type("Kind", "Hip")
+  expect edge_kinds(tab)[1] == "Hip" and panel_count(tab) == 15
+  tab.reload()
+  expect edge_kinds(tab)[1] == "Hip" and panel_count(tab) == 15
+}
+
+test "a top edge that's nearly level is a ridge, but a walkway can't end there" {
+  set_time_limit(120s)
+  tab = open_job(blank_job())
+  for (typed, kind) in [(`16' 1"`, "Ridge"), (`18' 8"`, "Ridge"), (`18' 9"`, "Hip")] {
+    expect move_top_right(tab, "From the bottom", typed)[2] == kind
+    expect refusal(tab).starts_with("This face has no level ridge")
+  }
+}
+
+test "an old job's leaning rake is a rake too, and a pin beside it stays where it was" {
+  var job = with_wide_rakes()
+  job.faces[0].outline = polygon([(0, 0), (384, 0), (383, 192), (0, 192)])
+  job.faces[0].pins = [upright(315, 12)]
+  tab = open_job(job)
+  expect refusal(tab) == "A pinned panel is too close to the rake."
+  expect drawn(tab, ".clashing") == [Rect(315, 12, 45, 68)]
 }
