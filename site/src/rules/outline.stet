@@ -75,12 +75,13 @@ pub spec fn are_edges_of(edges: [Edge], corners: [Corner]) -> Bool {
 
 spec fn is_edge_between(edge: Edge, from: Corner, to: Corner) -> Bool {
   (right, up) = (to.at.x - from.at.x, to.at.y - from.at.y)
+  is_slanted = 12 * right.abs() > up.abs() and 12 * up.abs() > right.abs()
   suits_its_slope = match edge.kind {
-    :eave => up == 0 and right > 0
-    :ridge => up == 0 and right < 0
-    :rake => right == 0
-    :valley => up != 0 and right > 0
-    :hip => up != 0 and right < 0
+    :eave => -right <= 12 * up <= right
+    :ridge => right <= 12 * up <= -right
+    :rake => 12 * right.abs() <= up.abs()
+    :valley => is_slanted and right > 0
+    :hip => is_slanted and right < 0
   }
 
   edge.segment.from == from.at
