@@ -59,8 +59,8 @@ field. Help lists the keys, with which every tool can be aimed and used.
 - Every pinned panel is in the layout, just where it was pinned.
 
 **The face.** A face is fitted to the edges that join its corners, each of the kind that was chosen
-for it. Every point inside a panel, between a panel's rails as far as their overhang, or inside the
-walkway is on that face, and not outside it or in a notch.
+for it, or else the kind that its slope gives. Every point inside a panel, between a panel's rails
+as far as their overhang, or inside the walkway is on that face, and not outside it or in a notch.
 
 **Counts and rails.**
 
@@ -150,9 +150,12 @@ then gets no layout. REVIEWS.md has examples.
 
 ## The rules in detail
 
-- **A walkway joins the lowest level eave to the highest level ridge.** If several are at that
-  height, any will do. A level edge counts as an eave or a ridge until you say otherwise, so to rule
-  one out, give it another kind. The others keep their kinds and setbacks.
+- **An edge's slope gives its kind, until you choose one.** It's a rake if it goes at most 1 in
+  across for each 12 in up, and an eave or a ridge if it goes at most 1 in up for each 12 in across.
+  Any other is a hip or a valley. Old jobs follow this too, and their pins stay where they were.
+- **A walkway joins the lowest level eave to the highest level ridge,** and those have to be exactly
+  level. If several are at that height, any will do. To rule one out, give it another kind. The
+  others keep their kinds and setbacks.
 - **Every face needs its own walkway,** and a neighbor's doesn't count. Its eave and ridge have to
   be at least that wide, so a triangular hip end gets no layout. Nor does a face that's shorter up
   the slope than the walkway is wide.

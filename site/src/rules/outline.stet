@@ -115,11 +115,12 @@ fn passes_right_of(segment: Segment, point: Point) -> Bool {
   segment.to.y <= point.y < segment.from.y and turn(segment, point) < 0
 }
 
-// Going counterclockwise, an edge that heads right has the roof above it.
+// Going counterclockwise, an edge that heads right has the roof above it. Measured roofs are seldom
+// square, so an edge may be 1 in 12 out.
 fn usual_kind(segment: Segment) -> EdgeKind {
   heading = segment.to.minus(segment.from)
-  if heading.x == 0 { return :rake }
-  if heading.y == 0 {
+  if 12 * heading.x.abs() <= heading.y.abs() { return :rake }
+  if 12 * heading.y.abs() <= heading.x.abs() {
     return if heading.x > 0 { :eave } else { :ridge }
   }
 
