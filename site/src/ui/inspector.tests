@@ -1,10 +1,10 @@
 import test_tabs { BrowserTab, css }
 import ../job/job { Job }
 import ../job/sheds { shed }
-import ../job/starters { blank_job }
+import ../job/starters { blank_job, sample_job }
 import ../rules/helpers { polygon, upright }
 import ../rules/settings { Clearances }
-import ./pages { drawn, enter, open_job, outline_of, panel_count, refusal, use_tool }
+import ./pages { drawn, enter, open_job, outline_of, panel_count, refusal, saved_job, use_tool }
 
 with test_tabs
 
@@ -122,4 +122,69 @@ test "an old job's leaning rake is a rake too, and a pin beside it stays where i
   tab = open_job(job)
   expect refusal(tab) == "A pinned panel is too close to the rake."
   expect drawn(tab, ".clashing") == [Rect(315, 12, 45, 68)]
+}
+
+fn expect_refused_as_off(tab: BrowserTab, job: Job) {
+  expect saved_job(tab) == job and tab.is_disabled("Undo")
+  expect tab.has_text(css(".toast"), "That would be off the roof.")
+  tab.click("Dismiss")
+}
+
+fn with_a_vent(area: Rect) -> Job {
+  var job = blank_job()
+  job.faces[0].add_mark(:vent, [area])
+  job
+}
+
+test "a position that's typed in feet by mistake doesn't send a mark off the roof" {
+  set_time_limit(120s)
+  tab = open_job(sample_job())
+  tab.click(css(".cost", showing: "Skylight 1"))
+  for (field, typed) in [
+    ("From the left", "150"), ("From the bottom", "93"), ("From the left", "201"),
+  ] {
+    was = tab.value(field)
+    enter(tab, field, typed)
+    expect_refused_as_off(tab, sample_job())
+    expect panel_count(tab) == 21 and tab.value(field) == was
+  }
+
+  enter(tab, "From the left", `150"`)
+  expect tab.value("From the left") == `12'-6"`
+}
+
+test "a key keeps a mark on the roof, but one that reshaping left off it can still be edited" {
+  set_time_limit(120s)
+  job = with_a_vent(Rect(383, 60, 12, 12))
+  tab = open_job(job)
+  tab.click(css(".cost"))
+  tab.press("right")
+  expect_refused_as_off(tab, job)
+
+  tab.click("Done")
+  enter(tab, "Width", "20")
+  tab.click(css(".cost"))
+  enter(tab, "From the left", "25")
+  expect tab.value("From the left") == `25'-0"`
+  enter(tab, "Width", "9")
+  if each(true, false) {
+    enter(tab, "From the left", "10")
+    expect saved_job(tab).faces[0].marks[0].parts == [Rect(120, 60, 9, 12)]
+  } else {
+    tab.click("Remove")
+    expect saved_job(tab).faces[0].marks.is_empty()
+  }
+}
+
+test "a typed size keeps a mark on the roof" {
+  job = with_a_vent(Rect(-6, -6, 12, 12))
+  tab = open_job(job)
+  tab.click(css(".cost"))
+  field = each("Width", "Up the slope")
+  enter(tab, field, "6")
+  expect_refused_as_off(tab, job)
+  enter(tab, field, "0")
+  expect tab.has_text(css(".toast"), "A mark needs some width and height")
+  enter(tab, field, "7")
+  expect tab.value(field) == `7"`
 }
