@@ -2,8 +2,8 @@ import widgets/tabs
 import widgets/toasts { ToastList }
 import widgets/tooltips { Tooltips }
 import ./drawing/roof_art { Patterns }
-import ./editing/draft { spares_pins }
-import ./job/job { keeps_pins, only_reorders }
+import ./editing/draft { spares_pins, strands_no_mark }
+import ./job/job { keeps_marks, keeps_pins, only_reorders }
 import ./sheet/sheets { Sheets }
 import ./ui/costs { Costs }
 import ./ui/editor
@@ -29,7 +29,12 @@ claim before workspace.reorder(was, now) { only_reorders(was, now) }
 
 claim before editor.keep_edit(was, now) { spares_pins(was.face.pins, now.face.pins, was.selected) }
 
-// The only other changes are a Gesture, which has its own claim, unpinning, and putting away a
+// Nor does any of those take a mark off the roof.
+claim before workspace.amend(was, now) { keeps_marks(was, now) }
+
+claim before editor.keep_edit(was, now) { strands_no_mark(was.face, now.face) }
+
+// The only other changes are a Gesture, which has its own claims, unpinning, and putting away a
 // whole face or job.
 claim never uses workspace.save except [
   workspace.amend,

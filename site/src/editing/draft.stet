@@ -4,7 +4,7 @@ import ../job/job { Face }
 import ../job/shade { cell }
 import ../limits/placement { Limits }
 import ../rules/geometry { Point, Rect }
-import ../rules/marks { are_parts }
+import ../rules/marks { Mark, are_parts }
 import ../rules/outline { Corner, EdgeKind, Outline }
 import ../rules/roof { Arrangement, Roof }
 import ../rules/settings { Panel }
@@ -32,8 +32,27 @@ pub spec fn spares_pins(before: [Panel], after: [Panel], edited: Target?) -> Boo
   }
 }
 
+// Any mark that's now off the face, as the face was shaped before, was off it already.
+pub spec fn strands_no_mark(before: Face, after: Face) -> Bool {
+  bounds = before.outline.bounds()
+  every mark in after.marks {
+    is_on(mark, bounds)
+      or (any was in before.marks {
+        was.kind == mark.kind and was.number == mark.number and not is_on(was, bounds)
+      })
+  }
+}
+
+spec fn is_on(mark: Mark, face: Rect) -> Bool {
+  any part in mark.parts {
+    max(part.left, face.left) < min(part.right, face.right)
+      and max(part.bottom, face.bottom) < min(part.top, face.top)
+  }
+}
+
 pub fn Draft.move_selected(edit self, roof: Roof, offset: Point) {
   claim spares_pins(old @face.pins, @face.pins, old @selected)
+  claim strands_no_mark(old @face, @face)
   claim if fails { @face == old @face }
 
   target = @selected else return
@@ -72,6 +91,7 @@ fn Draft.move_mark(edit self, name: Str, offset: Point) {
 
 pub fn Draft.set_parts(edit self, name: Str, parts: [Rect]) {
   claim @face.pins == old @face.pins
+  claim strands_no_mark(old @face, @face)
 
   if not are_parts(parts) { fail Refused.bad_mark }
   index = @face.marks.find_where(mark => mark.name() == name) else return

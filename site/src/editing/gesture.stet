@@ -7,7 +7,7 @@ import ../rules/geometry { Point, Rect, Segment }
 import ../rules/marks { MarkKind }
 import ../rules/roof { Arrangement, Roof }
 import ../rules/settings { Orientation, Panel }
-import ./draft { Draft, Refused }
+import ./draft { Draft, Refused, strands_no_mark }
 import ./painting { brush_shade, dragged_block, erase, paint, stamp }
 import ./placing { centered_on, drawn_to, eased_in, lined_up }
 import ./targets { Target, panel_at, target_at }
@@ -40,6 +40,7 @@ pub type Gesture {
   brushed: List<Rect> = [],
 }
   claim leaves_pins_put(@press, @draft, @is_drag)
+  claim if @press.tool == :select { strands_no_mark(@press.face, @draft.face) }
 
 // Only the pin tool, or dragging a panel, changes a pin, and then it's the one that was pressed on.
 spec fn leaves_pins_put(press: Press, draft: Draft, is_drag: Bool) -> Bool {

@@ -81,5 +81,10 @@ pub spec fn keeps_pins(was: Job, now: Job) -> Bool {
     and (every index, face in was.faces { now.faces[index].pins == face.pins })
 }
 
+pub spec fn keeps_marks(was: Job, now: Job) -> Bool {
+  was.faces.size <= now.faces.size
+    and (every index, face in was.faces { now.faces[index].marks == face.marks })
+}
+
 // The faces are just as they were, pins and all, in some order.
 pub spec fn only_reorders(was: Job, now: Job) -> Bool { is_permutation(now.faces, was.faces) }
