@@ -42,6 +42,7 @@ field. Help lists the keys, with which every tool can be aimed and used.
 6. New and Open never replace unsaved work without asking.
 7. The roof never gets more panels than were sold, nor a face more than its own limit.
 8. A setting becomes just what was typed, or stays as it was.
+9. Moving or resizing a mark never takes it off the roof.
 
 ### What's proved
 
@@ -86,6 +87,9 @@ as far as their overhang, or inside the walkway is on that face, and not outside
 - Pinning a placed panel where it stands never lowers the whole roof's count, whatever the limits
   and the other pins are. **Pinning a spare place can lower it.**
 - Pinning either one never shrinks the face's *full layout*, which is what it gets with no limits.
+
+**Marks.** No drag of a mark, and no key, field or button that edits the selection, takes a mark off
+the roof. That the other moves are allowed, and what's said of a refused one, is only tested.
 
 **Limits.**
 
@@ -182,6 +186,9 @@ then gets no layout. REVIEWS.md has examples.
   nothing, and a notice says what's allowed. The up and down keys step from what's in the field,
   except in "Panels sold" and "Most on this face".
 - Lengths are whole inches, along the slope. A face can be up to 100 by 50 feet, with 24 corners.
+- A mark is *off the roof* if no part of it is inside the box round the face. A drag, a key, or a
+  typed position or size that would take it there changes nothing, and says so. Reshaping a face may
+  still leave a mark off it. That mark can be edited and removed, but a drag has to bring it back.
 - A mark's margin has square corners.
 - A mark's cost is the panels gained by refitting without that one mark, so costs don't add up.
 - A row runs level across the whole face, and its panels face one way. Panels side by side are a

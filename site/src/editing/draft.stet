@@ -67,6 +67,7 @@ pub fn Draft.move_selected(edit self, roof: Roof, offset: Point) {
 // A panel is only unpinned, since the fitter would put it back.
 pub fn Draft.remove_selected(edit self) {
   claim spares_pins(old @face.pins, @face.pins, old @selected)
+  claim every mark in @face.marks { (old @face.marks).has(mark) }
 
   target = @selected else return
   match copy target {
@@ -89,13 +90,25 @@ fn Draft.move_mark(edit self, name: Str, offset: Point) {
   @set_parts(name, mark.parts.map(part => part.moved(step)))
 }
 
+// A mark that a reshaped face has left off it may go anywhere, so that it can be brought back.
 pub fn Draft.set_parts(edit self, name: Str, parts: [Rect]) {
   claim @face.pins == old @face.pins
   claim strands_no_mark(old @face, @face)
 
-  if not are_parts(parts) { fail Refused.bad_mark }
   index = @face.marks.find_where(mark => mark.name() == name) else return
+  if not parts.all(part => part.width() > 0 and part.height() > 0) { fail Refused.bad_mark }
+  if touches_face(@face.marks[index].parts, @face) and not touches_face(parts, @face) {
+    fail Refused.off_the_face
+  }
+
+  if not are_parts(parts) { fail Refused.bad_mark }
   @face.marks[index].parts = parts
+}
+
+// It's enough for a mark to be partly within the box round the face.
+pub fn touches_face(parts: [Rect], face: Face) -> Bool {
+  bounds = face.outline.bounds()
+  parts.any(part => part.overlaps(bounds))
 }
 
 fn Draft.move_corners(edit self, indexes: [Size], offset: Point) {

@@ -7,7 +7,7 @@ import ../rules/geometry { Point, Rect, Segment }
 import ../rules/marks { MarkKind }
 import ../rules/roof { Arrangement, Roof }
 import ../rules/settings { Orientation, Panel }
-import ./draft { Draft, Refused, strands_no_mark }
+import ./draft { Draft, Refused, strands_no_mark, touches_face }
 import ./painting { brush_shade, dragged_block, erase, paint, stamp }
 import ./placing { centered_on, drawn_to, eased_in, lined_up }
 import ./targets { Target, panel_at, target_at }
@@ -108,9 +108,11 @@ fn Gesture.attempt(self) -> Draft {
 fn Gesture.carry(self, edit draft: Draft) {
   target = copy draft.selected else return
   draft.move_selected(@press.roof, @offset_for(target))
+
+  // Unlike a key or a field, a drag has to end on the face even if it began off it.
   if target is :mark(name)
       and draft.face.mark(name) is some(mark)
-      and not mark.overlaps([@press.roof.bounds]) {
+      and not touches_face(mark.parts, draft.face) {
     fail Refused.off_the_face
   }
 }

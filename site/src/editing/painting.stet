@@ -3,7 +3,7 @@ import ../job/shade { merged, rubbed_out, stroke }
 import ../rules/geometry { Point, Rect, Segment }
 import ../rules/marks { Mark, MarkKind }
 import ../rules/roof { Roof }
-import ./draft { Draft, Refused }
+import ./draft { Draft, Refused, touches_face }
 
 // What one click paints. A walkway goes the whole way up.
 pub fn stamp(roof: Roof, kind: MarkKind, center: Point) -> Rect {
@@ -37,7 +37,7 @@ fn at_least(rect: Rect, width: Int, height: Int) -> Rect {
 pub fn paint(edit draft: Draft, kind: MarkKind, parts: [Rect]) {
   claim draft.face.pins == old draft.face.pins
 
-  if not parts.any(part => part.overlaps(draft.face.outline.bounds())) { fail Refused.off_the_face }
+  if not touches_face(parts, draft.face) { fail Refused.off_the_face }
   draft.selected = :mark(draft.face.add_mark(kind, parts) else fail Refused.bad_mark)
 }
 
