@@ -3,7 +3,7 @@ import ../rules/helpers { corners_at, crooked, gable, plain_roof, polygon, sidew
 import ../rules/marks { MarkKind }
 import ../rules/outline { Outline }
 import ../rules/rails { rails_of, runs_of }
-import ../rules/settings { Hardware, Overhang, PanelGap, RunLength, WalkwayWidth }
+import ../rules/settings { Clearances, Hardware, Overhang, PanelGap, RunLength, WalkwayWidth }
 import ./random_roofs { random_roof }
 import ./refusals { Clash }
 
@@ -310,4 +310,25 @@ test "a remembered layout is offered only if it has more panels, and breaks no r
     or layout.panels.size > (afresh?.panels.size else -1)
   expect runs_of(layout).all(run => run.count >= shortest_run)
   expect style == :mixed or layout.panels.all(panel => panel.orientation.name == style.name)
+}
+
+// With the starting settings.
+fn usual_roof(corners: [(Int, Int)], marks: [(MarkKind, Rect)] = []) -> Roof {
+  roof = plain_roof(polygon(corners), marks: marks)
+  Roof { ..roof, clearances: Clearances {}, hardware: Hardware {} }
+}
+
+test "a bare face whose ridge isn't above its eave has room for sideways panels" {
+  roof = usual_roof([
+    (0, 0), (180, 0), (180, 72), (624, 72), (624, 204), (444, 204), (444, 168), (0, 168),
+  ])
+  expect fit(roof, :sideways).panel_count() >= 8
+  expect fit(roof, :mixed).panel_count() >= 10
+}
+
+test "a bare face whose ridge isn't above its eave has room for a long upright run" {
+  roof = usual_roof([
+    (0, 0), (144, 0), (144, 48), (660, 48), (660, 204), (516, 204), (516, 168), (0, 168),
+  ])
+  expect fit(roof, each(Style.upright, :mixed)).panel_count() >= 12
 }
