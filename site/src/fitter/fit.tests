@@ -1,10 +1,14 @@
+import random
 import ../rules/geometry { Rect }
 import ../rules/helpers { corners_at, crooked, gable, plain_roof, polygon, sideways, upright }
+import ../rules/layout { is_blocked }
 import ../rules/marks { MarkKind }
 import ../rules/outline { Outline }
 import ../rules/rails { rails_of, runs_of }
-import ../rules/settings { Clearances, Hardware, Overhang, PanelGap, RunLength, WalkwayWidth }
-import ./random_roofs { random_roof }
+import ../rules/settings {
+  Orientation, Clearances, Hardware, Overhang, PanelGap, RunLength, WalkwayWidth,
+}
+import ./random_roofs { dogleg, random_roof }
 import ./refusals { Clash }
 
 test "the walkway takes its width out of each row" {
@@ -331,4 +335,86 @@ test "a bare face whose ridge isn't above its eave has room for a long upright r
     (0, 0), (144, 0), (144, 48), (660, 48), (660, 204), (516, 204), (516, 168), (0, 168),
   ])
   expect fit(roof, each(Style.upright, :mixed)).panel_count() >= 12
+}
+
+// Tries a run of every length from every inch, asking only the rules.
+fn slow_row(layout: Layout, orientation: Orientation, y: Int) -> Int {
+  (roof, pitch) = (layout.roof, layout.roof.hardware.pitch(orientation))
+  legs = roof.legs(layout.walkway)
+  is_free = List.filled_by(roof.bounds.width() + pitch, x => {
+    panel = Panel { at: Point(roof.bounds.left + x, y), orientation }
+    legs.all(leg => not is_blocked(roof, [panel], leg)) and roof.allows(panel)
+  })
+
+  var before = List.filled(is_free.size + 1, 0)
+  for x in 0..is_free.size {
+    before[x + 1] = max(before[x + 1], before[x])
+    var run = 0
+    while is_free[x + run * pitch] {
+      run += 1
+      if run < roof.hardware.shortest_run { continue }
+      before[x + run * pitch] = max(before[x + run * pitch], before[x] + run)
+    }
+  }
+
+  before[is_free.size]
+}
+
+fn slow_most_beside_walkway(layout: Layout, style: Style) -> Int {
+  roof = layout.roof
+  var below = List.filled(roof.bounds.height() + 200, 0)
+  for height in 0..roof.bounds.height() {
+    for orientation in Orientation.all {
+      if style != :mixed and style.name != orientation.name { continue }
+      count = below[height] + slow_row(layout, orientation, roof.bounds.bottom + height)
+      for above in height + roof.hardware.up(orientation) + roof.hardware.gap..below.size {
+        below[above] = max(below[above], count)
+      }
+    }
+  }
+
+  below[below.size - 1]
+}
+
+test "no other rows hold more panels beside the walkway that's drawn" (
+  seed: u32,
+  style: Style,
+  gap: PanelGap,
+  overhang: Overhang,
+  rows_share_rails: Bool,
+) {
+  set_time_limit(120s)
+  var roof = random_roof(seed)
+  if each(false, true) {
+    (roof.edges, roof.bounds) = (dogleg(seed).edges(), dogleg(seed).bounds())
+  }
+
+  roof.hardware = Hardware { ..roof.hardware, gap, overhang, rows_share_rails }
+  layout = fit(roof, style).layout() else return
+  expect layout.panels.size == slow_most_beside_walkway(layout, style)
+}
+
+test "no other rows hold more panels where something thinner than the gap stands in them" (
+  seed: u32,
+  style: Style,
+) {
+  set_time_limit(120s)
+  var dice = random.new(seed)
+  slivers = List.filled_by(
+    3,
+    _ => (MarkKind.shade, Rect(dice.below(170), 0, 1 + dice.below(6), dice.below(70) + 1)),
+  )
+  tip = 20 + dice.below(130)
+  outline = polygon([(0, 0), (tip - 2, 0), (tip, 30), (tip + 2, 0), (170, 0), (170, 70), (0, 70)])
+  var roof = plain_roof(outline, marks: slivers)
+  roof.clearances.walkway = 12
+  roof.hardware = Hardware {
+    length: 30,
+    width: 20,
+    gap: 2 + dice.below(5),
+    shortest_run: 1 + dice.below(4),
+  }
+
+  layout = fit(roof, style).layout() else panic("it was refused")
+  expect layout.panels.size == slow_most_beside_walkway(layout, style)
 }

@@ -48,3 +48,15 @@ fn shaped(choice: Int, w: Int, h: Int) -> Outline {
     else => polygon([(0, 0), (40, 0), (61, 33), (80, 0), (w, 0), (w, h), (0, h)])
   }
 }
+
+// Its ridge isn't above its eave, so the walkway has to cross it.
+pub fn dogleg(seed: u32) -> Outline {
+  var dice = random.new(seed)
+  (w, h) = (150 + dice.below(60), 70 + dice.below(30))
+  (eave, step) = (30 + dice.below(30), 10 + dice.below(25))
+  (ridge, drop) = (30 + dice.below(30), 5 + dice.below(15))
+  polygon([
+    (0, 0), (eave, 0), (eave, step), (w, step),
+    (w, h), (w - ridge, h), (w - ridge, h - drop), (0, h - drop),
+  ])
+}
