@@ -73,18 +73,51 @@ fn checked(roof: Roof, style: Style, panels: [Panel], walkway: [Point]) -> Layou
 
 fn propose(roof: Roof, style: Style) -> (List<Panel>, List<Point>)? {
   all = Choices(roof)
-  choices = all.only(style)
 
-  // A mix also tries the other styles' walkways, so that it never does worse than they do. The
-  // straight ones come first, so that they win a tie.
+  // A mix also tries the other styles' walkways.
   tried = Style.all.filter(other => style == :mixed or style == other)
-  walkways =
-    straight_walkways(roof) + tried.filter_map(other => winding_walkway(roof, all.only(other)))
-  best = try walkways.min_by(walkway => -choices.score(berths(roof, walkway)))
+  winding = tried.filter_map(other => winding_walkway(roof, all.only(other)).map(it => (other, it)))
+  Search { roof, all, straight: straight_walkways(roof), winding }.best(style)
+}
 
-  // The panels seldom use every inch, so there may now be a way with fewer turns.
-  panels = place_panels(roof, choices.best_rows(berths(roof, best)))
-  (panels, find_walkway(roof, panels) else best)
+// What the searches for each style have in common.
+type Search {
+  roof: read Roof,
+  all: Choices,
+  straight: List<List<Point>>,
+  winding: List<(Style, List<Point>)>,
+}
+
+fn Search.best(self, style: Style) -> (List<Panel>, List<Point>)? {
+  choices = @all.only(style)
+
+  // The straight ones come first, so that they win a tie.
+  winding = @winding.filter(it => style == :mixed or style == it.0).map(it => it.1)
+  walkways = copy @straight + winding
+  var best = try walkways.min_by(walkway => -choices.score(berths(@roof, walkway)))
+  var count = choices.count(berths(@roof, best))
+
+  // A mix never does worse than one way alone.
+  for other in [Style.upright, :sideways] {
+    if style == :mixed and @all.only(other).count([]) > count and @best(other) is some((_, way)) {
+      beside = choices.count(berths(@roof, way))
+      if beside > count { (best, count) = (way, beside) }
+    }
+  }
+
+  settled(@roof, choices, best)
+}
+
+// The panels seldom use every inch, so there may be a way round them with fewer turns. That may
+// leave room for more panels, and so on.
+fn settled(roof: Roof, choices: Choices, take walkway: List<Point>) -> (List<Panel>, List<Point>) {
+  loop {
+    panels = place_panels(roof, choices.best_rows(berths(roof, walkway)))
+    walkway = find_walkway(roof, panels) else walkway
+    if roof.pins.size + choices.count(berths(roof, walkway)) <= panels.size {
+      return (panels, walkway)
+    }
+  }
 }
 
 fn berths(roof: Roof, walkway: [Point]) -> List<Rect> {

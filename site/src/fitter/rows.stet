@@ -55,6 +55,9 @@ pub fn Choices.only(self, style: Style) -> Choices {
 // How good the best rows are that leave the reserved rectangles bare.
 pub fn Choices.score(self, reserved: [Rect]) -> Int { @scores(from_left(reserved)).best[0] }
 
+// How many panels they hold.
+pub fn Choices.count(self, reserved: [Rect]) -> Int { @score(reserved).ceil_div(panel_score) }
+
 // Those rows, from the eave up.
 pub fn Choices.best_rows(self, reserved: [Rect]) -> List<Row> {
   bare = from_left(reserved)
