@@ -112,7 +112,8 @@ fn Search.best(self, style: Style) -> (List<Panel>, List<Point>)? {
 // leave room for more panels, and so on.
 fn settled(roof: Roof, choices: Choices, take walkway: List<Point>) -> (List<Panel>, List<Point>) {
   loop {
-    panels = place_panels(roof, choices.best_rows(berths(roof, walkway)))
+    bare = berths(roof, walkway)
+    panels = place_panels(roof, choices.packed_beside(bare).best_rows(bare))
     walkway = find_walkway(roof, panels) else walkway
     if roof.pins.size + choices.count(berths(roof, walkway)) <= panels.size {
       return (panels, walkway)

@@ -3,7 +3,7 @@ import json { Json }
 import ../rules/geometry { Rect }
 import ../rules/roof { Roof }
 import ../rules/settings { Hardware, Orientation }
-import ./stretches { Stretch, free_stretches }
+import ./stretches { Stretch, are_cramped, free_stretches, packed, spaced }
 
 pub table Style | label: Str {
   upright       | "Upright"
@@ -28,35 +28,60 @@ const ragged_penalty = 3
 pub data Row { orientation: Orientation, y: Int, stretches: List<Stretch> }
 
 // Each row that the roof could have, one for every inch of its height and each way of facing.
-pub type Choices { hardware: Hardware, by_height: List<List<Row>> }
+// Those whose stretches are cramped are listed again, as they were before they were spaced.
+pub type Choices { hardware: Hardware, bottom: Int, by_height: List<List<Row>>, cramped: List<Row> }
 
 // For each height, the best score from there up. `starting` has a row at exactly that height, and
 // `picks` says which.
 type Scores { best: List<Int>, starting: List<Int>, picks: List<Int> }
 
 pub fn Choices.new(roof: Roof) -> Choices {
+  (hardware, bottom) = (roof.hardware, roof.bounds.bottom)
+  var cramped = List<Row>()
   by_height = List.filled_by(roof.bounds.height(), height => {
-    y = roof.bounds.bottom + height
-    Orientation.all.map(orientation => Row {
-      orientation,
-      y,
-      stretches: free_stretches(roof, orientation, y),
+    y = bottom + height
+    Orientation.all.map(orientation => {
+      free = free_stretches(roof, orientation, y)
+      if are_cramped(hardware, free) { cramped.push(Row { orientation, y, stretches: free }) }
+      Row { orientation, y, stretches: spaced(hardware, orientation, free) }
     })
   })
 
-  Choices { hardware: roof.hardware, by_height }
+  Choices { hardware, bottom, by_height, cramped }
 }
 
 pub fn Choices.only(self, style: Style) -> Choices {
   by_height = @by_height.map(rows => rows.filter(row => uses(style, row.orientation)))
-  Choices { hardware: @hardware, by_height }
+  Choices { ..self, by_height, cramped: @cramped.filter(row => uses(style, row.orientation)) }
 }
+
+// Packs each cramped row beside these rectangles, if that gains a panel. It's too slow to do for
+// every walkway that's tried.
+pub fn Choices.packed_beside(self, reserved: [Rect]) -> Choices {
+  bare = from_left(reserved)
+  var by_height = copy @by_height
+  for row in @cramped {
+    stretches = packed(@hardware, row.orientation, pieces(@hardware, row, bare))
+    count = stretches.sum(it => capacity(@hardware, row.orientation, it))
+    for edit plain in by_height[row.y - @bottom] {
+      if plain.orientation == row.orientation and count > panels_in(row_score(@hardware, plain, bare)) {
+        plain.stretches = copy stretches
+      }
+    }
+  }
+
+  Choices { ..self, by_height, cramped: [] }
+}
+
+// The most panels that any rows hold, if they leave the reserved rectangles bare.
+pub fn Choices.count(self, reserved: [Rect]) -> Int {
+  panels_in(@packed_beside(reserved).score(reserved))
+}
+
+fn panels_in(score: Int) -> Int { score.ceil_div(panel_score) }
 
 // How good the best rows are that leave the reserved rectangles bare.
 pub fn Choices.score(self, reserved: [Rect]) -> Int { @scores(from_left(reserved)).best[0] }
-
-// How many panels they hold.
-pub fn Choices.count(self, reserved: [Rect]) -> Int { @score(reserved).ceil_div(panel_score) }
 
 // Those rows, from the eave up.
 pub fn Choices.best_rows(self, reserved: [Rect]) -> List<Row> {
@@ -67,9 +92,7 @@ pub fn Choices.best_rows(self, reserved: [Rect]) -> List<Row> {
     follows_at_once = not rows.is_empty() and scores.starting[height] == scores.after_a_row(height)
     while not follows_at_once and scores.starting[height] != scores.best[height] { height += 1 }
     row = @by_height[height][scores.picks[height]]
-    var stretches = List<Stretch>()
-    each_piece(@hardware, row, bare, piece => stretches.push(piece))
-    rows.push(Row { ..row, stretches })
+    rows.push(Row { ..row, stretches: pieces(@hardware, row, bare) })
     height += @hardware.up(row.orientation) + @hardware.gap
   }
 
@@ -122,6 +145,12 @@ fn row_score(hardware: Hardware, row: Row, bare: [Rect]) -> Int {
 pub fn capacity(hardware: Hardware, orientation: Orientation, stretch: Stretch) -> Int {
   count = (stretch.to - stretch.from + hardware.gap) / hardware.pitch(orientation)
   if count >= hardware.shortest_run or stretch.has_pin() { count } else { 0 }
+}
+
+fn pieces(hardware: Hardware, row: Row, bare: [Rect]) -> List<Stretch> {
+  var found = List<Stretch>()
+  each_piece(hardware, row, bare, piece => found.push(piece))
+  found
 }
 
 // Visits what's left of a row's stretches. The bare rectangles are in order from the left.
