@@ -1,8 +1,10 @@
 import test_tabs { css, wait }
 import ../fitter/rows { Style }
 import ../rules/geometry { Rect }
+import ../job/job { Face, Job }
+import ../rules/helpers { polygon }
 import ../job/sheds { shed }
-import ./pages { enter, open_job, refusal }
+import ./pages { enter, open_job, panel_count, refusal }
 
 with test_tabs
 
@@ -37,4 +39,29 @@ test "a cost is for the layout that's chosen" {
   tab = open_job(job)
   wait(1s)
   expect tab.texts(css(".price")) == [price]
+}
+
+fn vented_ell() -> Job {
+  outline = polygon([(0, 0), (330, 0), (330, 154), (624, 154), (624, 396), (0, 396)])
+  var face = Face { name: "Ell", outline, style: :sideways }
+  for (x, y) in [(273, 99), (246, 6), (300, 69)] { face.add_mark(:vent, [Rect(x, y, 12, 12)]) }
+  for (x, y) in [(318, 210), (84, 123)] { face.add_mark(:skylight, [Rect(x, y, 24, 48)]) }
+  face.add_mark(:chimney, [Rect(144, 135, 36, 24)])
+  Job { faces: [face] }
+}
+
+test "a vent isn't charged for panels that fit, and each cost is what removing the mark gains" {
+  set_time_limit(120s)
+  tab = open_job(vented_ell())
+  wait(1s)
+  count = panel_count(tab)
+  expect count >= 36 and tab.is_visible("Vent 1 costs nothing")
+  for row in tab.texts(css(".cost")) {
+    tab.click(css(".cost", text: row))
+    tab.click("Remove")
+    gain = panel_count(tab) - count
+    expect row.ends_with(if gain == 0 { "nothing" } else { " {gain.with_noun("panel", "panels")}" })
+    tab.click("Undo")
+    wait(1s)
+  }
 }
