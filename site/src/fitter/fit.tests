@@ -8,7 +8,7 @@ import ../rules/rails { rails_of, runs_of }
 import ../rules/settings {
   Orientation, Clearances, Hardware, Overhang, PanelGap, RunLength, WalkwayWidth,
 }
-import ./random_roofs { dogleg, random_roof }
+import ./random_roofs { dogleg, ordinary_roof, random_roof }
 import ./refusals { Clash }
 
 test "the walkway takes its width out of each row" {
@@ -417,4 +417,20 @@ test "no other rows hold more panels where something thinner than the gap stands
 
   layout = fit(roof, style).layout() else panic("it was refused")
   expect layout.panels.size == slow_most_beside_walkway(layout, style)
+}
+
+// A mark's cost comes from the layout without it, and that layout's walkway may do as well with the
+// mark there. The best layout isn't promised, so a very few roofs break this, and these are fixed.
+test "on ordinary roofs, no mark is charged for panels that fit with it in place" {
+  set_time_limit(120s)
+  seed = each(0..150)
+  (roof, style) = (ordinary_roof(u32(seed)), Style.all[seed % 3])
+  (count, choices) = (fit(roof, style).panel_count(), Choices(roof).only(style))
+  for mark in roof.marks {
+    without = Roof { ..roof, marks: roof.marks.filter(it => it != mark) }
+    walkway = fit(without, style).layout()?.walkway else continue
+    if Layout.checked(roof, [], walkway) is not none {
+      expect choices.count(berths(roof, walkway)) <= count
+    }
+  }
 }

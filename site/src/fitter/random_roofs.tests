@@ -1,4 +1,5 @@
 import random
+import ../job/starters { Shape }
 import ../rules/geometry { Rect }
 import ../rules/helpers { gable, plain_roof, polygon }
 import ../rules/marks { MarkKind }
@@ -59,4 +60,20 @@ pub fn dogleg(seed: u32) -> Outline {
     (0, 0), (eave, 0), (eave, step), (w, step),
     (w, h), (w - ridge, h), (w - ridge, h - drop), (0, h - drop),
   ])
+}
+
+// One of the menu's shapes at a house's size, with the starting settings and marks of usual sizes.
+pub fn ordinary_roof(seed: u32) -> Roof {
+  var dice = random.new(seed)
+  (width, height) = (12 * (24 + dice.below(33)), 12 * (14 + dice.below(21)))
+  shape = Shape.all[dice.below(Shape.all.size)].outline()
+  was = shape.bounds()
+  outline = polygon(shape.corners.map(it => (it.at.x * width / was.right, it.at.y * height / was.top)))
+  marks = List.filled_by(1 + dice.below(6), _ => {
+    (kind, across, up) =
+      [(MarkKind.vent, 12, 12), (:chimney, 36, 24), (:skylight, 24, 48)][dice.below(3)]
+    (kind, Rect(dice.below(width), dice.below(height), across, up))
+  })
+
+  Roof { ..plain_roof(outline, marks: marks), clearances: Clearances {}, hardware: Hardware {} }
 }
