@@ -1,4 +1,4 @@
-// Where along one row there's room for panels.
+// Where along one row there's room for panels, or for the walkway.
 import ../rules/geometry { Point, Rect, Segment }
 import ../rules/outline { Edge, encloses }
 import ../rules/roof { Roof }
@@ -12,18 +12,39 @@ pub fn Stretch.has_pin(self) -> Bool { @has_pin_before or @has_pin_after }
 // The free stretches of the row whose bottom is at `y`, from left to right.
 pub fn free_stretches(roof: Roof, orientation: Orientation, y: Int) -> List<Stretch> {
   panel = Panel { at: Point(0, y), orientation }
-  rect = roof.hardware.rect(panel)
+  between(roof, roof.hardware.rect(panel), blockages(roof, panel)).map(stretch => {
+    before = Panel { at: Point(stretch.from - roof.hardware.pitch(orientation), y), orientation }
+    after = Panel { at: Point(stretch.to + roof.hardware.gap, y), orientation }
+    Stretch {
+      ..stretch,
+      has_pin_before: roof.pins.has(before),
+      has_pin_after: roof.pins.has(after),
+    }
+  })
+}
+
+// The stretches along which the walkway's square can slide, with its bottom at `y`.
+pub fn walkable_stretches(roof: Roof, y: Int) -> List<Stretch> {
+  square = roof.square_at(Point(0, y))
+  var found = roof.edges.filter_map(edge => edge_blockage(edge.segment, 0, square))
+  for mark in roof.marks {
+    if not mark.kind.is_solid { continue }
+    for part in mark.parts { add_if_in_row(edit found, part, square) }
+  }
+
+  for pin in roof.pins {
+    add_if_in_row(edit found, roof.hardware.envelope(pin), square)
+  }
+
+  between(roof, square, found)
+}
+
+// The stretches of the face that the blockages leave, if they can hold the rectangle.
+fn between(roof: Roof, rect: Rect, blocked: [(Int, Int)]) -> List<Stretch> {
   var free = List<Stretch>(), from = roof.bounds.left
-  for (to, next_from) in blockages(roof, panel).sorted() {
+  for (to, next_from) in blocked.sorted() {
     if to - from >= rect.width() and encloses(roof.edges, slid(rect, from).center()) {
-      before = Panel { at: Point(from - roof.hardware.pitch(orientation), y), orientation }
-      after = Panel { at: Point(to + roof.hardware.gap, y), orientation }
-      free.push(Stretch {
-        from,
-        to,
-        has_pin_before: roof.pins.has(before),
-        has_pin_after: roof.pins.has(after),
-      })
+      free.push(Stretch { from, to })
     }
 
     from = max(from, next_from)
@@ -74,7 +95,10 @@ pub fn packed(hardware: Hardware, orientation: Orientation, stretches: [Stretch]
   var runs = List<Stretch>(), at = 0
   while most[at] > 0 {
     length = run_at[at] * pitch
-    if length > 0 { runs.push(Stretch { from: left + at, to: left + at + length - hardware.gap }) }
+    if length > 0 {
+      runs.push(Stretch { from: left + at, to: left + at + length - hardware.gap })
+    }
+
     at += max(length, 1)
   }
 
@@ -85,10 +109,10 @@ pub fn packed(hardware: Hardware, orientation: Orientation, stretches: [Stretch]
 fn blockages(roof: Roof, panel: Panel) -> List<(Int, Int)> {
   (rect, footprint) = (roof.hardware.rect(panel), roof.hardware.footprint(panel))
   (rack, overhang) = (roof.hardware.rack(panel), roof.hardware.overhang)
-  var found = roof.edges.filter_map(edge => edge_blockage(roof, edge, footprint))
+  var found = roof.edges.filter_map(edge => setback_blockage(roof, edge, footprint))
   if overhang > 0 {
     for edge in roof.edges {
-      (from, to) = edge_blockage(roof, edge, rack) else continue
+      (from, to) = setback_blockage(roof, edge, rack) else continue
       found.push((from - overhang, to + overhang))
     }
   }
@@ -108,10 +132,13 @@ fn add_if_in_row(edit found: List<(Int, Int)>, zone: Rect, panel: Rect) {
   if zone.bottom < panel.top and panel.bottom < zone.top { found.push((zone.left, zone.right)) }
 }
 
+fn setback_blockage(roof: Roof, edge: Edge, panel: Rect) -> (Int, Int)? {
+  edge_blockage(edge.segment, roof.clearances.from_edge(edge.kind), panel)
+}
+
 // An edge's setback is convex, so it blocks one piece of a row at most. This puts the panel where
 // it's nearest to the edge, and then finds how far it has to slide each way to be clear.
-fn edge_blockage(roof: Roof, edge: Edge, panel: Rect) -> (Int, Int)? {
-  (segment, setback) = (edge.segment, roof.clearances.from_edge(edge.kind))
+fn edge_blockage(segment: Segment, setback: Size, panel: Rect) -> (Int, Int)? {
   nearest = x_nearest(segment, panel.center().y) - panel.width() / 2
   if slid(panel, nearest).is_clear_of(segment, setback) { return none }
 

@@ -1,4 +1,5 @@
-import ../rules/helpers { gable, plain_roof, upright }
+import ../rules/helpers { crooked, gable, plain_roof, upright }
+import ../rules/layout { is_blocked }
 import ../rules/settings { Hardware, Overhang }
 import ./random_roofs { random_roof }
 
@@ -39,5 +40,25 @@ test "the stretches hold exactly the panels that the rules allow" (
   for x in roof.bounds.left - 2..roof.bounds.right {
     fits = stretches.any(it => it.from <= x and x + roof.hardware.across(orientation) <= it.to)
     expect fits == roof.allows(Panel { at: Point(x, y), orientation })
+  }
+}
+
+test "the walkable stretches hold exactly the squares that the rules allow" (
+  seed: u32,
+  height: u8,
+  overhang: Overhang,
+) {
+  var roof = Roof { ..random_roof(seed), pins: [upright(Int(seed % 90), 20)] }
+  roof.hardware.overhang = overhang
+  if each(false, true) {
+    (roof.edges, roof.bounds) = (crooked(seed).edges(), crooked(seed).bounds())
+  }
+
+  y = roof.bounds.bottom + Int(height) % roof.bounds.height()
+  stretches = walkable_stretches(roof, y)
+  for x in roof.bounds.left - 2..roof.bounds.right {
+    square = roof.square_at(Point(x, y))
+    expect stretches.any(it => it.from <= x and square.right <= it.to)
+      == (roof.is_walkable(square) and not is_blocked(roof, roof.pins, square))
   }
 }
