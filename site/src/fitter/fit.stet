@@ -6,6 +6,7 @@ import ./columns { place_panels }
 import ./refusals { Refusal, clashing_pins, why_no_walkway }
 import ./routes { find_walkway, straight_walkways }
 import ./rows { Choices, Style }
+import ./sidesteps { Footing, footing_on, sidestepping_walkway }
 import ./tidiness { is_tidy }
 import ../rules/settings { Panel }
 
@@ -73,11 +74,11 @@ fn checked(roof: Roof, style: Style, panels: [Panel], walkway: [Point]) -> Layou
 
 fn propose(roof: Roof, style: Style) -> (List<Panel>, List<Point>)? {
   all = Choices(roof)
-
-  // A mix also tries the other styles' walkways.
   tried = Style.all.filter(other => style == :mixed or style == other)
   winding = tried.filter_map(other => winding_walkway(roof, all.only(other)).map(it => (other, it)))
-  Search { roof, all, straight: straight_walkways(roof), winding }.best(style)
+  Search { roof, all, straight: straight_walkways(roof), winding, footing: footing_on(roof) }.best(
+    style
+  )
 }
 
 // What the searches for each style have in common.
@@ -86,6 +87,7 @@ type Search {
   all: Choices,
   straight: List<List<Point>>,
   winding: List<(Style, List<Point>)>,
+  footing: Footing?,
 }
 
 fn Search.best(self, style: Style) -> (List<Panel>, List<Point>)? {
@@ -93,16 +95,21 @@ fn Search.best(self, style: Style) -> (List<Panel>, List<Point>)? {
 
   // The straight ones come first, so that they win a tie.
   winding = @winding.filter(it => style == :mixed or style == it.0).map(it => it.1)
-  walkways = copy @straight + winding
-  var best = try walkways.min_by(walkway => -choices.score(berths(@roof, walkway)))
+  var best = try (copy @straight + winding).min_by(way => -choices.score(berths(@roof, way)))
   var count = choices.count(berths(@roof, best))
 
-  // A mix never does worse than one way alone.
-  for other in [Style.upright, :sideways] {
-    if style == :mixed and @all.only(other).count([]) > count and @best(other) is some((_, way)) {
-      beside = choices.count(berths(@roof, way))
-      if beside > count { (best, count) = (way, beside) }
+  // Another walkway has to gain a panel. A mix also tries those that the other styles end with, so
+  // that it never does worse than they do.
+  for other in [style] + Style.all.filter(it => style == :mixed and it != style) {
+    if @all.only(other).count([]) <= count { continue }
+    way = if other == style {
+      sidestepping_walkway(@roof, @footing else continue, choices) else continue
+    } else {
+      (@best(other) else continue).1
     }
+
+    beside = choices.count(berths(@roof, way))
+    if beside > count { (best, count) = (way, beside) }
   }
 
   settled(@roof, choices, best)

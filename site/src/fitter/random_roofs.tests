@@ -68,7 +68,8 @@ pub fn ordinary_roof(seed: u32) -> Roof {
   (width, height) = (12 * (24 + dice.below(33)), 12 * (14 + dice.below(21)))
   shape = Shape.all[dice.below(Shape.all.size)].outline()
   was = shape.bounds()
-  outline = polygon(shape.corners.map(it => (it.at.x * width / was.right, it.at.y * height / was.top)))
+  outline =
+    polygon(shape.corners.map(it => (it.at.x * width / was.right, it.at.y * height / was.top)))
   marks = List.filled_by(1 + dice.below(6), _ => {
     (kind, across, up) =
       [(MarkKind.vent, 12, 12), (:chimney, 36, 24), (:skylight, 24, 48)][dice.below(3)]

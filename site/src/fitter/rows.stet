@@ -55,6 +55,8 @@ pub fn Choices.only(self, style: Style) -> Choices {
   Choices { ..self, by_height, cramped: @cramped.filter(row => uses(style, row.orientation)) }
 }
 
+pub fn Choices.rows_at(self, height: Int) -> [Row] { @by_height[height] }
+
 // Packs each cramped row beside these rectangles, if that gains a panel. It's too slow to do for
 // every walkway that's tried.
 pub fn Choices.packed_beside(self, reserved: [Rect]) -> Choices {
@@ -64,7 +66,8 @@ pub fn Choices.packed_beside(self, reserved: [Rect]) -> Choices {
     stretches = packed(@hardware, row.orientation, pieces(@hardware, row, bare))
     count = stretches.sum(it => capacity(@hardware, row.orientation, it))
     for edit plain in by_height[row.y - @bottom] {
-      if plain.orientation == row.orientation and count > panels_in(row_score(@hardware, plain, bare)) {
+      if plain.orientation == row.orientation
+          and count > panels_in(row_score(@hardware, plain, bare)) {
         plain.stretches = copy stretches
       }
     }
