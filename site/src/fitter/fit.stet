@@ -93,9 +93,10 @@ type Search {
 fn Search.best(self, style: Style) -> (List<Panel>, List<Point>)? {
   choices = @all.only(style)
 
-  // The straight ones come first, so that they win a tie.
-  winding = @winding.filter(it => style == :mixed or style == it.0).map(it => it.1)
-  var best = try (copy @straight + winding).min_by(way => -choices.score(berths(@roof, way)))
+  // The straight one comes first, so that it wins a tie.
+  var walkways = @winding.filter(it => style == :mixed or style == it.0).map(it => it.1)
+  if best_straight(@roof, choices, @straight) is some(way) { walkways.insert(0, way) }
+  var best = try walkways.min_by(way => -choices.score(berths(@roof, way)))
   var count = choices.count(berths(@roof, best))
 
   // Another walkway has to gain a panel. A mix also tries those that the other styles end with, so
@@ -113,6 +114,27 @@ fn Search.best(self, style: Style) -> (List<Panel>, List<Point>)? {
   }
 
   settled(@roof, choices, best)
+}
+
+// The first of the best. A few that are side by side are passed over together if
+// even the strip that they all cover leaves too little room.
+fn best_straight(roof: Roof, choices: Choices, walkways: [List<Point>]) -> List<Point>? {
+  var best: List<Point>? = none, most = -1
+  for few in walkways.chunks(6) {
+    strips = few.flat_map(way => berths(roof, way))
+    var common = copy strips[0]
+    for it in strips {
+      (common.left, common.right) = (max(common.left, it.left), min(common.right, it.right))
+    }
+
+    if common.width() > 0 and choices.score([common]) <= most { continue }
+    for way in few {
+      score = choices.score(berths(roof, way))
+      if score > most { (best, most) = (way, score) }
+    }
+  }
+
+  best
 }
 
 // The panels seldom use every inch, so there may be a way round them with fewer turns. That may

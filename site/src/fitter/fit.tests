@@ -434,3 +434,11 @@ test "on ordinary roofs, no mark is charged for panels that fit with it in place
     }
   }
 }
+
+test "passing over straight walkways never loses the first of the best" (seed: u32, style: Style) {
+  var roof = random_roof(seed)
+  roof.pins = [upright(Int(seed % 90), Int(seed % 50))].filter(pin => roof.allows(pin))
+  (choices, walkways) = (Choices(roof).only(style), straight_walkways(roof))
+  expect best_straight(roof, choices, walkways)
+    == walkways.min_by(way => -choices.score(berths(roof, way)))
+}

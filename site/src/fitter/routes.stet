@@ -2,9 +2,9 @@
 // at right angles.
 import ../rules/geometry { Point, Rect }
 import ../rules/layout { is_blocked }
-import ../rules/marks { Mark }
 import ../rules/roof { Roof }
 import ../rules/settings { Panel }
+import ./stretches { walkable_stretches }
 
 // No walkway is narrower than this, so the squares at two neighboring stops cover all between them.
 const grid_spacing = 12
@@ -130,10 +130,14 @@ fn Grid.new(roof: Roof, panels: [Panel], sparing: [Panel]) -> Grid {
     roof.bounds.top,
     width,
   )
+  painted = roof.marks.filter(mark => mark.kind == :walkway).flat_map(mark => mark.parts)
   tolls = ys.flat_map(y => {
     band = roof.leg(Point(roof.bounds.left, y), Point(roof.bounds.right, y))
-    (in_way, to_spare) = (panels_in(roof, panels, band), panels_in(roof, sparing, band))
-    xs.map(x => toll_at(roof, in_way, to_spare, roof.square_at(Point(x, y))))
+    (open, to_spare) = (walkable_stretches(roof, panels, y), panels_in(roof, sparing, band))
+    xs.map(x => {
+      if not open.any(it => it.from <= x <= it.to - width) { return none }
+      some(toll_at(painted, to_spare, roof.square_at(Point(x, y))))
+    })
   })
 
   Grid { xs, ys, tolls }
@@ -155,15 +159,10 @@ fn grid_lines(sides: [Int], from: Int, to: Int, width: Int) -> List<Int> {
   lines
 }
 
-fn toll_at(roof: Roof, panels: [Rect], sparing: [Rect], square: Rect) -> Int? {
-  if panels.any(panel => panel.overlaps(square)) or not roof.is_walkable(square) { return none }
+fn toll_at(painted: [Rect], sparing: [Rect], square: Rect) -> Int {
   area = square.width() * square.height()
-  if roof.marks.sum(mark => painted_area(mark, square)) >= area { return painted_toll }
+  if painted.sum(part => part.shared_area(square)) >= area { return painted_toll }
   bare_toll + panel_toll * sparing.sum(panel => panel.shared_area(square)) / area
-}
-
-fn painted_area(mark: Mark, square: Rect) -> Int {
-  if mark.kind == :walkway { mark.parts.sum(part => part.shared_area(square)) } else { 0 }
 }
 
 fn Grid.point(self, stop: Int) -> Point { Point(@xs[stop % @xs.size], @ys[stop / @xs.size]) }

@@ -41,20 +41,18 @@ pub fn footing_on(roof: Roof) -> Footing? {
   columns = roof.bounds.width() - side + 1
   if ridge < eave or columns < 1 { return none }
 
+  can_start = List.filled_by(columns, x => roof.is_at_eave(Point(origin.x + x, eave)))
+  can_end = List.filled_by(columns, x => roof.is_at_ridge(Point(origin.x + x, ridge)))
   var barred_at = List.filled_by(heights + 1, height => List.filled(columns, height))
   barred_at[heights].fill(heights + 1)
-  var open = List<Int>(), open_at: Int? = none
   for height in reverse 0..heights {
     y = (origin.y + height).clamp(eave, ridge)
-    if replace(edit open_at, y) != y {
-      open = walkable_stretches(roof, y)
-        .flat_map(it => List.filled_by(it.to - side - it.from + 1, inch => it.from + inch))
-      if y == eave { open.retain(x => roof.is_at_eave(Point(x, y))) }
-      if y == ridge { open.retain(x => roof.is_at_ridge(Point(x, y))) }
-    }
-
-    for x in open {
-      barred_at[height][x - origin.x] = barred_at[height + 1][x - origin.x]
+    for stretch in walkable_stretches(roof, roof.pins, y) {
+      for x in stretch.from - origin.x..=stretch.to - side - origin.x {
+        if (y > eave or can_start[x]) and (y < ridge or can_end[x]) {
+          barred_at[height][x] = barred_at[height + 1][x]
+        }
+      }
     }
   }
 

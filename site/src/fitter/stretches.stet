@@ -24,7 +24,7 @@ pub fn free_stretches(roof: Roof, orientation: Orientation, y: Int) -> List<Stre
 }
 
 // The stretches along which the walkway's square can slide, with its bottom at `y`.
-pub fn walkable_stretches(roof: Roof, y: Int) -> List<Stretch> {
+pub fn walkable_stretches(roof: Roof, panels: [Panel], y: Int) -> List<Stretch> {
   square = roof.square_at(Point(0, y))
   var found = roof.edges.filter_map(edge => edge_blockage(edge.segment, 0, square))
   for mark in roof.marks {
@@ -32,8 +32,8 @@ pub fn walkable_stretches(roof: Roof, y: Int) -> List<Stretch> {
     for part in mark.parts { add_if_in_row(edit found, part, square) }
   }
 
-  for pin in roof.pins {
-    add_if_in_row(edit found, roof.hardware.envelope(pin), square)
+  for panel in panels {
+    add_if_in_row(edit found, roof.hardware.envelope(panel), square)
   }
 
   between(roof, square, found)

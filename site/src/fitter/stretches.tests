@@ -55,7 +55,7 @@ test "the walkable stretches hold exactly the squares that the rules allow" (
   }
 
   y = roof.bounds.bottom + Int(height) % roof.bounds.height()
-  stretches = walkable_stretches(roof, y)
+  stretches = walkable_stretches(roof, roof.pins, y)
   for x in roof.bounds.left - 2..roof.bounds.right {
     square = roof.square_at(Point(x, y))
     expect stretches.any(it => it.from <= x and square.right <= it.to)
