@@ -76,9 +76,8 @@ fn propose(roof: Roof, style: Style) -> (List<Panel>, List<Point>)? {
   all = Choices(roof)
   tried = Style.all.filter(other => style == :mixed or style == other)
   winding = tried.filter_map(other => winding_walkway(roof, all.only(other)).map(it => (other, it)))
-  Search { roof, all, straight: straight_walkways(roof), winding, footing: footing_on(roof) }.best(
-    style
-  )
+  (straight, footing) = (straight_walkways(roof), footing_on(roof))
+  Search { roof, all, straight, winding, footing }.best(style)
 }
 
 // What the searches for each style have in common.
@@ -97,23 +96,30 @@ fn Search.best(self, style: Style) -> (List<Panel>, List<Point>)? {
   var walkways = @winding.filter(it => style == :mixed or style == it.0).map(it => it.1)
   if best_straight(@roof, choices, @straight) is some(way) { walkways.insert(0, way) }
   var best = try walkways.min_by(way => -choices.score(berths(@roof, way)))
-  var count = choices.count(berths(@roof, best))
+  if @could_beat(style, choices, best) and @footing is some(footing) {
+    best = @roomier(choices, best, sidestepping_walkway(@roof, footing, choices))
+  }
 
-  // Another walkway has to gain a panel. A mix also tries those that the other styles end with, so
-  // that it never does worse than they do.
-  for other in [style] + Style.all.filter(it => style == :mixed and it != style) {
-    if @all.only(other).count([]) <= count { continue }
-    way = if other == style {
-      sidestepping_walkway(@roof, @footing else continue, choices) else continue
-    } else {
-      (@best(other) else continue).1
+  // A mix also tries the walkways that the other styles end with, so that it never does worse.
+  for other in [Style.upright, :sideways] {
+    if style == :mixed and @could_beat(other, choices, best) {
+      best = @roomier(choices, best, @best(other).map(it => it.1))
     }
-
-    beside = choices.count(berths(@roof, way))
-    if beside > count { (best, count) = (way, beside) }
   }
 
   settled(@roof, choices, best)
+}
+
+// Whether the style would hold more with no walkway than these choices do beside this one.
+fn Search.could_beat(self, style: Style, choices: Choices, walkway: [Point]) -> Bool {
+  @all.only(style).count([]) > choices.count(berths(@roof, walkway))
+}
+
+// The rival has to gain a panel.
+fn Search.roomier(self, choices: Choices, walkway: [Point], rival: List<Point>?) -> List<Point> {
+  other = rival else return walkway
+  gains = choices.count(berths(@roof, other)) > choices.count(berths(@roof, walkway))
+  if gains { other } else { walkway }
 }
 
 // The first of the best. A few that are side by side are passed over together if
