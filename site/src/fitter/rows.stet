@@ -57,9 +57,10 @@ pub fn Choices.only(self, style: Style) -> Choices {
 
 pub fn Choices.rows_at(self, height: Int) -> [Row] { @by_height[height] }
 
-// Packs each cramped row beside these rectangles, if that gains a panel. It's too slow to do for
-// every walkway that's tried.
+// Packs the cramped rows beside these rectangles, if the face then gains a panel. It's too slow to
+// do for every walkway that's tried.
 pub fn Choices.packed_beside(self, reserved: [Rect]) -> Choices {
+  if @cramped.is_empty() { return self }
   bare = from_left(reserved)
   var by_height = copy @by_height
   for row in @cramped {
@@ -73,7 +74,8 @@ pub fn Choices.packed_beside(self, reserved: [Rect]) -> Choices {
     }
   }
 
-  Choices { ..self, by_height, cramped: [] }
+  tight = Choices { ..self, by_height }
+  if panels_in(tight.score(reserved)) > panels_in(@score(reserved)) { tight } else { self }
 }
 
 // The most panels that any rows hold, if they leave the reserved rectangles bare.
