@@ -76,7 +76,11 @@ pub fn sidestepping_walkway(roof: Roof, footing: Footing, choices: Choices) -> L
     for row in choices.rows_at(height) {
       if row.stretches.is_empty() { continue }
       rise = roof.hardware.up(row.orientation) + roof.hardware.gap
-      level.try_band(footing, levels, height, rise, Sides(roof, row, columns))
+      sides = Sides(roof, row, columns)
+      level.try_band(footing, levels, height, rise, sides)
+
+      // A row that's too low to hold a sidestep can have a bare strip above it.
+      if rise < footing.side { level.try_band(footing, levels, height, footing.side, sides) }
     }
 
     levels[height] = level

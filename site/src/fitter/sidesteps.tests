@@ -21,6 +21,15 @@ test "it steps from one patch of shade to the next along a row that's shaded any
   expect start == Point(0, 0) and 60 <= turn.y <= 120 - 36 and end == Point(200, 144)
 }
 
+test "it can step aside beside a row that's lower than it's wide" {
+  var roof = plain_roof(gable(288, 128), marks: [
+    (:shade, Rect(0, 0, 48, 40)), (:shade, Rect(0, 40, 168, 48)), (:shade, Rect(120, 88, 48, 40)),
+  ])
+  roof.clearances.walkway = 48
+  expect planned(roof, :sideways) == [Point(0, 0), Point(0, 40), Point(120, 40), Point(120, 80)]
+  expect fit(roof, :sideways).panel_count() == 4 + 2 + 4
+}
+
 test "it doesn't step aside for nothing" {
   expect planned(plain_roof(gable(236, 120)), each(Style.all)) == [Point(0, 0), Point(0, 84)]
 }
