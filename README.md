@@ -17,7 +17,7 @@ been tried only in Chromium.
 1. **Shape each face.** Add one from the menu, and drag its edges and corners or type its size.
    Click an edge to say what kind it is, or to add a corner.
 2. **Paint what's in the way.** Click to add the usual size, or drag. Shade is brushed on. Select
-   anything to type exactly where it is, as in `12' 6"`.
+   a mark to type where it is, as in `12' 6"`. A bare position is in feet.
 3. **Type the town's clearances,** the panel's size and the rail overhang that the end clamps need.
    Any of them can be in feet, as in `3'` or `1' 6"`. The starting numbers are only examples.
 4. **Pick a layout:** upright, sideways or the best mix. Pin a panel or drag it somewhere, and the
@@ -142,15 +142,25 @@ to save it. What counts as unsaved, and what each answer does, is only tested.
 - That the fitter's answers pass the check, on random roofs.
 - That the check of an outline is right, and that no part of a face is taken to be off it. Both are
   compared with slow models.
-- That no other level rows hold more panels beside a given walkway, and that on a face with square
-  corners a walkway is found whenever there is one. Both are compared with slow models, on small
-  roofs with no pins.
+- That no other level rows hold more panels beside the walkway that's drawn, and that on a face with
+  square corners a walkway is found whenever there is one. Both are compared with slow models, on
+  small roofs with no pins.
+- That the best mix is never worse than one way alone, and that on 150 ordinary roofs no mark is
+  charged for panels that fit beside the walkway that's found without it.
 - Costs, the reason that's given for a refusal, and rounding to kilowatts and feet of rail.
 
-The best layout of all isn't promised. Every straight walkway is tried, but only a few winding ones.
-So a face may get fewer panels than would fit, and a cost may be wrong, each by 3 in the worst cases
-seen. A winding way beside a slanted edge may be missed even with 10 inches to spare, and the face
-then gets no layout. REVIEWS.md has examples.
+The best layout of all isn't promised. Every straight walkway is tried, and those that climb with
+sidesteps along a row or between two rows, but only a few others. So a face may get fewer panels
+than would fit, even none, and a cost may be too high or too low. The worst shortfalls seen, against
+slower searches and the layouts found with a mark removed or a panel pinned, were:
+
+- **2 panels** with the starting settings. Of about 8,900 layouts on 3,000 random faces, 26 were one
+  short and 7 were two short.
+- **6 panels** with random panels, gaps, walkways and shortest runs, on as many faces. That face got
+  4 where 10 fit, with a 6 in gap, a 46 in walkway and at least 4 on a rail.
+
+A winding way beside a slanted edge may be missed even with 10 inches to spare, and the face then
+gets no layout. REVIEWS.md has an example.
 
 ## The rules in detail
 
@@ -190,10 +200,17 @@ then gets no layout. REVIEWS.md has examples.
   typed position or size that would take it there changes nothing, and says so. Reshaping a face may
   still leave a mark off it. That mark can be edited and removed, but a drag has to bring it back.
 - A mark's margin has square corners.
-- A mark's cost is the panels gained by refitting without that one mark, so costs don't add up.
+- A mark's cost is the panels gained by refitting without that one mark, so costs don't add up. Two
+  marks in one place, as a double click paints, each cost nothing.
+- Shade moves in steps of 6 inches, even if its position is typed. Positions are measured from the
+  face's leftmost and lowest points, so a corner that's one of those may not read as it was typed.
+- "Remove face" doesn't ask first. Undo brings the face back.
 - A row runs level across the whole face, and its panels face one way. Panels side by side are a
   run, which shares two rails. With "Rows share a rail", rows that meet use one rail between them.
-  A rail is counted as one however long it is.
+  A rail is counted as one however long it is. Rows are at least the gap apart.
+- On a face with no pins, no other such rows of the chosen style hold more panels beside the walkway
+  that's drawn. So where it gains a panel, a run may pass a sliver of shade, or the tip of a notch,
+  that fits in the gap between two of its panels.
 - Runs shorter than "Fewest on a rail" are left out, unless they include a pinned panel.
 
 ### Rail overhang
@@ -248,7 +265,7 @@ It's all in site/src. The first six folders have no vars or views.
 | Folder | What's in it |
 |-|-|
 | rules | Geometry, the rules and their proofs. Start with layout.stet |
-| fitter | The search for rows and walkways |
+| fitter | The search for rows and walkways. Start with fit.stet |
 | job | What's saved, the starting shapes, and the proof that a layout is on its face |
 | limits | Which panels of the full layouts are placed. Start with placement.stet |
 | editing | What each tool and gesture does to a face, and the proof that a pin loses no panel |
