@@ -88,8 +88,8 @@ as far as their overhang, or inside the walkway is on that face, and not outside
   and the other pins are. **Pinning a spare place can lower it.**
 - Pinning either one never shrinks the face's *full layout*, which is what it gets with no limits.
 
-**Marks.** No drag of a mark, and no key, field or button that edits the selection, takes a mark off
-the roof. That the other moves are allowed, and what's said of a refused one, is only tested.
+**Marks.** No drag, key, field or button moves or resizes a mark that's on the roof so that it's off.
+That the other moves are allowed, and what's said of a refused one, is only tested.
 
 **Limits.**
 
@@ -193,8 +193,8 @@ gets no layout. REVIEWS.md has an example.
 - A setting in inches takes feet and inches, spelled as in the measurements beside the plan, and
   then shows inches. A bare number is inches. Unlike a measurement, it's never rounded, so `1.5'` is
   18 and `1.4'` is refused. Watts and counts are plain whole numbers. A refused entry changes
-  nothing, and a notice says what's allowed. The up and down keys step from what's in the field,
-  except in "Panels sold" and "Most on this face".
+  nothing, and a notice says what's allowed. The up and down keys step from what's in the field.
+  "Panels sold" and "Most on this face" aren't stepped, and may only say that an entry isn't valid.
 - Lengths are whole inches, along the slope. A face can be up to 100 by 50 feet, with 24 corners.
 - A mark is *off the roof* if no part of it is inside the box round the face. A drag, a key, or a
   typed position or size that would take it there changes nothing, and says so. Reshaping a face may
