@@ -63,8 +63,13 @@ pub fn Choices.packed_beside(self, reserved: [Rect]) -> Choices {
   if @cramped.is_empty() { return self }
   bare = from_left(reserved)
   var by_height = copy @by_height
+
+  // Rows that are near each other are mostly alike.
+  var known = Map<(Orientation, List<Stretch>), List<Stretch>>()
   for row in @cramped {
-    stretches = packed(@hardware, row.orientation, pieces(@hardware, row, bare))
+    room = (row.orientation, pieces(@hardware, row, bare))
+    if not known.has(room) { known[room] = packed(@hardware, room.0, room.1) }
+    stretches = known[room]
     count = stretches.sum(it => capacity(@hardware, row.orientation, it))
     for edit plain in by_height[row.y - @bottom] {
       if plain.orientation == row.orientation
