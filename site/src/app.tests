@@ -13,6 +13,23 @@ test "the first visit shows a fitted house, and lists the panels that it draws" 
     == [`Eave 44'-0"`, `Hip 24'-9"`, `Ridge 32'-0"`, `Hip 24'-9"`]
 }
 
+test "README.md's example takes the sample from the settings to its two sheets" {
+  set_time_limit(120s)
+  tab = open_tab("/")
+  enter(tab, "From ridges in", "3'")
+  enter(tab, "Rail overhang in", "2")
+  enter(tab, "Panels sold", "24")
+  expect tab.is_visible("24 of 24 sold") and tab.is_visible("Whole roof: 24 panels, 10.08 kW")
+
+  tab.click("Permit sheets")
+  (south, garage) = (".sheet:nth-of-type(1)", ".sheet:nth-of-type(2)")
+  expect tab.texts(css(".sheet h2")) == ["South", "Garage"]
+  expect tab.texts(css("{south} .this-face p")) == ["20 panels, 8.40 kW", "12 rails, 191 ft"]
+  expect tab.texts(css("{garage} .runs tbody tr > :nth-child(2)")) == ["4 upright"]
+  expect tab.texts(css("{garage} .this-face li")) == [`2 at 15'-7"`]
+  expect tab.texts(css(".whole-roof p", showing: "rails")) == ["14 rails, 222 ft"; 2]
+}
+
 test "a saved job that can't be read is reported, and isn't written over" {
   tab = open_tab("/")
   tab.store(:local, "job", "damaged")

@@ -115,6 +115,16 @@ test "a top edge that's nearly level is a ridge, but a walkway can't end there" 
   }
 }
 
+test "a bottom edge that's nearly level is an eave, but a walkway can't start there" {
+  set_time_limit(120s)
+  tab = open_job(blank_job())
+  use_tool(tab, "Move", [(384, 0)])
+  (typed, label) = each((`2' 8"`, `Eave 32'-1"`), (`2' 9"`, `Valley 32'-1"`))
+  enter(tab, "From the bottom", typed)
+  expect tab.texts(css(".edge-label"))[0] == label
+  expect refusal(tab).starts_with("This face has no level eave")
+}
+
 test "an old job's leaning rake is a rake too, and a pin beside it stays where it was" {
   var job = with_wide_rakes()
   job.faces[0].outline = polygon([(0, 0), (384, 0), (383, 192), (0, 192)])
@@ -187,4 +197,27 @@ test "a typed size keeps a mark on the roof" {
   expect tab.has_text(css(".toast"), "A mark needs some width and height")
   enter(tab, field, "7")
   expect tab.value(field) == `7"`
+}
+
+test "a measurement is rounded to the inch, and one that can't be read changes nothing" {
+  set_time_limit(120s)
+  tab = open_job(with_a_vent(Rect(120, 60, 12, 12)))
+  tab.click(css(".cost"))
+  enter(tab, "Width", "1.4'")
+  enter(tab, "From the left", `10' 6.6"`)
+  expect tab.value("Width") == `17"` and tab.value("From the left") == `10'-7"`
+  enter(tab, "From the left", "3'-")
+  expect saved_job(tab) == with_a_vent(Rect(127, 60, 17, 12))
+  expect tab.is_visible(`Type a length such as 12' 6" or 150 in.`)
+}
+
+test "shade moves in steps of 6 inches, even if its position is typed" {
+  set_time_limit(120s)
+  tab = open_job(sample_job())
+  tab.click(css(".cost", showing: "Shade 1"))
+  expect tab.value("From the left") == `33'-0"`
+  for (typed, shown) in [(`30' 2"`, `30'-0"`), (`30' 4"`, `30'-6"`)] {
+    enter(tab, "From the left", typed)
+    expect tab.value("From the left") == shown
+  }
 }

@@ -2,8 +2,9 @@ import json
 import test_tabs { BrowserTab, css }
 import ../job/job { Job }
 import ../job/sheds { shed }
+import ../job/starters { blank_job }
 import ../rules/geometry { Rect }
-import ../rules/helpers { upright }
+import ../rules/helpers { gable, upright }
 import ./pages {
   drawn, enter, hold, open_job, outline_of, panel_count, point_at, refusal, saved_job, use_tool,
 }
@@ -62,6 +63,20 @@ test "a panel that's dropped off the roof goes back, with a reason" {
   tab = open_job(shed())
   use_tool(tab, "Move", [(138, 30), (138, 125)])
   expect tab.is_visible("That panel would be too close to the ridge.") and tab.is_disabled("Undo")
+}
+
+test "a key can move a mark that reshaping left off the roof, but a drag has to bring it back" {
+  set_time_limit(120s)
+  var job = blank_job()
+  job.faces[0].outline = gable(240, 192)
+  job.faces[0].add_mark(:vent, [Rect(246, 60, 12, 12)])
+  tab = open_job(job)
+  use_tool(tab, "Move", [(252, 66), (252, 102)])
+  expect saved_job(tab) == job and tab.is_visible("That would be off the roof.")
+  tab.press("up")
+  expect saved_job(tab).faces[0].marks[0].parts == [Rect(246, 61, 12, 12)]
+  use_tool(tab, "Move", [(252, 67), (132, 67)])
+  expect saved_job(tab).faces[0].marks[0].parts == [Rect(126, 61, 12, 12)]
 }
 
 test "the arrows move what was last clicked, since the plan keeps the focus" {

@@ -158,6 +158,14 @@ test "no part of an entry is skipped, and a notice says what's allowed" {
   }
 }
 
+test "a length may end in .0, but watts may not" {
+  tab = open_job(blank_job())
+  enter(tab, "From ridges in", "24.0")
+  enter(tab, "Panel power W", "400.0")
+  expect tab.value("From ridges in") == "24" and tab.value("Panel power W") == "420"
+  expect tab.is_visible("Panel power: Use whole watts, from 1 to 2000.")
+}
+
 test "the up and down keys step a setting from what's in its field" {
   set_time_limit(120s)
   tab = open_job(blank_job())

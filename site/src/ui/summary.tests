@@ -3,7 +3,7 @@ import test_tabs { BrowserTab, css }
 import ../job/job { Face, Job }
 import ../job/starters { Shape }
 import ../rules/geometry { Rect }
-import ../rules/helpers { polygon, upright }
+import ../rules/helpers { gable, polygon, upright }
 import ../rules/outline { Outline }
 import ./pages { drawn, enter, open_job, panel_count, refusal, saved_job, use_tool }
 
@@ -75,6 +75,35 @@ test "saved pins that bar the way from the lowest eave stay where they were" {
   expect refusal(tab)
     == "The pinned panels leave no room for a 36 in walkway from the lowest eave to the highest ridge."
   expect drawn(tab, ".waiting") == [20, 70, 260, 310].map(x => Rect(x, 20, 45, 68))
+}
+
+test "a run passes a strip of shade that fits in the gap between two of its panels" {
+  var job = house(gable(384, 100))
+  (job.faces[0].style, job.hardware.gap, job.hardware.shortest_run) = (:upright, 6, 6)
+  job.faces[0].add_mark(:shade, [Rect(132, 0, 6, 100)])
+  tab = open_job(job)
+  expect drawn(tab, ".panel") == List.filled_by(6, n => Rect(36 + 51 * n, 12, 45, 68))
+  expect tab.is_visible("on 2 rails, 50 ft in all")
+}
+
+test "a stepped face gets one long run, and a pin and a limit move neither it nor the walkway" {
+  set_time_limit(120s)
+  var job = house(polygon([
+    (0, 0), (144, 0), (144, 48), (660, 48), (660, 204), (516, 204), (516, 168), (0, 168),
+  ]))
+  job.faces[0].style = :upright
+  run = List.filled_by(13, n => Rect(43 + 46 * n, 60, 45, 68))
+  way = [Rect(7, 0, 36, 164), Rect(7, 128, 545, 36), Rect(516, 128, 36, 76)]
+  tab = open_job(job)
+  expect drawn(tab, ".panel") == run and legs(tab) == way
+
+  use_tool(tab, "Pin", [(60, 90)])
+  enter(tab, "Panels sold", "5")
+  tab.reload()
+  expect saved_job(tab).faces[0].pins == [upright(43, 60)]
+  expect drawn(tab, ".panel") == run[..5] and legs(tab) == way
+  tab.click("Permit sheets")
+  expect tab.texts(css(".this-face li")) == [`2 at 19'-1"`]
 }
 
 // It has 12 panels, and one of them is upright at (142, 127).
