@@ -3,20 +3,13 @@ import ../rules/geometry { Point, Rect }
 import ../rules/layout { Layout, keeps_the_rules }
 import ../rules/roof { Arrangement, Roof }
 import ./columns { place_panels }
-import ./refusals { Refusal, clashing_pins, why_no_walkway }
+import ./outcome { Outcome }
+import ./refusals { clashing_pins, why_no_walkway }
 import ./routes { find_walkway, straight_walkways }
 import ./rows { Choices, Style }
 import ./sidesteps { Footing, footing_on, sidestepping_walkway }
 import ./tidiness { is_tidy }
 import ../rules/settings { Panel }
-
-pub type Outcome = offered(Layout) | refused(Refusal)
-
-pub fn Outcome.layout(self) -> Layout? {
-  if self is :offered(layout) { layout } else { none }
-}
-
-pub fn Outcome.panel_count(self) -> Size { @layout()?.panels.size else 0 }
 
 // The search wins a tie, so the remembered layout is only seen where it saves a panel or the face,
 // or has been given a head start.
@@ -164,17 +157,4 @@ fn berths(roof: Roof, walkway: [Point]) -> List<Rect> {
 fn winding_walkway(roof: Roof, choices: Choices) -> List<Point>? {
   fullest = place_panels(roof, choices.best_rows([]))
   find_walkway(roof, fullest) else find_walkway(roof, roof.pins, sparing: fullest)
-}
-
-// What would be gained by taking one mark away.
-pub data Cost { key name: Text, panels: Int, opens_the_face: Bool }
-
-// `now` is the outcome with the mark. Its layout would still do without it, so no cost is negative.
-pub fn cost_of(roof: Roof, style: Style, now: Outcome, name: Str) -> Cost {
-  without = fit(Roof { ..roof, marks: roof.marks.filter(mark => mark.name() != name) }, style)
-  Cost {
-    name,
-    panels: max(without.panel_count() - now.panel_count(), 0),
-    opens_the_face: now is :refused(_) and without is :offered(_),
-  }
 }

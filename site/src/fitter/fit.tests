@@ -9,7 +9,6 @@ import ../rules/settings {
   Orientation, Clearances, Hardware, Overhang, PanelGap, RunLength, WalkwayWidth,
 }
 import ./random_roofs { dogleg, ordinary_roof, random_roof }
-import ./refusals { Clash }
 
 test "the walkway takes its width out of each row" {
   (width, count) = each((236, 10), (235, 8))
@@ -42,66 +41,6 @@ test "a face that leans gets a walkway in steps" {
   roof = plain_roof(polygon([(0, 0), (200, 0), (400, 200), (200, 200)]))
   :offered(layout) = fit(roof, :sideways) else panic("it was refused")
   expect layout.walkway.size > 2 and layout.panels.size >= 5
-}
-
-test "with no walkway there's no layout, and it says how wide a one would fit" {
-  wall = [(MarkKind.chimney, Rect(0, 50, 170, 10))]
-  expect fit(plain_roof(gable(200, 120), marks: wall), :mixed) == :refused(:too_narrow(30))
-  expect fit(plain_roof(gable(175, 120), marks: wall), :mixed) == :refused(:too_narrow(none))
-  expect fit(plain_roof(polygon([(0, 0), (300, 0), (150, 200)])), :mixed)
-    == :refused(:lacks_level(:ridge))
-}
-
-test "a pin that clashes is never moved or dropped" {
-  roof = plain_roof(gable(200, 120), marks: [(:vent, Rect(150, 70, 10, 10))])
-  expect fit(Roof { ..roof, pins: [upright(140, 50)] }, :mixed)
-    == :refused(:pin_clashes(:mark("Vent 1")))
-  expect fit(Roof { ..roof, pins: [upright(40, 61)] }, :mixed)
-    == :refused(:pin_clashes(:setback(:ridge)))
-  expect fit(Roof { ..roof, pins: [upright(400, 0)] }, :mixed)
-    == :refused(:pin_clashes(:off_the_roof))
-  expect fit(Roof { ..roof, pins: [upright(40, 0), upright(50, 0)] }, :mixed)
-    == :refused(:pin_clashes(:another_pin))
-  expect fit(Roof { ..roof, pins: [sideways(30, 0), sideways(110, 0)] }, :mixed)
-    == :refused(:pins_block_walkway)
-}
-
-test "a pin whose rail's end would break a rule is told what it runs into" {
-  var roof = plain_roof(gable(200, 120), marks: [(:vent, Rect(150, 70, 10, 10))])
-  (pin, clash) =
-    each((upright(159, 0), Clash.setback(:rake)), (upright(109, 60), Clash.mark("Vent 1")))
-  (roof.pins, roof.hardware.overhang) = ([pin], 1)
-  expect fit(roof, :upright) is :offered(_)
-  roof.hardware.overhang = 2
-  expect fit(roof, :upright) == :refused(:pin_clashes(clash))
-}
-
-test "a mark costs the panels that would be gained without it" {
-  marks = [
-    (MarkKind.shade, Rect(36, 60, 120, 60)),
-    (MarkKind.vent, Rect(200, 10, 4, 4)),
-    (MarkKind.vent, Rect(300, 10, 4, 4)),
-  ]
-  roof = plain_roof(gable(236, 120), marks: marks)
-  now = fit(roof, :upright)
-  expect now.panel_count() == 6
-  expect roof.marks.map(mark => cost_of(roof, :upright, now, mark.name()).panels) == [3, 1, 0]
-}
-
-// The walkway covers the shade, and the pin costs one panel by straddling two rows.
-test "a mark isn't blamed for the room that a pin takes" {
-  roof = Roof {
-    ..plain_roof(gable(236, 120), marks: [(:shade, Rect(0, 10, 4, 4))]),
-    pins: [upright(116, 30)],
-  }
-
-  expect cost_of(roof, :upright, fit(roof, :upright), "Shade 1").panels == 0
-}
-
-test "a mark that blocks the walkway costs the whole face" {
-  roof = plain_roof(gable(236, 120), marks: [(:chimney, Rect(10, 50, 220, 10))])
-  cost = cost_of(roof, :upright, fit(roof, :upright), "Chimney 1")
-  expect cost == Cost { name: "Chimney 1", panels: 10, opens_the_face: true }
 }
 
 test "any roof with a walkway gets a layout, and keeps it when panels are pinned" (

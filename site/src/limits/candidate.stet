@@ -1,5 +1,5 @@
 // One face's part in a sale: how many panels it could hold, and its layout once that's settled.
-import ../fitter/fit { Outcome }
+import ../fitter/outcome { Outcome }
 import ../fitter/refusals { Excess }
 import ../job/job { FaceLimit }
 import ../rules/layout { Layout }

@@ -1,5 +1,5 @@
 // Holds each face's full layout to the job's limits. What comes out is what's drawn and counted.
-import ../fitter/fit { Outcome }
+import ../fitter/outcome { Outcome }
 import ../fitter/refusals { Excess }
 import ../job/job { Job, Sold }
 import ../rules/settings { Panel }

@@ -4,7 +4,7 @@ import extra/zoomable { Zoomable }
 import ../drawing/dimensions { EdgeLabel, Rulers }
 import ../drawing/frame { Frame, view_box }
 import ../drawing/roof_art { Deck, LayoutArt }
-import ../fitter/fit { Outcome }
+import ../fitter/outcome { Outcome }
 import ../job/job { Job }
 import ../rules/geometry { Point, Rect }
 import ../rules/layout { Layout }

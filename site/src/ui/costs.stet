@@ -1,5 +1,5 @@
 // Ranks the marks by how many panels each one costs.
-import ../fitter/fit { Cost, cost_of }
+import ../fitter/costs { Cost, cost_of }
 import ../fitter/rows { Style }
 import ../rules/marks { Mark }
 import ../rules/roof { Roof }

@@ -1,6 +1,7 @@
 // The three ways to fill the face, side by side, to choose from.
 import ../drawing/frame { path_text, points_text, view_box }
-import ../fitter/fit { Outcome, fit }
+import ../fitter/fit { fit }
+import ../fitter/outcome { Outcome }
 import ../fitter/rows { Style }
 import ../rules/rails { tally_of }
 import ./editor
