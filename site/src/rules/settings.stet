@@ -105,7 +105,8 @@ pub fn Hardware.rack(self, panel: Panel) -> Rect {
 }
 
 // What panels have to keep off, for their rails to keep off this area too. Rails bridge the gap
-// between two panels, so an area that would fit in that gap is widened until it doesn't.
+// between two panels, so an area that would fit in that gap is widened until it doesn't. The
+// overhang is left to the caller, since marks and the walkway have different rules for it.
 pub fn Hardware.berth(self, area: Rect) -> Rect {
   (below, above) = @rail_reach()
   beside = max(@gap + 2 - area.width(), 0) / 2
