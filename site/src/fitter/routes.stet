@@ -133,7 +133,7 @@ fn Grid.new(roof: Roof, panels: [Panel], sparing: [Panel]) -> Grid {
   painted = roof.marks.filter(mark => mark.kind == :walkway).flat_map(mark => mark.parts)
   tolls = ys.flat_map(y => {
     band = roof.leg(Point(roof.bounds.left, y), Point(roof.bounds.right, y))
-    (open, to_spare) = (walkable_stretches(roof, panels, y), panels_in(roof, sparing, band))
+    (open, to_spare) = (walkable_stretches(roof, panels, y), envelopes_in(roof, sparing, band))
     xs.map(x => {
       if not open.any(it => it.from <= x <= it.to - width) { return none }
       some(toll_at(painted, to_spare, roof.square_at(Point(x, y))))
@@ -143,7 +143,7 @@ fn Grid.new(roof: Roof, panels: [Panel], sparing: [Panel]) -> Grid {
   Grid { xs, ys, tolls }
 }
 
-fn panels_in(roof: Roof, panels: [Panel], band: Rect) -> List<Rect> {
+fn envelopes_in(roof: Roof, panels: [Panel], band: Rect) -> List<Rect> {
   panels.map(panel => roof.hardware.envelope(panel)).filter(rect => rect.overlaps(band))
 }
 

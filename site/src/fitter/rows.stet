@@ -21,7 +21,7 @@ pub table uses(style: Style, orientation: Orientation) -> Bool {
 
 // Rows are scored by their panels. Tidiness only breaks ties, since all the penalties on a face
 // come to less than one panel.
-const panel_score = 100_000
+pub const panel_score = 100_000
 const run_penalty = 2
 const ragged_penalty = 3
 

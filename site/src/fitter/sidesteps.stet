@@ -4,12 +4,15 @@ import ../rules/geometry { Point }
 import ../rules/outline { EdgeKind }
 import ../rules/roof { Roof }
 import ../rules/settings { Panel }
-import ./rows { Choices, Row, capacity }
+import ./rows { Choices, Row, capacity, panel_score }
 import ./stretches { walkable_stretches }
 
-// A sidestep costs 1, so it only breaks ties. A score of 0 means that the ridge can't be reached.
-const panel_score = 1000
+// A way up is scored by its panels, as rows are, and its sidesteps only break ties. Reaching the
+// ridge is worth more than they can cost, so a score of 0 means that it can't be reached.
+const sidestep_penalty = 1
 const ridge_score = 1000
+
+type Way = left | right
 
 // Where the walkway's square can stand. Places are counted in inches from `origin`, at which it
 // would be level with the bottom of the lowest row. It's taken to go on straight below its first
@@ -29,6 +32,9 @@ type Level { scores: List<Int>, turns: List<Int>, exits: List<Int>, tops: List<I
 
 // What a row's panels score on each side of the square, for each of its columns.
 type Sides { left: List<Int>, right: List<Int> }
+
+// A strip across the roof, `rise` inches high, with one row in it or none.
+type Band { bottom: Int, rise: Int, sides: read Sides }
 
 // There's none unless the walkway climbs from its eave to its ridge.
 pub fn footing_on(roof: Roof) -> Footing? {
@@ -71,16 +77,19 @@ pub fn sidestepping_walkway(roof: Roof, footing: Footing, choices: Choices) -> L
   levels[heights].scores = List.filled(columns, ridge_score)
   for height in reverse 0..heights {
     var level = Level(columns)
-    level.try_band(footing, levels, height, 1, no_row)
-    level.try_band(footing, levels, height, footing.side, no_row)
+    level.try_band(footing, levels, Band { bottom: height, rise: 1, sides: no_row })
+    level.try_band(footing, levels, Band { bottom: height, rise: footing.side, sides: no_row })
     for row in choices.rows_at(height) {
       if row.stretches.is_empty() { continue }
       rise = roof.hardware.up(row.orientation) + roof.hardware.gap
       sides = Sides(roof, row, columns)
-      level.try_band(footing, levels, height, rise, sides)
+      band = Band { bottom: height, rise, sides }
+      level.try_band(footing, levels, band)
 
       // A row that's too low to hold a sidestep can have a bare strip above it.
-      if rise < footing.side { level.try_band(footing, levels, height, footing.side, sides) }
+      if rise < footing.side {
+        level.try_band(footing, levels, Band { ..band, rise: footing.side })
+      }
     }
 
     levels[height] = level
@@ -99,45 +108,61 @@ fn Level.new(columns: Int) -> Level {
   Level { scores: zeros, turns: zeros, exits: zeros, tops: zeros }
 }
 
-// Tries each way up through the band of roof that starts at `height`.
-fn Level.try_band(
+// Tries each way up through the band: straight, and then with a sidestep along its bottom or its
+// top, if it's high enough to hold the square.
+fn Level.try_band(edit self, footing: Footing, levels: [Level], band: Band) {
+  @try_climbs(footing, levels, band)
+
+  last_turn = band.bottom + band.rise - footing.side
+  for turn in band.bottom..=last_turn by max(last_turn - band.bottom, 1) {
+    if footing.eave < turn < footing.ridge {
+      for way in Way.all { @try_sidesteps(footing, levels, band, turn, way) }
+    }
+  }
+}
+
+// The last band is cut off at the top of the face.
+fn Band.top(self, levels: [Level]) -> Int { min(@bottom + @rise, levels.size - 1) }
+
+fn Level.try_climbs(edit self, footing: Footing, levels: [Level], band: Band) {
+  top = band.top(levels)
+  (barred_at, above) = (footing.barred_at[band.bottom], levels[top].scores)
+  for x in 0..above.size {
+    if barred_at[x] > top and above[x] > 0 {
+      @offer(x, band.sides.left[x] + band.sides.right[x] + above[x], band.bottom, x, top)
+    }
+  }
+}
+
+// The row keeps its panels behind the column where the step starts, and ahead of its exit. So one
+// sweep does for every column, if it goes against the step and keeps the best exit that it has
+// passed.
+fn Level.try_sidesteps(
   edit self,
   footing: Footing,
   levels: [Level],
-  height: Int,
-  rise: Int,
-  sides: Sides,
+  band: Band,
+  turn: Int,
+  way: Way,
 ) {
-  top = min(height + rise, levels.size - 1)
-  (barred_at, above) = (footing.barred_at[height], levels[top].scores)
-  for x in 0..above.size {
-    if barred_at[x] > top and above[x] > 0 {
-      @offer(x, sides.left[x] + sides.right[x] + above[x], height, x, top)
+  top = band.top(levels)
+  (barred_at, above) = (footing.barred_at[band.bottom], levels[top].scores)
+  barred_above = footing.barred_at[turn]
+  (left, right) = (band.sides.left[..], band.sides.right[..])
+  (ahead, behind) = if way == :left { (left, right) } else { (right, left) }
+
+  var best = 0, exit = 0
+  for n in 0..above.size {
+    x = if way == :left { n } else { above.size - 1 - n }
+
+    // No exit can be reached past a column where the square can't stand.
+    if barred_above[x] == turn { best = 0 }
+    if best > 0 and barred_at[x] > turn {
+      @offer(x, behind[x] + best - sidestep_penalty, turn, exit, top)
     }
-  }
 
-  last_turn = height + rise - footing.side
-  for turn in height..=last_turn by max(last_turn - height, 1) {
-    if not (footing.eave < turn < footing.ridge) { continue }
-
-    // It steps left, and then right. Each sweep keeps the best exit that it has passed.
-    barred_above = footing.barred_at[turn]
-    for goes_left in [true, false] {
-      (ahead, behind) = if goes_left {
-        (sides.left[..], sides.right[..])
-      } else {
-        (sides.right[..], sides.left[..])
-      }
-
-      var best = 0, exit = 0
-      for n in 0..above.size {
-        x = if goes_left { n } else { above.size - 1 - n }
-        if barred_above[x] == turn { best = 0 }
-        if best > 0 and barred_at[x] > turn { @offer(x, behind[x] + best - 1, turn, exit, top) }
-        if barred_above[x] > top and above[x] > 0 and ahead[x] + above[x] >= best {
-          (best, exit) = (ahead[x] + above[x], x)
-        }
-      }
+    if barred_above[x] > top and above[x] > 0 and ahead[x] + above[x] >= best {
+      (best, exit) = (ahead[x] + above[x], x)
     }
   }
 }
