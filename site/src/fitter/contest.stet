@@ -7,8 +7,8 @@
 // 3. The one from sidesteps.stet, if the best so far costs any panels.
 // 4. For a mix, the winners for upright and for sideways panels, so that it never does worse.
 //
-// The first two kinds are compared by their rows' scores, and a later one has to gain a whole
-// panel. The winner is then straightened as far as its panels allow.
+// The first two kinds are compared by their rows' rough scores, and a later one has to gain a
+// whole panel. The winner is then straightened as far as its panels allow.
 //
 // Neither search would do alone. routes.stet can wind any way, even downward, and follows a painted
 // walkway, so it decides whether the face has a way up. But it takes the panels as it's given them.
@@ -46,7 +46,7 @@ fn Contest.round(self, style: Style) -> Winner? {
   choices = @all.only(style)
   var walkways = @winding.filter(it => style == :mixed or style == it.0).map(it => it.1)
   if best_straight(@roof, choices, @straight) is some(way) { walkways.insert(0, way) }
-  var best = try walkways.min_by(way => -choices.score(berths(@roof, way)))
+  var best = try walkways.min_by(way => -choices.rough_score(berths(@roof, way)))
 
   if @could_beat(style, choices, best) and @footing is some(footing) {
     best = @roomier(choices, best, sidestepping_walkway(@roof, footing, choices))
@@ -84,9 +84,9 @@ fn best_straight(roof: Roof, choices: Choices, walkways: [List<Point>]) -> List<
       (common.left, common.right) = (max(common.left, it.left), min(common.right, it.right))
     }
 
-    if common.width() > 0 and choices.score([common]) <= most { continue }
+    if common.width() > 0 and choices.rough_score([common]) <= most { continue }
     for way in few {
-      score = choices.score(berths(roof, way))
+      score = choices.rough_score(berths(roof, way))
       if score > most { (best, most) = (way, score) }
     }
   }
@@ -96,7 +96,7 @@ fn best_straight(roof: Roof, choices: Choices, walkways: [List<Point>]) -> List<
 
 // The way that least disturbs the panels that would fit if no walkway were needed.
 fn winding_walkway(roof: Roof, choices: Choices) -> List<Point>? {
-  fullest = place_panels(roof, choices.best_rows([]))
+  fullest = place_panels(roof, choices.rough_rows([]))
   find_walkway(roof, fullest) else find_walkway(roof, roof.pins, sparing: fullest)
 }
 
@@ -104,8 +104,7 @@ fn winding_walkway(roof: Roof, choices: Choices) -> List<Point>? {
 // leave room for more panels, and so on.
 fn straightened(roof: Roof, choices: Choices, take walkway: List<Point>) -> Winner {
   loop {
-    bare = berths(roof, walkway)
-    panels = place_panels(roof, choices.packed_beside(bare).best_rows(bare))
+    panels = place_panels(roof, choices.best_rows(berths(roof, walkway)))
     walkway = find_walkway(roof, panels) else walkway
     if roof.pins.size + choices.count(berths(roof, walkway)) <= panels.size {
       return Winner { panels, walkway }

@@ -165,5 +165,5 @@ test "passing over straight walkways never loses the first of the best" (seed: u
   roof.pins = [upright(Int(seed % 90), Int(seed % 50))].filter(pin => roof.allows(pin))
   (choices, walkways) = (Choices(roof).only(style), straight_walkways(roof))
   expect best_straight(roof, choices, walkways)
-    == walkways.min_by(way => -choices.score(berths(roof, way)))
+    == walkways.min_by(way => -choices.rough_score(berths(roof, way)))
 }

@@ -1,9 +1,12 @@
-// Chooses the heights of the rows, and which way each one's panels face.
+// Chooses the heights of the rows, and which way each one's panels face. `best_rows` and `count`
+// are exact. `rough_rows` and `rough_score` are for trying many walkways, and may miss a panel in a
+// cramped row.
 import json { Json }
 import ../rules/geometry { Rect }
 import ../rules/roof { Roof }
 import ../rules/settings { Hardware, Orientation }
-import ./stretches { Stretch, are_cramped, free_stretches, packed, spaced }
+import ./cramped { are_cramped, packed, spaced }
+import ./stretches { Stretch, free_stretches }
 
 pub table Style | label: Str {
   upright       | "Upright"
@@ -25,76 +28,57 @@ pub const panel_score = 100_000
 const run_penalty = 2
 const ragged_penalty = 3
 
-pub data Row { orientation: Orientation, y: Int, stretches: List<Stretch> }
+// Each of the stretches can be filled without regard to the others. If the row is cramped, they had
+// to be spaced for that, and `unspaced` has the room that it really has.
+pub data Row {
+  orientation: Orientation,
+  y: Int,
+  stretches: List<Stretch>,
+  unspaced: List<Stretch>? = none,
+}
 
 // Each row that the roof could have, one for every inch of its height and each way of facing.
-// Those whose stretches are cramped are listed again, as they were before they were spaced.
-pub type Choices { hardware: Hardware, bottom: Int, by_height: List<List<Row>>, cramped: List<Row> }
+pub type Choices { hardware: Hardware, by_height: List<List<Row>> }
 
 // For each height, the best score from there up. `starting` has a row at exactly that height, and
 // `picks` says which.
 type Scores { best: List<Int>, starting: List<Int>, picks: List<Int> }
 
+fn Row.new(roof: Roof, orientation: Orientation, y: Int) -> Row {
+  free = free_stretches(roof, orientation, y)
+  if not are_cramped(roof.hardware, free) { return Row { orientation, y, stretches: free } }
+  Row { orientation, y, stretches: spaced(roof.hardware, orientation, free), unspaced: free }
+}
+
 pub fn Choices.new(roof: Roof) -> Choices {
-  (hardware, bottom) = (roof.hardware, roof.bounds.bottom)
-  var cramped = List<Row>()
   by_height = List.filled_by(roof.bounds.height(), height => {
-    y = bottom + height
-    Orientation.all.map(orientation => {
-      free = free_stretches(roof, orientation, y)
-      if are_cramped(hardware, free) { cramped.push(Row { orientation, y, stretches: free }) }
-      Row { orientation, y, stretches: spaced(hardware, orientation, free) }
-    })
+    Orientation.all.map(orientation => Row(roof, orientation, roof.bounds.bottom + height))
   })
 
-  Choices { hardware, bottom, by_height, cramped }
+  Choices { hardware: roof.hardware, by_height }
 }
 
 pub fn Choices.only(self, style: Style) -> Choices {
   by_height = @by_height.map(rows => rows.filter(row => uses(style, row.orientation)))
-  Choices { ..self, by_height, cramped: @cramped.filter(row => uses(style, row.orientation)) }
+  Choices { hardware: @hardware, by_height }
 }
 
 pub fn Choices.rows_at(self, height: Int) -> [Row] { @by_height[height] }
 
-// Packs the cramped rows beside these rectangles, if the face then gains a panel. It's too slow to
-// do for every walkway that's tried.
-pub fn Choices.packed_beside(self, reserved: [Rect]) -> Choices {
-  if @cramped.is_empty() { return self }
-  bare = from_left(reserved)
-  var by_height = copy @by_height
-
-  // Rows that are near each other are mostly alike.
-  var known = Map<(Orientation, List<Stretch>), List<Stretch>>()
-  for row in @cramped {
-    room = (row.orientation, pieces(@hardware, row, bare))
-    if not known.has(room) { known[room] = packed(@hardware, room.0, room.1) }
-    stretches = known[room]
-    count = stretches.sum(it => capacity(@hardware, row.orientation, it))
-    for edit plain in by_height[row.y - @bottom] {
-      if plain.orientation == row.orientation
-          and count > panels_in(row_score(@hardware, plain, bare)) {
-        plain.stretches = copy stretches
-      }
-    }
-  }
-
-  tight = Choices { ..self, by_height }
-  if panels_in(tight.score(reserved)) > panels_in(@score(reserved)) { tight } else { self }
-}
-
-// The most panels that any rows hold, if they leave the reserved rectangles bare.
-pub fn Choices.count(self, reserved: [Rect]) -> Int {
-  panels_in(@packed_beside(reserved).score(reserved))
-}
-
-fn panels_in(score: Int) -> Int { score.ceil_div(panel_score) }
-
-// How good the best rows are that leave the reserved rectangles bare.
-pub fn Choices.score(self, reserved: [Rect]) -> Int { @scores(from_left(reserved)).best[0] }
-
-// Those rows, from the eave up.
+// The rows that hold the most panels and leave the reserved rectangles bare, from the eave up.
+// Cramped rows are packed only if the face then gains a panel.
 pub fn Choices.best_rows(self, reserved: [Rect]) -> List<Row> {
+  rough = @rough_rows(reserved)
+  if @by_height.all(rows => rows.all(row => row.unspaced is none)) { return rough }
+  tight = @packed_beside(from_left(reserved)).rough_rows(reserved)
+  if panels_in(@hardware, tight) > panels_in(@hardware, rough) { tight } else { rough }
+}
+
+// How many panels those rows hold.
+pub fn Choices.count(self, reserved: [Rect]) -> Int { panels_in(@hardware, @best_rows(reserved)) }
+
+// The best rows, if each one's stretches are taken as they are.
+pub fn Choices.rough_rows(self, reserved: [Rect]) -> List<Row> {
   bare = from_left(reserved)
   scores = @scores(bare)
   var rows = List<Row>(), height = 0
@@ -102,11 +86,33 @@ pub fn Choices.best_rows(self, reserved: [Rect]) -> List<Row> {
     follows_at_once = not rows.is_empty() and scores.starting[height] == scores.after_a_row(height)
     while not follows_at_once and scores.starting[height] != scores.best[height] { height += 1 }
     row = @by_height[height][scores.picks[height]]
-    rows.push(Row { ..row, stretches: pieces(@hardware, row, bare) })
+    rows.push(row.beside(@hardware, bare))
     height += @hardware.up(row.orientation) + @hardware.gap
   }
 
   rows
+}
+
+// How good those rows are.
+pub fn Choices.rough_score(self, reserved: [Rect]) -> Int { @scores(from_left(reserved)).best[0] }
+
+// These choices, with each cramped row packed if it then holds more beside the bare rectangles.
+fn Choices.packed_beside(self, bare: [Rect]) -> Choices {
+  var by_height = copy @by_height
+
+  // Rows that are near each other are mostly alike.
+  var known = Map<(Orientation, List<Stretch>), List<Stretch>>()
+  for edit rows in by_height {
+    for edit row in rows {
+      whole = row.with_stretches(row.unspaced else continue)
+      room = (row.orientation, whole.beside(@hardware, bare).stretches)
+      if not known.has(room) { known[room] = packed(@hardware, room.0, room.1) }
+      tight = row.with_stretches(known[room])
+      if tight.count(@hardware) > row.beside(@hardware, bare).count(@hardware) { row = tight }
+    }
+  }
+
+  Choices { hardware: @hardware, by_height }
 }
 
 // Works down from the ridge, since a row's worth depends on what fits above it.
@@ -157,10 +163,21 @@ pub fn capacity(hardware: Hardware, orientation: Orientation, stretch: Stretch) 
   if count >= hardware.shortest_run or stretch.has_pin() { count } else { 0 }
 }
 
-fn pieces(hardware: Hardware, row: Row, bare: [Rect]) -> List<Stretch> {
-  var found = List<Stretch>()
-  each_piece(hardware, row, bare, piece => found.push(piece))
-  found
+fn panels_in(hardware: Hardware, rows: [Row]) -> Int { rows.sum(row => row.count(hardware)) }
+
+fn Row.count(self, hardware: Hardware) -> Int {
+  @stretches.sum(stretch => capacity(hardware, @orientation, stretch))
+}
+
+fn Row.with_stretches(self, take stretches: List<Stretch>) -> Row {
+  Row { orientation: @orientation, y: @y, stretches }
+}
+
+// What the bare rectangles leave of the row.
+fn Row.beside(self, hardware: Hardware, bare: [Rect]) -> Row {
+  var pieces = List<Stretch>()
+  each_piece(hardware, self, bare, piece => pieces.push(piece))
+  @with_stretches(pieces)
 }
 
 // Visits what's left of a row's stretches. The bare rectangles are in order from the left.

@@ -19,6 +19,16 @@ test "rows part to let a vent through" {
   expect heights(roof, :upright) == [(:upright, 0), (:upright, 70)]
 }
 
+// A run can only get past the shade if one of its gaps falls just there.
+test "the best rows pack a cramped row, and the rough ones only space it" {
+  var roof = plain_roof(gable(190, 60), marks: [(:shade, Rect(90, 0, 6, 60))])
+  (roof.hardware.gap, roof.hardware.shortest_run) = (6, 4)
+  choices = Choices(roof).only(:upright)
+  expect choices.best_rows([]).map(row => row.stretches) == [[Stretch { from: 4, to: 182 }]]
+  expect choices.count([]) == 4
+  expect choices.rough_rows([]).is_empty() and choices.rough_score([]) == 0
+}
+
 // Tries each place from left to right, asking only the rules.
 fn slow_row(roof: Roof, orientation: Orientation, y: Int, lane: Rect) -> Int {
   var total = 0, run = 0, x = roof.bounds.left
@@ -57,7 +67,6 @@ test "no other rows hold more panels" (seed: u32, style: Style, x: u8, overhang:
   var roof = random_roof(seed)
   roof.hardware.overhang = overhang
   lane = Rect(Int(x) % 100, 30, 15, 200)
-  rows = Choices(roof).only(style).best_rows([lane])
-  count = rows.sum(row => row.stretches.sum(it => capacity(roof.hardware, row.orientation, it)))
-  expect count == slow_most(roof, style, lane)
+  expect panels_in(roof.hardware, Choices(roof).only(style).rough_rows([lane]))
+    == slow_most(roof, style, lane)
 }
