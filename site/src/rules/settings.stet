@@ -4,13 +4,26 @@ import ./geometry { Point, Rect }
 import ./marks { MarkKind }
 import ./outline { EdgeKind }
 
-pub type Clearance = Int where 0 <= it <= 120, "Use whole inches, from 0 to 120."
-pub type WalkwayWidth = Int where 12 <= it <= 120, "Use whole inches, from 12 to 120."
-pub type PanelSide = Int where 20 <= it <= 120, "Use whole inches, from 20 to 120."
-pub type PanelGap = Int where 0 <= it <= 6, "Use whole inches, from 0 to 6."
-pub type Overhang = Int where 0 <= it <= 6, "Use whole inches, from 0 to 6."
-pub type Watts = Int where 1 <= it <= 2000, "Use whole watts, from 1 to 2,000."
-pub type RunLength = Int where 1 <= it <= 12, "Use a count from 1 to 12."
+// What each kind of setting may be. The types below and the form both go by this.
+pub table Range | least: Int | most: Int {
+  clearance     | 0          | 120
+  walkway_width | 12         | 120
+  panel_side    | 20         | 120
+  panel_gap     | 0          | 6
+  overhang      | 0          | 6
+  watts         | 1          | 2000
+  run_length    | 1          | 12
+}
+
+pub fn Range.has(self, number: Int) -> Bool { @least <= number <= @most }
+
+pub type Clearance = Int where Range.clearance.has(it)
+pub type WalkwayWidth = Int where Range.walkway_width.has(it)
+pub type PanelSide = Int where Range.panel_side.has(it)
+pub type PanelGap = Int where Range.panel_gap.has(it)
+pub type Overhang = Int where Range.overhang.has(it)
+pub type Watts = Int where Range.watts.has(it)
+pub type RunLength = Int where Range.run_length.has(it)
 
 pub data Clearances is Json {
   eave: Clearance = 12,

@@ -1,6 +1,6 @@
 // What was sold, the town's clearances and the hardware, which apply to every face of the job.
 import widgets/toasts
-import ../rules/settings { Clearance }
+import ../rules/settings { Clearance, Range }
 import ../words/lengths { read_whole_inches }
 import ./workspace { change }
 
@@ -26,8 +26,7 @@ pub view ClearancesForm() {
     <NumberField
       label="Walkway width"
       number={now.walkway}
-      least={12}
-      most={120}
+      range={:walkway_width}
       on.set={change(job => job.clearances.walkway = value)}
     />
     <Margin
@@ -78,45 +77,37 @@ pub view HardwareForm() {
     <NumberField
       label="Panel length"
       number={now.length}
-      least={20}
-      most={120}
+      range={:panel_side}
       on.set={change(job => job.hardware.length = value)}
     />
     <NumberField
       label="Panel width"
       number={now.width}
-      least={20}
-      most={120}
+      range={:panel_side}
       on.set={change(job => job.hardware.width = value)}
     />
     <NumberField
       label="Gap between"
       number={now.gap}
-      least={0}
-      most={6}
+      range={:panel_gap}
       on.set={change(job => job.hardware.gap = value)}
     />
     <NumberField
       label="Panel power"
-      unit={:watts}
       number={now.watts}
-      least={1}
-      most={2000}
+      range={:watts}
       on.set={change(job => job.hardware.watts = value)}
     />
     <NumberField
       label="Fewest on a rail"
-      unit={:count}
       number={now.shortest_run}
-      least={1}
-      most={12}
+      range={:run_length}
       on.set={change(job => job.hardware.shortest_run = value)}
     />
     <NumberField
       label="Rail overhang"
       number={now.overhang}
-      least={0}
-      most={6}
+      range={:overhang}
       on.set={change(job => job.hardware.overhang = value)}
     />
     <label>
@@ -133,7 +124,7 @@ pub view HardwareForm() {
 }
 
 view Margin(label: Str, inches: Clearance, on.set: Clearance) {
-  <NumberField label={label} number={inches} least={0} most={120} on.set={on.set(value)}/>
+  <NumberField label={label} number={inches} range={:clearance} on.set={on.set(value)}/>
 }
 
 table Measure | symbol: Str | allowed: Str {
@@ -142,26 +133,30 @@ table Measure | symbol: Str | allowed: Str {
   count       | ""          | "a count"
 }
 
+table measure_of(range: Range) -> Measure {
+  :watts      => :watts
+  :run_length => :count
+  else        => :inches
+}
+
 // It's a text field, since the browser's number field drops letters and marks as they're typed, and
 // so makes 3 of 3'.
-view NumberField(
-  label: Str,
-  number: Int,
-  least: Int,
-  most: Int,
-  unit: Measure = :inches,
-  on.set: Int,
-) {
+view NumberField(label: Str, number: Int, range: Range, on.set: Int) {
+  live unit = measure_of(range)
+
   // This is here so that a key can replace what was typed, even if the number stays the same.
   var pending: Text? = none
 
   fn accept(typed: Str, step: Int) {
     @pending = none
-    entered = if unit == :inches { read_whole_inches(typed) } else { typed.trim().to_int() }
-    if entered is some(it) and least <= it <= most {
-      on.set((it + step).clamp(least, most))
+    entered = if @unit == :inches { read_whole_inches(typed) } else { typed.trim().to_int() }
+    if entered is some(it) and range.has(it) {
+      on.set((it + step).clamp(range.least, range.most))
     } else {
-      toasts.show("{label}: Use {unit.allowed}, from {least} to {most}.", kind: :warning)
+      toasts.show(
+        "{label}: Use {@unit.allowed}, from {range.least} to {range.most}.",
+        kind: :warning,
+      )
     }
   }
 
@@ -170,13 +165,13 @@ view NumberField(
     if copy @pending is some(typed) { accept(typed, 0) }
   }
 
-  <Setting label={label} unit={unit.symbol}>
+  <Setting label={label} unit={@unit.symbol}>
     <input
       role="spinbutton"
-      aria-valuemin={least}
-      aria-valuemax={most}
+      aria-valuemin={range.least}
+      aria-valuemax={range.most}
       aria-valuenow={number}
-      inputmode={if unit == :inches { "text" } else { "numeric" }}
+      inputmode={if @unit == :inches { "text" } else { "numeric" }}
       autocomplete="off"
       value={@pending else "{number}"}
       on.input={@pending = value}
