@@ -5,6 +5,7 @@ import ../rules/outline { EdgeKind }
 import ../rules/settings { Panel }
 import ./editor { apply }
 import ./length_field { LengthField }
+import ./limit_field { LimitField }
 import ./workspace
 
 pub view Inspector() {
@@ -47,10 +48,7 @@ view FaceFields() {
   <label>"Name" <input maxlength="24" value={editor.face.name} on.change={rename(value)}/></label>
   <label>
     "Most on this face"
-    <input
-      inputmode="numeric"
-      autocomplete="off"
-      placeholder="No limit"
+    <LimitField
       value={editor.face.most}
       on.change={workspace.change_face(face => face.most = value)}
     />

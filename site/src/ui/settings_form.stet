@@ -2,18 +2,13 @@
 import widgets/toasts
 import ../rules/settings { Clearance, Range }
 import ../words/lengths { read_whole_inches }
+import ./limit_field { LimitField }
 import ./workspace { change }
 
 pub view SaleForm() {
   <section>
     <Setting label="Panels sold" unit="">
-      <input
-        inputmode="numeric"
-        autocomplete="off"
-        placeholder="No limit"
-        value={workspace.job.sold}
-        on.change={change(job => job.sold = value)}
-      />
+      <LimitField value={workspace.job.sold} on.change={change(job => job.sold = value)}/>
     </Setting>
   </section>
 }
