@@ -1,7 +1,7 @@
 // What was sold, the town's clearances and the hardware, which apply to every face of the job.
 import widgets/toasts
 import ../rules/settings { Clearance, Range }
-import ../words/lengths { read_whole_inches }
+import ../words/lengths { read_exact_length }
 import ./limit_field { LimitField }
 import ./workspace { change }
 
@@ -144,7 +144,7 @@ view NumberField(label: Str, number: Int, range: Range, on.set: Int) {
 
   fn accept(typed: Str, step: Int) {
     @pending = none
-    entered = if @unit == :inches { read_whole_inches(typed) } else { typed.trim().to_int() }
+    entered = if @unit == :inches { read_exact_length(typed) } else { typed.trim().to_int() }
     if entered is some(it) and range.has(it) {
       on.set((it + step).clamp(range.least, range.most))
     } else {

@@ -1,4 +1,5 @@
-// Lengths as a builder writes them.
+// Lengths as a builder writes them. There are two ways to read one, and both take 12' 6", 12'-6,
+// 12 ft 6 in, 12.5' and 150". A measurement is rounded, and a setting is exact or else refused.
 
 pub spec fn written(inches: Int) -> [u8] {
   (sign, size) = if inches < 0 { ("-", -inches) } else { ("", inches) }
@@ -17,22 +18,38 @@ pub table Unit | inches: Int {
   foot         | 12
 }
 
-// Reads 12' 6", 12'-6, 12 ft 6 in, 12.5' or 150", to the nearest inch. A bare number is in `unit`.
-pub fn read_length(typed: Str, unit: Unit) -> Int? {
+// A measurement, whose feet and inches are each rounded to the nearest inch. It may be negative,
+// and a bare number is in `unit`.
+pub fn read_rounded_length(typed: Str, unit: Unit) -> Int? {
   text = respelled(typed)
-  if text.strip_prefix("-") is some(rest) {
-    -(try read_unsigned(rest, unit))
-  } else {
-    read_unsigned(text, unit)
-  }
+  (sign, unsigned) = if text.strip_prefix("-") is some(rest) { (-1, rest) } else { (1, text[..]) }
+  (feet, inches) = feet_apart(unsigned, unit)
+  sign * ((try rounded_inches(feet, :foot)) + (try rounded_inches(inches, :inch)))
 }
 
-// Reads the same spellings, but rounds nothing. A bare number is in inches.
-pub fn read_whole_inches(typed: Str) -> Int? {
+// This reads a float, so it takes any number of decimal places.
+fn rounded_inches(amount: Str, unit: Unit) -> Int? {
+  number = try amount.trim().to_float()
+  if 0.0 <= number < 100_000.0 { (number * F64(unit.inches)).round().to_int() } else { none }
+}
+
+// A setting, which has to come to whole inches. A bare number is in inches.
+pub fn read_exact_length(typed: Str) -> Int? {
   text = respelled(typed)
   (feet, inches) = feet_apart(text, :inch)
-  billionths = (try exact_amount(feet)) * 12 + (try exact_amount(inches))
-  if billionths % billion == 0 { Int.of(billionths / billion) } else { none }
+  total = (try billionths(feet, :foot)) + (try billionths(inches, :inch))
+  if total % billion == 0 { Int.of(total / billion) } else { none }
+}
+
+type Exact = Decimal(9)
+
+const billion = 1_000_000_000
+
+// In billionths of an inch. A float won't do here, since it would take 36.000000000000000001
+// for 36. The amount can't have a minus sign or an exponent.
+fn billionths(amount: Str, unit: Unit) -> i128? {
+  if amount.has('-') or amount.has('e') { return none }
+  i128((try Exact.read(amount.trim())).units) * unit.inches
 }
 
 fn respelled(typed: Str) -> Text {
@@ -52,24 +69,4 @@ fn feet_apart(text: Str, unit: Unit) -> (Str, Str) {
 
   if text.strip_suffix(`"`) is some(inches) { return ("0", inches) }
   if unit == :foot { (text, "0") } else { ("0", text) }
-}
-
-fn read_unsigned(text: Str, unit: Unit) -> Int? {
-  (feet, inches) = feet_apart(text, unit)
-  (try amount(feet, :foot)) + (try amount(inches, :inch))
-}
-
-fn amount(text: Str, unit: Unit) -> Int? {
-  number = try text.trim().to_float()
-  if 0.0 <= number < 100_000.0 { (number * F64(unit.inches)).round().to_int() } else { none }
-}
-
-type Exact = Decimal(9)
-
-const billion = 1_000_000_000
-
-// In billionths. It can't have a minus sign or an exponent.
-fn exact_amount(text: Str) -> i128? {
-  if text.has('-') or text.has('e') { return none }
-  i128((try Exact.read(text.trim())).units)
 }

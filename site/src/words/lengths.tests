@@ -3,20 +3,20 @@ expect feet_and_inches(-9) == `-0'-9"`
 
 test "the usual spellings are read" {
   typed = each(`12' 6"`, "12'-6", "12’6”", " 12 FT 6 in ", "12.5'", `150"`, "150 inches")
-  expect read_length(typed, each(Unit.all)) == 150 and read_whole_inches(typed) == 150
+  expect read_rounded_length(typed, each(Unit.all)) == 150 and read_exact_length(typed) == 150
 }
 
 test "a bare number is in the field's unit" {
-  expect read_length("12.5", :foot) == 150
-  expect read_length("12", :inch) == 12 and read_whole_inches("12") == 12
+  expect read_rounded_length("12.5", :foot) == 150
+  expect read_rounded_length("12", :inch) == 12 and read_exact_length("12") == 12
 }
 
 test "anything else is refused" {
   typed = each("", "'", "wide", "12 6", "3 m", "1'2'", "--4", "nan", "1e30", "3'-", "3ft'")
-  expect read_length(typed, :foot) is none and read_whole_inches(typed) is none
+  expect read_rounded_length(typed, :foot) is none and read_exact_length(typed) is none
 }
 
-test read_whole_inches {
+test read_exact_length {
   ".25'"                  => 3
   "36.0"                  => 36
   "1.1' 0.8"              => 14
@@ -28,6 +28,17 @@ test read_whole_inches {
   "9000000000'"           => 108_000_000_000
 }
 
+test "a measurement takes what a setting refuses, to the nearest inch" {
+  (typed, inches) = each(
+    ("1.4'", 17),
+    ("1.333333333'", 16),
+    ("36.000000000000000001", 36),
+    (`-0' 6"`, -6),
+    ("1e1", 10),
+  )
+  expect read_rounded_length(typed, :inch) == inches
+}
+
 test "what's written reads back" (inches: i16, unit: Unit) {
-  expect read_length(feet_and_inches(inches), unit) == Int(inches)
+  expect read_rounded_length(feet_and_inches(inches), unit) == Int(inches)
 }
