@@ -1,11 +1,10 @@
 // One press of the pointer on the plan, from when it goes down until it's let go.
 import ../fitter/refusals { clash_of }
-import ../job/job { Face }
+import ../job/job { Face, Job }
 import ../job/shade { merged, stroke }
-import ../limits/placement { Limits }
 import ../rules/geometry { Point, Rect, Segment }
 import ../rules/marks { MarkKind }
-import ../rules/roof { Arrangement, Roof }
+import ../rules/roof { Roof }
 import ../rules/settings { Orientation, Panel }
 import ./draft { Draft, Refused, strands_no_mark, touches_face }
 import ./painting { brush_shade, dragged_block, erase, paint, stamp }
@@ -17,17 +16,24 @@ pub const grid = 3
 
 pub type Tool = select | paint(MarkKind) | pin | erase
 
-// How things stood at the press. `slack` is how many inches an aim may be off by.
+// How things stood at the press. `draft` has one of the job's faces, and `roof` is that face's.
+// `slack` is how many inches an aim may be off by.
 pub data Press {
   tool: Tool,
-  face: Face,
+  job: Job,
+  draft: Draft,
   roof: Roof,
   panels: List<Panel>,
   spares: List<Panel>,
-  shown: Arrangement?,
-  limits: Limits?,
   at: Point,
   slack: Size,
+}
+
+// Whether all that the gesture depends on is still as it was. That's its face and the settings, or
+// the whole job once panels are sold, since what a pin may do then depends on the other faces too.
+pub fn Press.is_current(self, job: Job, face: Face) -> Bool {
+  is_sold = @job.sold is not none or job.sold is not none
+  face == @draft.face and (if is_sold { job == @job } else { job.roof(face) == @roof })
 }
 
 pub type Gesture {
@@ -40,15 +46,15 @@ pub type Gesture {
   brushed: List<Rect> = [],
 }
   claim leaves_pins_put(@press, @draft, @is_drag)
-  claim if @press.tool == :select { strands_no_mark(@press.face, @draft.face) }
+  claim if @press.tool == :select { strands_no_mark(@press.draft.face, @draft.face) }
 
 // Only the pin tool, or dragging a panel, changes a pin, and then it's the one that was pressed on.
 spec fn leaves_pins_put(press: Press, draft: Draft, is_drag: Bool) -> Bool {
   moves_a_panel = press.tool == :select and is_drag and draft.selected is some(:panel(_))
   if press.tool == :pin or moves_a_panel {
-    every pin in press.face.pins { draft.face.pins.has(pin) or is_pressed_on(press, pin) }
+    every pin in press.draft.face.pins { draft.face.pins.has(pin) or is_pressed_on(press, pin) }
   } else {
-    draft.face.pins == press.face.pins
+    draft.face.pins == press.draft.face.pins
   }
 }
 
@@ -82,7 +88,7 @@ fn Press.places(self) -> List<Panel> { @spares + @panels }
 
 fn Press.untouched(self) -> Draft {
   selected = if @tool == :select { target_at(@roof, @panels, @at, @slack) } else { none }
-  Draft { face: @face, shown: @shown, limits: @limits, selected }
+  Draft { ..@draft, selected }
 }
 
 // This starts afresh from the press each time, so that a long drag gathers no rounding.
@@ -148,7 +154,7 @@ fn squared_up(roof: Roof, point: Point) -> Point {
 // It faces the way that the layout does, unless only the other way fits.
 fn Gesture.new_panel(self) -> Panel {
   roof = @press.roof
-  ways = if @press.face.style == :sideways {
+  ways = if @press.draft.face.style == :sideways {
     [Orientation.sideways, :upright]
   } else {
     [Orientation.upright, :sideways]

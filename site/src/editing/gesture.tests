@@ -1,21 +1,17 @@
 import ../fitter/fit { fit }
+import ../job/job { Sold }
 import ../job/sheds { shed }
 import ../rules/helpers { gable, polygon, upright }
 
+fn press_on(job: Job, tool: Tool, at: Point, panels: [Panel] = []) -> Press {
+  face = job.faces[0]
+  draft = Draft { face, shown: none, limits: none }
+  Press { tool, job, draft, roof: job.roof(face), panels, spares: [], at, slack: 4 }
+}
+
 fn perform(face: Face, tool: Tool, path: [(Int, Int)], panels: [Panel] = []) -> Gesture {
   points = path.map(((x, y)) => Point(x, y))
-  var gesture = Gesture(Press {
-    tool,
-    face,
-    roof: shed().roof(face),
-    panels,
-    spares: [],
-    shown: none,
-    limits: none,
-    at: points[0],
-    slack: 4,
-  })
-
+  var gesture = Gesture(press_on(Job { ..shed(), faces: [face] }, tool, points[0], panels: panels))
   for point in points[1..] { gesture.move_to(point) }
   gesture
 }
@@ -75,6 +71,24 @@ test "a new panel that's dropped right on a pinned one is refused, and doesn't u
   gesture = perform(face, :pin, [(20, 60), (120, 60)], panels: face.pins)
   expect gesture.draft.face == face
   expect gesture.refused == :clash(upright(100, 30), :another_pin)
+}
+
+test "a press outlasts a change to another face, unless panels are sold, and no other change" {
+  job = Job { ..shed(), sold: each<Sold?>(none, 5), faces: [bare(), bare()] }
+  press = press_on(job, :pin, Point(60, 30))
+  expect press.is_current(job, job.faces[0])
+
+  var now = copy job
+  change = each("other face", "own face", "clearance", "hardware", "sold")
+  match change {
+    "other face" => now.faces[1].pins = [upright(40, 0)]
+    "own face" => now.faces[0].most = 3
+    "clearance" => now.clearances.eave = 5
+    "hardware" => now.hardware.gap = 2
+    else => now.sold = if job.sold is none { 5 } else { none }
+  }
+
+  expect press.is_current(now, now.faces[0]) == (change == "other face" and job.sold is none)
 }
 
 type Swipe { tool: Tool, from: (u8, u8), to: (u8, u8) }

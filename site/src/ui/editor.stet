@@ -4,7 +4,6 @@ import ../editing/draft { Draft, Refused }
 import ../editing/gesture { Gesture, Press, Tool }
 import ../editing/targets { Target, targets_on }
 import ../fitter/fit { fit }
-import ../job/job { Job }
 import ../rules/geometry { Point }
 import ../rules/settings { Panel }
 import ../words/sentences { about_refused_edit }
@@ -13,14 +12,15 @@ import ./workspace
 
 pub var tool = Tool.select
 
-// What was last selected, and the place and name of its face, since faces can change places.
-var picked: (Size, Text, Target)? = none
+// What was last selected. Its face is known by both place and name, since faces can change places.
+data Pick { target: Target, face_index: Size, face_name: Text }
+
+var picked: Pick? = none
 var begun: Gesture? = none
-var begun_on: Job? = none
 var aimed: Point? = none
 
 // A gesture is dropped if the face changes under it, as by Undo or from another tab.
-pub live gesture: Gesture? = if @begun is some(it) and is_current(it.press) { it } else { none }
+pub live gesture: Gesture? = if @begun is some(it) and it.press.is_current(workspace.job, workspace.face) { it } else { none }
 
 pub live face = @gesture?.draft.face else workspace.face
 pub live roof = workspace.job.roof(@face)
@@ -46,11 +46,11 @@ pub live spares = if @is_held_back and @outcome is :offered(_) and @full is :off
 
 pub live selected: Target? = if @gesture is some(it) {
   it.draft.selected
-} else if @picked is some((index, name, target))
-    and index == workspace.face_index
-    and name == @face.name
-    and target.is_on(@face, @panels) {
-  target
+} else if @picked is some(pick)
+    and pick.face_index == workspace.face_index
+    and pick.face_name == @face.name
+    and pick.target.is_on(@face, @panels) {
+  pick.target
 } else {
   none
 }
@@ -58,16 +58,9 @@ pub live selected: Target? = if @gesture is some(it) {
 // Where the keyboard uses a tool. It starts in the middle of the face.
 pub live aim = workspace.roof.bounds.nearest_to(@aimed else workspace.roof.bounds.center())
 
-// Once panels are sold, what a pin may do depends on the other faces too.
-fn is_current(press: Press) -> Bool {
-  press.face == workspace.face
-    and press.roof == workspace.roof
-    and press.limits?.sale.sold == workspace.job.sold
-    and (workspace.job.sold is none or @begun_on == workspace.job)
-}
-
 pub fn select(target: Target?) {
-  @picked = target.map(it => (workspace.face_index, workspace.face.name, it))
+  (face_index, face_name) = (workspace.face_index, workspace.face.name)
+  @picked = target.map(it => Pick { target: it, face_index, face_name })
 }
 
 // `step` is 1 to go forward, or -1 to go back.
@@ -84,17 +77,21 @@ pub fn take_tool(chosen: Tool) {
 
 pub fn move_aim(offset: Point) { @aimed = @aim.plus(offset) }
 
-pub fn press_at(at: Point, slack: Size) {
+// Every edit starts from the saved face, so this drops any gesture that's under way.
+fn start_draft() -> Draft {
   @begun = none
-  @begun_on = workspace.job
+  Draft { face: @face, shown: @shown, limits: @limits, selected: @selected }
+}
+
+pub fn press_at(at: Point, slack: Size) {
+  draft = start_draft()
   @begun = Gesture(Press {
     tool: @tool,
-    face: @face,
+    job: workspace.job,
+    draft,
     roof: @roof,
     panels: @panels,
     spares: @spares,
-    shown: @shown,
-    limits: @limits,
     at,
     slack,
   })
@@ -118,16 +115,14 @@ pub fn release() {
 // Makes an edit that comes from a key, a button or a field. It may change no pin but the selected
 // one, which app.stet claims of every caller.
 pub fn apply(make_change: fn(edit Draft) fails Refused) {
-  @begun = none
-  was = Draft { face: @face, shown: @shown, limits: @limits, selected: @selected }
+  was = start_draft()
   var draft = copy was
   make_change(edit draft) catch reason { return explain(reason) }
   keep_edit(was, draft)
 }
 
 pub fn unpin(chosen: [Panel]) {
-  @begun = none
-  var draft = Draft { face: @face, shown: @shown, limits: @limits, selected: @selected }
+  var draft = start_draft()
   draft.unpin(chosen)
   keep(draft)
 }
