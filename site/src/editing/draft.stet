@@ -3,13 +3,14 @@ import ../fitter/refusals { Clash, Excess, clash_of }
 import ../job/job { Face }
 import ../job/shade { cell }
 import ../limits/placement { Limits }
+import ../rules/arrangement { Arrangement }
 import ../rules/geometry { Point, Rect }
 import ../rules/marks { Mark, are_parts }
 import ../rules/outline { Corner, EdgeKind, Outline }
-import ../rules/roof { Arrangement, Roof }
+import ../rules/roof { Roof }
 import ../rules/settings { Panel }
 import ./placing { turned }
-import ./remembering { is_safe, to_remember }
+import ./remembering { keeps_layout_or_count, to_remember }
 import ./targets { Target }
 
 // A face that's being changed. The selection goes with it, since a panel is known by its place.
@@ -174,7 +175,11 @@ pub fn Draft.pin(edit self, roof: Roof, panel: Panel, instead_of: Panel? = none)
       and it.walkway == shown.walkway
       and (@limits is not none or it == shown)
       and (if shown.head_start == 0 and @limits is some(limits) and limits.is_placed(panel) {
-        is_safe(Roof { ..roof, pins: @face.pins, remembered: it }, @face.style, limits)
+        keeps_layout_or_count(
+          Roof { ..roof, pins: @face.pins, remembered: it },
+          @face.style,
+          limits,
+        )
       })
   }
 

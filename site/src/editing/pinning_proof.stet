@@ -11,7 +11,7 @@ import ../rules/layout { Layout, keeps_the_rules }
 import ../rules/roof { Roof }
 import ../rules/settings { Panel }
 import ./draft { Draft }
-import ./remembering { is_safe }
+import ./remembering { keeps_layout_or_count }
 
 // A move that ends where it began pins a panel too. The second fit is given nothing but what's
 // saved, so a reload gives the same.
@@ -77,7 +77,8 @@ fn refitting_loses_none(
   proved require pinned.remembered is some(it)
     and it.panels == layout.panels
     and it.walkway == layout.walkway
-  proved require limits.sale.limits_on(limits.index) is none or is_safe(pinned, style, limits)
+  proved require limits.sale.limits_on(limits.index) is none
+    or keeps_layout_or_count(pinned, style, limits)
   proved require keeps_the_rules(pinned, layout.panels, layout.walkway)
     and is_tidy(pinned, style, layout.panels)
   proved require pinned.pins.has(panel)

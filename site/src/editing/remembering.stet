@@ -2,12 +2,12 @@
 import ../fitter/fit { fit, fresh_count }
 import ../fitter/rows { Style }
 import ../limits/placement { Limits }
-import ../rules/roof { Arrangement, Roof }
+import ../rules/arrangement { Arrangement }
+import ../rules/roof { Roof }
 import ../rules/settings { Panel }
 
-// With the pin, a fresh search may find a fuller layout from which fewer can be placed, as when the
-// pin stands alone and there's one panel left to place. Only then does the layout that was shown
-// get a head start, of just enough to stay. That's saved, so a later change of limit moves nothing.
+// It's the layout that was shown, with a head start only if the whole roof would otherwise get
+// fewer.
 pub fn to_remember(
   pinned: Roof,
   style: Style,
@@ -18,18 +18,19 @@ pub fn to_remember(
   claim result.panels == shown.panels and result.walkway == shown.walkway
   claim limits is not none or result == shown
   claim if shown.head_start == 0 and limits is some(it) and it.is_placed(panel) {
-    is_safe(Roof { ..pinned, remembered: result }, style, it)
+    keeps_layout_or_count(Roof { ..pinned, remembered: result }, style, it)
   }
 
   limited = limits else return shown
   if not limited.is_placed(panel) { return shown }
   refit = fit(Roof { ..pinned, remembered: shown }, style)
   if limited.refitted(refit).panel_count() >= limited.sale.panel_count() { return shown }
-  Arrangement { ..shown, head_start: refit.panel_count() + 1 - shown.panels.size }
+  shown.ahead_of(refit.panel_count())
 }
 
-// Either the whole roof has as many as before, or no fresh search beats what's remembered.
-pub spec fn is_safe(pinned: Roof, style: Style, limits: Limits) -> Bool {
+// With the new pin, either the face keeps the layout that it remembers, since no fresh search beats
+// that, or the whole roof has as many panels as before.
+pub spec fn keeps_layout_or_count(pinned: Roof, style: Style, limits: Limits) -> Bool {
   opaque
 
   it = pinned.remembered else return false

@@ -1,8 +1,9 @@
 // Fits a face. It offers what a fresh search finds, or the layout that the face remembers, and only
-// once that has been checked against the rules. The search itself is in contest.stet.
+// once that has been checked against the rules. The search is in contest.stet, and
+// rules/arrangement.stet says which of the two wins.
 import ../rules/geometry { Point }
 import ../rules/layout { Layout, keeps_the_rules }
-import ../rules/roof { Arrangement, Roof }
+import ../rules/roof { Roof }
 import ../rules/settings { Panel }
 import ./contest { hold_contest }
 import ./outcome { Outcome }
@@ -10,8 +11,6 @@ import ./refusals { clashing_pins, why_no_walkway }
 import ./rows { Style }
 import ./tidiness { is_tidy }
 
-// The search wins a tie, so the remembered layout is only seen where it saves a panel or the face,
-// or has been given a head start.
 pub fn fit(roof: Roof, style: Style) -> Outcome {
   // A layout keeps the rules of this very roof, with all of its marks and pins.
   claim if result is :offered(layout) { layout.roof == roof }
@@ -33,9 +32,9 @@ pub fn fit(roof: Roof, style: Style) -> Outcome {
   }
 
   found = fit_afresh(roof, style)
-  Arrangement { panels, walkway, head_start } = roof.remembered else return found
-  if found is :offered(layout) and layout.panels.size >= panels.size + head_start { return found }
-  :offered(checked(roof, style, panels, walkway) else return found)
+  remembered = roof.remembered else return found
+  if found is :offered(layout) and remembered.gives_way_to(layout.panels.size) { return found }
+  :offered(checked(roof, style, remembered.panels, remembered.walkway) else return found)
 }
 
 pub spec fn fresh_count(roof: Roof, style: Style) -> Int {

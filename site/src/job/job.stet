@@ -1,10 +1,11 @@
 // A job is everything that the clerk has entered for one permit. Layouts are worked out from it.
 import json { Json }
 import ../fitter/rows { Style }
+import ../rules/arrangement { Arrangement }
 import ../rules/geometry { Rect }
 import ../rules/marks { Mark, MarkKind, are_parts, max_marks }
 import ../rules/outline { Outline, are_edges_of, is_bounded_by, is_in_reach }
-import ../rules/roof { Arrangement, Roof }
+import ../rules/roof { Roof }
 import ../rules/settings { Clearances, Hardware, Panel }
 
 pub type Sold = Int where 1 <= it <= 999, "Use a whole number from 1 to 999."

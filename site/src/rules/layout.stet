@@ -1,7 +1,8 @@
 // A Layout is all that the page ever offers, draws or prints, and `Layout.checked` is the only way
 // to get one. So the fitter can be as clever as it likes, and still can't break these rules.
+import ./arrangement { Arrangement }
 import ./geometry { Point, Rect }
-import ./roof { Arrangement, Roof }
+import ./roof { Roof }
 import ./settings { Hardware, Panel }
 
 pub type Layout {

@@ -1,14 +1,9 @@
 // One face together with the rules that apply to it, and where on it a panel or a person may be.
-import json { Json }
+import ./arrangement { Arrangement }
 import ./geometry { Point, Rect }
 import ./marks { Mark, MarkKind }
-import ./outline { Edge, EdgeKind, Outline, encloses, is_in_reach }
+import ./outline { Edge, EdgeKind, Outline, encloses }
 import ./settings { Clearances, Hardware, Panel }
-
-// Where a layout's panels and walkway were. Unlike a Layout, it may no longer keep the rules.
-// A fresh search has to find `head_start` more panels than this has, to be offered in its place.
-pub data Arrangement is Json { panels: List<Panel>, walkway: List<Point>, head_start: Size = 0 }
-  where panels.all(panel => is_in_reach(panel.at)) and walkway.all(is_in_reach)
 
 pub data Roof {
   edges: List<Edge>,

@@ -20,7 +20,12 @@ var begun: Gesture? = none
 var aimed: Point? = none
 
 // A gesture is dropped if the face changes under it, as by Undo or from another tab.
-pub live gesture: Gesture? = if @begun is some(it) and it.press.is_current(workspace.job, workspace.face) { it } else { none }
+pub live gesture: Gesture? = if @begun is some(it)
+    and it.press.is_current(workspace.job, workspace.face) {
+  it
+} else {
+  none
+}
 
 pub live face = @gesture?.draft.face else workspace.face
 pub live roof = workspace.job.roof(@face)
