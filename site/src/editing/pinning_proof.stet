@@ -5,10 +5,10 @@ import ../fitter/rows { Style }
 import ../fitter/tidiness { is_tidy }
 import ../job/job { Face, Job }
 import ../limits/candidate { count_in, has_a_layout, is_choice }
-import ../limits/choice { in_runs }
 import ../limits/placement { Limits, Sale, is_allowed, is_overpinned }
 import ../rules/layout { Layout, keeps_the_rules }
 import ../rules/roof { Roof }
+import ../rules/runs { runs_among }
 import ../rules/settings { Panel }
 import ./draft { Draft }
 import ./remembering { keeps_layout_or_count }
@@ -137,10 +137,11 @@ proof fn pins_spoil_no_choice(layout: Layout, refit: Layout, placed: Layout) {
 
   claim if is_choice(layout, placed.panels) { is_choice(refit, placed.panels) }
 
-  prove every run in in_runs(layout.roof.hardware, layout.panels) {
-    count_in(run, layout.roof.pins)
-      <= count_in(run, refit.roof.pins)
-      <= count_in(run, placed.panels)
+  hardware = layout.roof.hardware
+  prove every panels in runs_among(hardware, layout.panels).map(run => run.panels(hardware)) {
+    count_in(panels, layout.roof.pins)
+      <= count_in(panels, refit.roof.pins)
+      <= count_in(panels, placed.panels)
   }
 }
 

@@ -2,7 +2,8 @@ import ../rules/geometry { Rect }
 import ../rules/helpers { corners_at, crooked, gable, plain_roof, polygon, sideways, upright }
 import ../rules/marks { MarkKind }
 import ../rules/outline { Outline }
-import ../rules/rails { rails_of, runs_of }
+import ../rules/rails { rails_of }
+import ../rules/runs { runs_of }
 import ../rules/settings { Hardware, Overhang, PanelGap, RunLength, WalkwayWidth }
 import ./random_roofs { random_roof }
 import ./routes { find_walkway, straight_walkways }
@@ -75,9 +76,7 @@ test "odd outlines, hardware and pins are fitted, and the runs list just the pan
     pins.map(((x, y)) => upright(Int(x) + 60, 160 - Int(y))).filter(pin => roof.allows(pin))
 
   layout = fit(roof, :mixed).layout() else return
-  listed =
-    runs_of(layout).flat_map(run => List.filled_by(run.count, index => run.panel(hardware, index)))
-  expect listed == layout.panels
+  expect runs_of(layout).flat_map(run => run.panels(hardware)) == layout.panels
 }
 
 // `fit` panics if what it proposes breaks a rule.

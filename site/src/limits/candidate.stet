@@ -4,8 +4,9 @@ import ../fitter/refusals { Excess }
 import ../job/job { FaceLimit }
 import ../rules/layout { Layout }
 import ../rules/roof { Roof }
+import ../rules/runs { Run, runs_among }
 import ../rules/settings { Panel }
-import ./choice { choose, in_runs }
+import ./choice { choose }
 import ./shares { is_sharing, totals_of, up_to }
 
 // A face as it's fitted with no limits, and its own limit.
@@ -75,43 +76,47 @@ pub fn Candidate.counts(self, ceiling: Size) -> List<Size> {
   }
 
   layout = @outcome().layout() else return [0]
-  runs = in_runs(layout.roof.hardware, layout.panels)
+  runs = runs_among(layout.roof.hardware, layout.panels)
   most = min(min(ceiling, @most else ceiling), layout.panels.size)
   parts = runs.map(run => counts_on(layout.roof, run))
-  prove is_sharing(parts, runs.map(run => run.size))
+  prove is_sharing(parts, runs.map(run => run.count))
   prove every other: Layout {
     if is_choice(layout, other.panels) {
-      is_sharing(parts, runs.map(run => count_in(run, other.panels)))
+      is_sharing(parts, runs.map(run => count_in(run.panels(layout.roof.hardware), other.panels)))
     }
   }
 
   totals_of(parts, most)
 }
 
-fn counts_on(roof: Roof, run: [Panel]) -> List<Size> {
-  claim every count in 0..=run.size {
-    if can_take(roof, run, count_in(run, roof.pins), count) { result.has(count) }
+fn counts_on(roof: Roof, run: Run) -> List<Size> {
+  claim every count in 0..=run.count {
+    if can_take(roof, run.count, count_in(run.panels(roof.hardware), roof.pins), count) {
+      result.has(count)
+    }
   }
 
-  pins = count_in(run, roof.pins)
-  up_to(run.size).filter(count => can_take(roof, run, pins, count))
+  pins = count_in(run.panels(roof.hardware), roof.pins)
+  up_to(run.count).filter(count => can_take(roof, run.count, pins, count))
 }
 
 // Panels can be added one at a time beside a pin. Without one, they have to make a long enough run.
-fn can_take(roof: Roof, run: [Panel], pins: Size, count: Size) -> Bool {
-  count == run.size
+fn can_take(roof: Roof, run_size: Size, pins: Size, count: Size) -> Bool {
+  count == run_size
     or (if pins > 0 { count >= pins } else { count == 0 or count >= roof.hardware.shortest_run })
 }
 
-pub fn count_in(run: [Panel], panels: [Panel]) -> Size { run.count(panel => panels.has(panel)) }
+// How many of the panels are among the others.
+pub fn count_in(panels: [Panel], others: [Panel]) -> Size { panels.count(it => others.has(it)) }
 
 // Whether they're some of the layout's panels, with a number from each run that it can take.
 pub fn is_choice(full: Layout, chosen: [Panel]) -> Bool {
-  (roof, runs) = (full.roof, in_runs(full.roof.hardware, full.panels))
+  (roof, hardware) = (full.roof, full.roof.hardware)
+  by_run = runs_among(hardware, full.panels).map(run => run.panels(hardware))
   chosen.size <= full.panels.size
     and chosen.all(panel => full.panels.has(panel))
-    and runs.sum(run => count_in(run, chosen)) == chosen.size
-    and runs.all(run => can_take(roof, run, count_in(run, roof.pins), count_in(run, chosen)))
+    and by_run.sum(it => count_in(it, chosen)) == chosen.size
+    and by_run.all(it => can_take(roof, it.size, count_in(it, roof.pins), count_in(it, chosen)))
 }
 
 pub fn Candidate.holding(self, count: Size) -> Outcome {

@@ -1,7 +1,7 @@
 // Chooses which of a full layout's panels to place, once it's known how many.
-import ../rules/geometry { Point }
 import ../rules/roof { Roof }
-import ../rules/settings { Hardware, Panel }
+import ../rules/runs { Run, runs_among }
+import ../rules/settings { Panel }
 
 // A place in the full layout. A run that starts here needs `least` panels, to be long enough or to
 // reach a pin, and can't start here if that's none.
@@ -13,27 +13,10 @@ type Fewest { afresh: List<u16>, going_on: List<u16> }
 
 const impossible: u16 = 30_000
 
-// The panels of each run, from the lowest row up and from left to right.
-pub fn in_runs(hardware: Hardware, panels: [Panel]) -> List<List<Panel>> {
-  claim result.sum(run => run.size) == panels.size
-
-  var runs = List<List<Panel>>()
-  for panel in panels.sorted_by(it => (it.at.y, it.at.x)) {
-    before = Panel { ..panel, at: panel.at.minus(Point(hardware.pitch(panel.orientation), 0)) }
-    if edit runs.last() is some(run) and run.last() == before {
-      run.push(panel)
-    } else {
-      runs.push([panel])
-    }
-  }
-
-  runs
-}
-
 // Gives `count` panels that include the pins and leave no run too short, if there are any. Of the
 // choices with the fewest runs, it's the one with the earliest panels.
 pub fn choose(roof: Roof, panels: [Panel], count: Size) -> List<Panel>? {
-  places = in_runs(roof.hardware, panels).flat_map(run => places_in(roof, run))
+  places = runs_among(roof.hardware, panels).flat_map(run => places_in(roof, run))
   fewest = fewest_runs(places, count)
   if fewest[0].afresh[count] >= impossible { return none }
 
@@ -52,15 +35,16 @@ pub fn choose(roof: Roof, panels: [Panel], count: Size) -> List<Panel>? {
   chosen
 }
 
-fn places_in(roof: Roof, run: [Panel]) -> List<Place> {
-  (pinned, shortest) = (run.map(panel => roof.pins.has(panel)), roof.hardware.shortest_run)
-  List.filled_by(run.size, at => Place {
-    panel: run[at],
+fn places_in(roof: Roof, run: Run) -> List<Place> {
+  (panels, shortest) = (run.panels(roof.hardware), roof.hardware.shortest_run)
+  pinned = panels.map(panel => roof.pins.has(panel))
+  List.filled_by(run.count, at => Place {
+    panel: panels[at],
     is_pinned: pinned[at],
     follows_on: at > 0,
-    least: if pinned[at..min(at + shortest, run.size)].find(true) is some(pin) {
+    least: if pinned[at..min(at + shortest, run.count)].find(true) is some(pin) {
       pin + 1
-    } else if at + shortest <= run.size {
+    } else if at + shortest <= run.count {
       Size(shortest)
     } else {
       none

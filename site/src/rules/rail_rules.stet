@@ -1,5 +1,6 @@
-// What has to be true of runs and rails, for the claims in rails.stet.
-import ./rails { Rail, Run }
+// What has to be true of runs and rails, for the claims in runs.stet and rails.stet.
+import ./rails { Rail }
+import ./runs { Run }
 import ./settings { Hardware, Panel }
 
 // Whether the panel is the run's nth, counting from zero.

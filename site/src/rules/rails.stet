@@ -1,16 +1,14 @@
-// Groups a layout's panels into runs, and works out the rails that carry them.
-import ./geometry { Point, Rect }
+// Works out the rails that carry a layout's runs, and what has to be ordered.
 import ./layout { Layout }
 import ./rail_rules {
   are_apart, is_all_needed, is_carried, is_in_run, is_made_of, is_needed, is_nth, is_whole,
   rail_heights, share_rails, spans,
 }
+import ./runs { Run, runs_of }
 import ./settings { Hardware, Panel }
 
 part rails_proof
 
-// Panels that stand side by side on one pair of rails.
-pub data Run { first: Panel, count: Int }
 pub data Rail { y: Int, from: Int, to: Int }
 
 // So many rails of one length.
@@ -18,53 +16,6 @@ pub data Cut { inches: Int, count: Int }
 
 // What has to be ordered.
 pub data Tally { panels: Int = 0, watts: Int = 0, rails: Int = 0, rail_inches: Int = 0 }
-
-pub fn Run.panel(self, hardware: Hardware, index: Int) -> Panel {
-  Panel { ..@first, at: @first.at.plus(Point(index * hardware.pitch(@first.orientation), 0)) }
-}
-
-pub fn Run.rect(self, hardware: Hardware) -> Rect {
-  hardware.rect(@first).joined(hardware.rect(@panel(hardware, @count - 1)))
-}
-
-// From the eave up, and from left to right.
-pub fn runs_of(layout: Layout) -> List<Run> {
-  spec hardware = layout.roof.hardware
-
-  claim result.sum(run => run.count) == layout.panels.size
-  claim every panel in layout.panels {
-    any run in result { is_in_run(hardware, run, panel) }
-  }
-
-  claim every run in result { is_made_of(hardware, run, layout.panels) }
-  claim every run in result { is_whole(hardware, run, layout.panels) }
-
-  var runs = List<Run>()
-  in_order = layout.panels.sorted_by(it => (it.at.y, it.at.x))
-  prove are_in_order(hardware, in_order)
-  for done, panel in in_order {
-    // Each panel so far is counted in exactly one run.
-    invariant runs.sum(run => run.count) == done
-    invariant every it in in_order[..done] {
-      any run in runs { is_in_run(hardware, run, it) }
-    }
-
-    invariant every run in runs { is_made_of(hardware, run, layout.panels) }
-    invariant every i in 0..runs.size - 1 { is_whole(hardware, runs[i], in_order) }
-    invariant (done == 0) == runs.is_empty()
-    invariant if runs.last() is some(run) {
-      is_nth(hardware, run, run.count - 1, in_order[done - 1])
-    }
-
-    if runs.last() is some(run) and run.panel(layout.roof.hardware, run.count) == panel {
-      runs[runs.size - 1].count += 1
-    } else {
-      runs.push(Run { first: panel, count: 1 })
-    }
-  }
-
-  runs
-}
 
 pub fn rails_of(layout: Layout) -> List<Rail> {
   spec hardware = layout.roof.hardware

@@ -1,3 +1,4 @@
+import ./geometry { Point }
 import ./helpers { plain_roof, polygon, sideways, upright }
 import ./settings { Overhang }
 
@@ -10,14 +11,6 @@ fn example(rows_share_rails: Bool = false, overhang: Overhang = 0) -> Layout {
     upright(166, 62),
   ]
   Layout.checked(roof, panels, [Point(0, -1), Point(0, 94)]) else panic("the example breaks a rule")
-}
-
-test "a run is panels that face one way and follow each other" {
-  expect runs_of(example()) == [
-    Run { first: upright(40, 0), count: 3 },
-    Run { first: sideways(166, 0), count: 1 },
-    Run { first: upright(124, 62), count: 2 },
-  ]
 }
 
 test "each run has two rails, as long as itself" {

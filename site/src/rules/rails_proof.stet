@@ -1,15 +1,6 @@
 // The lemmas for the claims in rails.stet.
 part of rails
 
-spec fn are_in_order(hardware: Hardware, panels: [Panel]) -> Bool {
-  every later in 0..panels.size {
-    every earlier in 0..later {
-      (a, b) = (panels[earlier], panels[later])
-      a.at.y < b.at.y or (a.at.y == b.at.y and a.at.x + hardware.across(a.orientation) <= b.at.x)
-    }
-  }
-}
-
 spec fn are_under(hardware: Hardware, run: Run, rails: [Rail]) -> Bool {
   (lower, upper) = rail_heights(hardware, run.first)
   length = run.count * (hardware.across(run.first.orientation) + hardware.gap) - hardware.gap

@@ -8,8 +8,9 @@ import ../fitter/outcome { Outcome }
 import ../job/job { Job }
 import ../rules/geometry { Point, Rect }
 import ../rules/layout { Layout }
-import ../rules/rails { Tally, runs_of }
+import ../rules/rails { Tally }
 import ../rules/roof { Roof }
+import ../rules/runs { runs_of }
 import ../words/sentences { about_refusal, about_walkway }
 import ./schedules { Entry, keep_clear_entries, run_entries, run_name }
 import ./title_block { TitleBlock }

@@ -2,8 +2,9 @@
 import fields
 import ../rules/geometry { Rect }
 import ../rules/layout { Layout }
-import ../rules/rails { cuts_of, rails_of, runs_of }
+import ../rules/rails { cuts_of, rails_of }
 import ../rules/roof { Roof }
+import ../rules/runs { runs_of }
 import ../words/lengths { feet_and_inches, written }
 
 pub data Entry { name: Text, detail: Text, left: Text, bottom: Text, size: Text }
