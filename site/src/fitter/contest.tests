@@ -1,11 +1,12 @@
 // Which walkway wins, and how many panels fit beside it.
 import random
-import ../rules/helpers { gable, plain_roof, polygon, upright }
+import ../rules/helpers { gable, plain_roof, polygon }
 import ../rules/layout { Layout, is_blocked }
 import ../rules/marks { MarkKind }
-import ../rules/settings { Clearances, Hardware, Orientation, Overhang, PanelGap }
+import ../rules/settings { Clearances, Hardware, Overhang, PanelGap }
 import ./fit { fit }
-import ./random_roofs { dogleg, ordinary_roof, random_roof }
+import ./models { slow_most }
+import ./random_roofs { dogleg, ordinary_roof, pin_at_random, random_roof, random_roof_on }
 
 test "the walkway takes its width out of each row" {
   (width, count) = each((236, 10), (235, 8))
@@ -62,43 +63,9 @@ test "a bare face whose ridge isn't above its eave has room for a long upright r
   expect fit(roof, each(Style.upright, :mixed)).panel_count() >= 12
 }
 
-// Tries a run of every length from every inch, asking only the rules.
-fn slow_row(layout: Layout, orientation: Orientation, y: Int) -> Int {
-  (roof, pitch) = (layout.roof, layout.roof.hardware.pitch(orientation))
-  legs = roof.legs(layout.walkway)
-  is_free = List.filled_by(roof.bounds.width() + pitch, x => {
-    panel = Panel { at: Point(roof.bounds.left + x, y), orientation }
-    legs.all(leg => not is_blocked(roof, [panel], leg)) and roof.allows(panel)
-  })
-
-  var before = List.filled(is_free.size + 1, 0)
-  for x in 0..is_free.size {
-    before[x + 1] = max(before[x + 1], before[x])
-    var run = 0
-    while is_free[x + run * pitch] {
-      run += 1
-      if run < roof.hardware.shortest_run { continue }
-      before[x + run * pitch] = max(before[x + run * pitch], before[x] + run)
-    }
-  }
-
-  before[is_free.size]
-}
-
 fn slow_most_beside_walkway(layout: Layout, style: Style) -> Int {
-  roof = layout.roof
-  var below = List.filled(roof.bounds.height() + 200, 0)
-  for height in 0..roof.bounds.height() {
-    for orientation in Orientation.all {
-      if style != :mixed and style.name != orientation.name { continue }
-      count = below[height] + slow_row(layout, orientation, roof.bounds.bottom + height)
-      for above in height + roof.hardware.up(orientation) + roof.hardware.gap..below.size {
-        below[above] = max(below[above], count)
-      }
-    }
-  }
-
-  below[below.size - 1]
+  (roof, legs) = (layout.roof, layout.roof.legs(layout.walkway))
+  slow_most(roof, style, panel => legs.all(leg => not is_blocked(roof, [panel], leg)))
 }
 
 test "no other rows hold more panels beside the walkway that's drawn" (
@@ -109,11 +76,7 @@ test "no other rows hold more panels beside the walkway that's drawn" (
   rows_share_rails: Bool,
 ) {
   set_time_limit(120s)
-  var roof = random_roof(seed)
-  if each(false, true) {
-    (roof.edges, roof.bounds) = (dogleg(seed).edges(), dogleg(seed).bounds())
-  }
-
+  var roof = if each(false, true) { random_roof_on(dogleg(seed), seed) } else { random_roof(seed) }
   roof.hardware = Hardware { ..roof.hardware, gap, overhang, rows_share_rails }
   layout = fit(roof, style).layout() else return
   expect layout.panels.size == slow_most_beside_walkway(layout, style)
@@ -162,7 +125,7 @@ test "on ordinary roofs, no mark is charged for panels that fit with it in place
 
 test "passing over straight walkways never loses the first of the best" (seed: u32, style: Style) {
   var roof = random_roof(seed)
-  roof.pins = [upright(Int(seed % 90), Int(seed % 50))].filter(pin => roof.allows(pin))
+  pin_at_random(edit roof, seed)
   (choices, walkways) = (Choices(roof).only(style), straight_walkways(roof))
   expect best_straight(roof, choices, walkways)
     == walkways.min_by(way => -choices.rough_score(berths(roof, way)))

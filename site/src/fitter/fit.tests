@@ -5,7 +5,7 @@ import ../rules/outline { Outline }
 import ../rules/rails { rails_of }
 import ../rules/runs { runs_of }
 import ../rules/settings { Hardware, Overhang, PanelGap, RunLength, WalkwayWidth }
-import ./random_roofs { random_roof }
+import ./random_roofs { pin_if_allowed, random_roof, random_roof_on }
 import ./routes { find_walkway, straight_walkways }
 
 test "each row leaves room for its rails' ends, at the walkway and at the edge" {
@@ -64,16 +64,9 @@ test "odd outlines, hardware and pins are fitted, and the runs list just the pan
     c,
   ]
   outline = Outline.through(corners_at(corners)) else panic("the dents never meet")
-  var roof = Roof {
-    ..random_roof(seed),
-    edges: outline.edges(),
-    bounds: outline.bounds(),
-    hardware,
-  }
-
+  var roof = Roof { ..random_roof_on(outline, seed), hardware }
   roof.clearances.walkway = walkway
-  roof.pins =
-    pins.map(((x, y)) => upright(Int(x) + 60, 160 - Int(y))).filter(pin => roof.allows(pin))
+  pin_if_allowed(edit roof, pins.map(((x, y)) => upright(Int(x) + 60, 160 - Int(y))))
 
   layout = fit(roof, :mixed).layout() else return
   expect runs_of(layout).flat_map(run => run.panels(hardware)) == layout.panels
@@ -86,8 +79,7 @@ test "a face with any number of notches and spikes is fitted, unless it has no w
   overhang: Overhang,
 ) {
   set_time_limit(120s)
-  outline = crooked(seed)
-  var roof = Roof { ..random_roof(seed), edges: outline.edges(), bounds: outline.bounds() }
+  var roof = random_roof_on(crooked(seed), seed)
   roof.hardware.overhang = overhang
   expect fit(roof, style) is :offered(_) or find_walkway(roof, []) is none
 }
@@ -184,8 +176,7 @@ test "a fitted panel keeps the gap from every other, pinned or not" (
 ) {
   var roof = random_roof(seed)
   roof.hardware.gap = gap
-  roof.pins =
-    [sideways(Int(spot.0) % 60 + 40, Int(spot.1) % 30 + 30)].filter(pin => roof.allows(pin))
+  pin_if_allowed(edit roof, [sideways(Int(spot.0) % 60 + 40, Int(spot.1) % 30 + 30)])
   layout = fit(roof, :mixed).layout() else return
   rects = layout.panels.map(panel => roof.hardware.rect(panel))
   for rect in rects {

@@ -1,11 +1,11 @@
 import random
 import ../job/starters { Shape }
 import ../rules/geometry { Rect }
-import ../rules/helpers { gable, plain_roof, polygon }
+import ../rules/helpers { gable, plain_roof, polygon, upright }
 import ../rules/marks { MarkKind }
 import ../rules/outline { Outline }
 import ../rules/roof { Roof }
-import ../rules/settings { Clearances, Hardware }
+import ../rules/settings { Clearances, Hardware, Panel }
 
 // A small roof with small panels, so that a slow model can try every inch of it.
 pub fn random_roof(seed: u32, has_slants: Bool = true) -> Roof {
@@ -38,6 +38,20 @@ pub fn random_roof(seed: u32, has_slants: Bool = true) -> Roof {
   }
 
   Roof { ..plain_roof(shape, marks: marks), clearances, hardware }
+}
+
+// The same marks and settings, on another outline.
+pub fn random_roof_on(outline: Outline, seed: u32) -> Roof {
+  Roof { ..random_roof(seed), edges: outline.edges(), bounds: outline.bounds() }
+}
+
+// Pins those of the panels that the roof allows.
+pub fn pin_if_allowed(edit roof: Roof, panels: [Panel]) {
+  roof.pins = panels.filter(panel => roof.allows(panel))
+}
+
+pub fn pin_at_random(edit roof: Roof, seed: u32) {
+  pin_if_allowed(edit roof, [upright(Int(seed % 90), Int(seed % 50))])
 }
 
 fn shaped(choice: Int, w: Int, h: Int) -> Outline {

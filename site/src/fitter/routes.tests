@@ -2,7 +2,7 @@ import random
 import ../rules/helpers { corners_at, gable, plain_roof, polygon, upright }
 import ../rules/layout { Layout }
 import ../rules/outline { Corner, EdgeKind, Outline }
-import ./random_roofs { random_roof }
+import ./random_roofs { random_roof, random_roof_on }
 
 test "on a bare roof it goes straight up" {
   roof = plain_roof(gable(200, 120))
@@ -114,8 +114,7 @@ test "with steps in the eave and the ridge, it finds a way just when the outermo
   seed: u32,
 ) {
   set_time_limit(120s)
-  outline = stepped(seed)
-  roof = Roof { ..random_roof(seed), edges: outline.edges(), bounds: outline.bounds() }
+  roof = random_roof_on(stepped(seed), seed)
   expect (find_walkway(roof, []) is not none) == slow_reaches_ridge(roof)
 }
 

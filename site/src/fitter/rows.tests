@@ -1,6 +1,6 @@
-import ../rules/geometry { Point }
 import ../rules/helpers { gable, plain_roof }
-import ../rules/settings { Overhang, Panel }
+import ../rules/settings { Overhang }
+import ./models { slow_most }
 import ./random_roofs { random_roof }
 
 fn heights(roof: Roof, style: Style) -> List<(Orientation, Int)> {
@@ -29,44 +29,11 @@ test "the best rows pack a cramped row, and the rough ones only space it" {
   expect choices.rough_rows([]).is_empty() and choices.rough_score([]) == 0
 }
 
-// Tries each place from left to right, asking only the rules.
-fn slow_row(roof: Roof, orientation: Orientation, y: Int, lane: Rect) -> Int {
-  var total = 0, run = 0, x = roof.bounds.left
-  while x <= roof.bounds.right + roof.hardware.gap {
-    panel = Panel { at: Point(x, y), orientation }
-    if not roof.hardware.rect(panel).overlaps(lane) and roof.allows(panel) {
-      run += 1
-      x += roof.hardware.pitch(orientation)
-    } else {
-      if run >= roof.hardware.shortest_run { total += run }
-      (run, x) = (0, x + 1)
-    }
-  }
-
-  total
-}
-
-// Works up from the eave, where the real code works down from the ridge.
-fn slow_most(roof: Roof, style: Style, lane: Rect) -> Int {
-  var below = List.filled(roof.bounds.height() + 200, 0)
-  for height in 0..roof.bounds.height() {
-    for orientation in Orientation.all {
-      if style != :mixed and style.name != orientation.name { continue }
-      count = below[height] + slow_row(roof, orientation, roof.bounds.bottom + height, lane)
-      for above in height + roof.hardware.up(orientation) + roof.hardware.gap..below.size {
-        below[above] = max(below[above], count)
-      }
-    }
-  }
-
-  below[below.size - 1]
-}
-
 test "no other rows hold more panels" (seed: u32, style: Style, x: u8, overhang: Overhang) {
   set_time_limit(120s)
   var roof = random_roof(seed)
   roof.hardware.overhang = overhang
   lane = Rect(Int(x) % 100, 30, 15, 200)
-  expect panels_in(roof.hardware, Choices(roof).only(style).rough_rows([lane]))
-    == slow_most(roof, style, lane)
+  expect Choices(roof).only(style).count([lane])
+    == slow_most(roof, style, panel => not roof.hardware.rect(panel).overlaps(lane))
 }

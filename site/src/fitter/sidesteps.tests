@@ -1,10 +1,10 @@
 import ../rules/geometry { Rect }
-import ../rules/helpers { crooked, gable, plain_roof, polygon, upright }
+import ../rules/helpers { crooked, gable, plain_roof, polygon }
 import ../rules/layout { Layout }
 import ../rules/outline { Outline }
 import ../rules/settings { Hardware, Overhang, PanelGap }
 import ./fit { fit }
-import ./random_roofs { dogleg, random_roof }
+import ./random_roofs { dogleg, pin_at_random, random_roof, random_roof_on }
 import ./routes { straight_walkways }
 import ./rows { Style }
 
@@ -51,14 +51,14 @@ test "what it plans keeps the rules, pins and all" (
   rows_share_rails: Bool,
 ) {
   set_time_limit(120s)
-  var roof = random_roof(seed)
-  if seed % 3 > 0 {
-    outline = if seed % 3 == 1 { dogleg(seed) } else { crooked(seed) }
-    (roof.edges, roof.bounds) = (outline.edges(), outline.bounds())
+  var roof = match seed % 3 {
+    0 => random_roof(seed)
+    1 => random_roof_on(dogleg(seed), seed)
+    else => random_roof_on(crooked(seed), seed)
   }
 
   roof.hardware = Hardware { ..roof.hardware, gap, overhang, rows_share_rails }
-  roof.pins = [upright(Int(seed % 90), Int(seed % 50))].filter(pin => roof.allows(pin))
+  pin_at_random(edit roof, seed)
   if planned(roof, style) is some(stops) {
     expect Layout.checked(roof, roof.pins, stops) is not none
   } else {

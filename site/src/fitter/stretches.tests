@@ -1,7 +1,7 @@
 import ../rules/helpers { crooked, gable, plain_roof, upright }
 import ../rules/layout { is_blocked }
 import ../rules/settings { Hardware, Overhang }
-import ./random_roofs { random_roof }
+import ./random_roofs { random_roof, random_roof_on }
 
 test "a vent splits only the rows that it's in" {
   roof = plain_roof(gable(200, 130), marks: [(:vent, Rect(90, 60, 10, 10))])
@@ -48,12 +48,8 @@ test "the walkable stretches hold exactly the squares that the rules allow" (
   height: u8,
   overhang: Overhang,
 ) {
-  var roof = Roof { ..random_roof(seed), pins: [upright(Int(seed % 90), 20)] }
-  roof.hardware.overhang = overhang
-  if each(false, true) {
-    (roof.edges, roof.bounds) = (crooked(seed).edges(), crooked(seed).bounds())
-  }
-
+  var roof = if each(false, true) { random_roof_on(crooked(seed), seed) } else { random_roof(seed) }
+  (roof.pins, roof.hardware.overhang) = ([upright(Int(seed % 90), 20)], overhang)
   y = roof.bounds.bottom + Int(height) % roof.bounds.height()
   stretches = walkable_stretches(roof, roof.pins, y)
   for x in roof.bounds.left - 2..roof.bounds.right {
