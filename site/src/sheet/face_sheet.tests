@@ -6,7 +6,7 @@ import ../rules/helpers { gable }
 import ../rules/marks { MarkKind }
 import ../rules/outline { Corner, Outline }
 import ../rules/settings { Clearances, Hardware, Overhang, Panel }
-import ../ui/pages { drawn, each_match, number, open_sheets }
+import ../ui/pages { drawn, each_match, number, numbers_in, open_sheets, traced }
 
 with test_tabs
 
@@ -28,11 +28,6 @@ fn manor(rows_share_rails: Bool) -> Job {
     hardware: Hardware { length: 77, width: 51, gap: 3, watts: 500, rows_share_rails },
     faces,
   }
-}
-
-fn numbers_in(text: Str) -> List<Int> {
-  spaced = text.bytes.map(byte => if byte.is_digit() or byte == '-' { byte } else { ' ' })
-  spaced.utf8_lossy().words().list().map(word => word.to_int() else panic("it isn't a number"))
 }
 
 // Reads each length such as 12'-6" in some text.
@@ -75,12 +70,7 @@ fn Sheet.lines(self, table: Str) -> List<Line> {
   })
 }
 
-fn Sheet.shapes(self, selector: Str) -> List<Rect> {
-  numbers_in(@attribute(selector, "d"))
-    .chunks(5)
-    .list()
-    .map(n => Rect { left: n[0], bottom: -n[1], right: n[2], top: -n[3] })
-}
+fn Sheet.shapes(self, selector: Str) -> List<Rect> { traced(@tab, selector, within: @selector) }
 
 // The runs' table alone is enough to put every panel where it's drawn.
 fn check_panels(sheet: Sheet, hardware: Hardware) -> Int {

@@ -35,6 +35,17 @@ pub fn drawn(tab: BrowserTab, selector: Str, within: Str = "#plan") -> List<Rect
   })
 }
 
+// The rectangles of the one matching <path>, each of which is drawn as in "M0 -45H30V-120H0Z".
+pub fn traced(tab: BrowserTab, selector: Str, within: Str = "#plan") -> List<Rect> {
+  path = tab.attribute(css("{within} {selector}"), "d") else panic("no such path is drawn")
+  numbers_in(path).chunks(5).list().map(n => Rect { left: n[0], bottom: -n[1], right: n[2], top: -n[3] })
+}
+
+pub fn numbers_in(text: Str) -> List<Int> {
+  spaced = text.bytes.map(byte => if byte.is_digit() or byte == '-' { byte } else { ' ' })
+  spaced.utf8_lossy().words().list().map(word => word.to_int() else panic("it isn't a number"))
+}
+
 // Where each rail that's drawn starts and ends.
 pub fn rail_ends(tab: BrowserTab, within: Str = "#plan") -> List<(Int, Int)> {
   each_match(tab, ".rail", within).map(it => (number(tab, it, "x1"), number(tab, it, "x2")))

@@ -5,7 +5,7 @@ import ../job/starters { Shape }
 import ../rules/geometry { Rect }
 import ../rules/helpers { gable, polygon, upright }
 import ../rules/outline { Outline }
-import ./pages { drawn, enter, open_job, panel_count, refusal, saved_job, use_tool }
+import ./pages { drawn, enter, open_job, panel_count, refusal, saved_job, traced, use_tool }
 
 with test_tabs
 
@@ -19,13 +19,8 @@ fn notched() -> Outline {
   polygon([(0, 0), (144, 0), (144, 150), (240, 150), (240, 0), (384, 0), (384, 200), (0, 200)])
 }
 
-// From the eave up. Each is drawn as in "M0 -45H30V-120H0Z".
-fn legs(tab: BrowserTab) -> List<Rect> {
-  path = tab.attribute(css("#plan .walkway"), "d") else panic("no walkway is drawn")
-  spaced = path.bytes.map(byte => if byte is 'A'..='Z' { ' ' } else { byte })
-  numbers = spaced.utf8_lossy().words().list().filter_map(word => word.to_int())
-  numbers.chunks(5).list().map(n => Rect { left: n[0], bottom: -n[1], right: n[2], top: -n[3] })
-}
+// From the eave up.
+fn legs(tab: BrowserTab) -> List<Rect> { traced(tab, ".walkway") }
 
 // The heights at which the walkway starts and ends.
 fn climb(tab: BrowserTab) -> (Int, Int) {
