@@ -34,21 +34,6 @@ test "typing a clearance grows its margin, and the panels make way" {
   expect panel_count(tab) == 5
 }
 
-test "each field sets its own number" {
-  tab = open_job(shed())
-  fields = [
-    ("Walkway width in", "walkway"), ("From eaves in", "eave"), ("From ridges in", "ridge"),
-    ("From rakes in", "rake"), ("From hips in", "hip"), ("From valleys in", "valley"),
-    ("From vents in", "vent"), ("From chimneys in", "chimney"), ("From skylights in", "skylight"),
-    ("Panel length in", "length"), ("Panel width in", "width"), ("Panel power W", "watts"),
-  ]
-  for index, (label, _) in fields { enter(tab, label, "{30 + index}") }
-  for index, (label, name) in fields {
-    expect tab.value(label) == "{30 + index}"
-    expect (tab.stored(:local, "job") else "").contains("\"{name}\":{30 + index}")
-  }
-}
-
 test "the gap, shared rails and the shortest run change the counts" {
   tab = open_job(shed())
   tab.click("Rows share a rail")
@@ -68,25 +53,12 @@ test "a walkway that's too wide for the gap withdraws the layout" {
     == "The widest way found from the lowest eave to the highest ridge is 40 in, and the town requires 41 in."
 }
 
-test "an entry that isn't allowed changes nothing" {
-  tab = open_job(shed())
-  tab.type("Walkway width in", each("", "3", "-40", "40.5", "999"))
-  tab.focus("From eaves in")
-  expect tab.value("Walkway width in") == "36" and tab.is_disabled("Undo")
-}
-
-test "the overhang ignores a bad entry, outlasts a reload, and can be undone" {
+test "the overhang outlasts a reload, and can be undone" {
   set_time_limit(120s)
   tab = open_job(blank_job())
   enter(tab, "Rail overhang in", "2")
   job = saved_job(tab)
   expect job.hardware.overhang == 2
-  for text in ["-1", "7", "1.5", ""] {
-    tab.type("Rail overhang in", text)
-    tab.focus("From eaves in")
-    expect saved_job(tab) == job and tab.value("Rail overhang in") == "2"
-  }
-
   tab.reload()
   expect tab.value("Rail overhang in") == "2"
   enter(tab, "Rail overhang in", "4")
@@ -139,11 +111,22 @@ test "feet and inches are added up" {
   expect tab.value(field) == inches
 }
 
-test "no part of an entry is skipped, and a notice says what's allowed" {
+test "a bad entry changes nothing, however it's ended, and a notice says what's allowed" {
   set_time_limit(120s)
-  tab = open_job(blank_job())
+  var job = shed()
+  job.hardware.overhang = 2
+  tab = open_job(job)
   (field, entries, notice) = each<(Text, List<Text>, Text)>(
-    ("Rail overhang in", ["5 cm", "1.5", "1'"], "Rail overhang: Use whole inches, from 0 to 6."),
+    (
+      "Walkway width in",
+      ["", "3", "-40", "40.5", "999"],
+      "Walkway width: Use whole inches, from 12 to 120.",
+    ),
+    (
+      "Rail overhang in",
+      ["", "-1", "7", "5 cm", "1.5", "1'"],
+      "Rail overhang: Use whole inches, from 0 to 6.",
+    ),
     ("From ridges in", ["1 1/2", "1.4'", "11'"], "From ridges: Use whole inches, from 0 to 120."),
     ("Gap between in", ["1/2"], "Gap between: Use whole inches, from 0 to 6."),
     ("Panel power W", ["4x20"], "Panel power: Use whole watts, from 1 to 2000."),
@@ -151,10 +134,13 @@ test "no part of an entry is skipped, and a notice says what's allowed" {
   )
   was = tab.value(field)
   for typed in entries {
-    enter(tab, field, typed)
-    expect saved_job(tab) == blank_job() and tab.value(field) == was and tab.is_disabled("Undo")
-    expect tab.count(css(".toast")) == 1 and tab.has_text(css(".toast"), notice)
-    tab.click("Dismiss")
+    for is_entered in [true, false] {
+      tab.type(field, typed)
+      if is_entered { tab.press("enter") } else { tab.focus("From eaves in") }
+      expect saved_job(tab) == job and tab.value(field) == was and tab.is_disabled("Undo")
+      expect tab.count(css(".toast")) == 1 and tab.has_text(css(".toast"), notice)
+      tab.click("Dismiss")
+    }
   }
 }
 
@@ -212,6 +198,11 @@ fn hut() -> Job {
   job
 }
 
+// The job's file, with just this setting changed.
+fn changed(file: Str, setting: Saved, was: Str, now: Str) -> Text {
+  file.replace("\"{setting.name}\":{was}", "\"{setting.name}\":{now}")
+}
+
 // A way to write the number, and whether that's a way to write it in this setting.
 fn spelled(setting: Saved, n: Int, choice: Int) -> (Text, Bool) {
   (feet, inches, is_length) = (n / 12, n % 12, setting.label.ends_with(" in"))
@@ -247,17 +238,17 @@ test "every setting becomes just what was typed, or else stays as it was and say
     tab.type(setting.label, typed)
     tab.focus("Name")
     expect (typed, tab.value(setting.label)) == (typed, now)
-    expect json.encode(saved_job(tab))
-      == file.replace("\"{setting.name}\":{was}", "\"{setting.name}\":{now}")
+    expect json.encode(saved_job(tab)) == changed(file, setting, was, now)
     expect tab.is_visible("Dismiss") == not is_taken
     if not is_taken { tab.click("Dismiss") }
   }
 }
 
-test "the keys step every setting but the two limits, as far as the ends of its range" {
+test "each field sets just its own number, and the keys step all but the limits within its range" {
   set_time_limit(120s)
   tab = open_job(hut())
   for setting in Saved.all {
+    (file, was) = (json.encode(saved_job(tab)), tab.value(setting.label))
     step = if setting.is_stepped { 1 } else { 0 }
     for (end, out, back, stepped) in [
       (setting.low, "down", "up", setting.low + step),
@@ -267,7 +258,7 @@ test "the keys step every setting but the two limits, as far as the ends of its 
       tab.press(out)
       expect tab.value(setting.label) == "{end}"
       tab.press(back)
-      expect json.encode(saved_job(tab)).contains("\"{setting.name}\":{stepped}")
+      expect json.encode(saved_job(tab)) == changed(file, setting, was, "{stepped}")
       expect tab.value(setting.label) == "{stepped}" and not tab.is_visible("Dismiss")
     }
   }
