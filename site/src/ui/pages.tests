@@ -38,7 +38,10 @@ pub fn drawn(tab: BrowserTab, selector: Str, within: Str = "#plan") -> List<Rect
 // The rectangles of the one matching <path>, each of which is drawn as in "M0 -45H30V-120H0Z".
 pub fn traced(tab: BrowserTab, selector: Str, within: Str = "#plan") -> List<Rect> {
   path = tab.attribute(css("{within} {selector}"), "d") else panic("no such path is drawn")
-  numbers_in(path).chunks(5).list().map(n => Rect { left: n[0], bottom: -n[1], right: n[2], top: -n[3] })
+  numbers_in(path)
+    .chunks(5)
+    .list()
+    .map(n => Rect { left: n[0], bottom: -n[1], right: n[2], top: -n[3] })
 }
 
 pub fn numbers_in(text: Str) -> List<Int> {
