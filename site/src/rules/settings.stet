@@ -4,26 +4,26 @@ import ./geometry { Point, Rect }
 import ./marks { MarkKind }
 import ./outline { EdgeKind }
 
-// What each kind of setting may be. The types below and the form both go by this.
-pub table Range | least: Int | most: Int {
-  clearance     | 0          | 120
-  walkway_width | 12         | 120
-  panel_side    | 20         | 120
-  panel_gap     | 0          | 6
-  overhang      | 0          | 6
-  watts         | 1          | 2000
-  run_length    | 1          | 12
-}
+// What each kind of setting may be. The types below and the form both go by these. They're
+// constants and not a table, so that the compiler sees the bounds and drops guards from the
+// fitter's loops.
+pub data Range { least: Int, most: Int }
 
-pub fn Range.has(self, number: Int) -> Bool { @least <= number <= @most }
+pub const clearance_range = Range { least: 0, most: 120 }
+pub const walkway_range = Range { least: 12, most: 120 }
+pub const side_range = Range { least: 20, most: 120 }
+pub const gap_range = Range { least: 0, most: 6 }
+pub const overhang_range = Range { least: 0, most: 6 }
+pub const watts_range = Range { least: 1, most: 2000 }
+pub const run_range = Range { least: 1, most: 12 }
 
-pub type Clearance = Int where Range.clearance.has(it)
-pub type WalkwayWidth = Int where Range.walkway_width.has(it)
-pub type PanelSide = Int where Range.panel_side.has(it)
-pub type PanelGap = Int where Range.panel_gap.has(it)
-pub type Overhang = Int where Range.overhang.has(it)
-pub type Watts = Int where Range.watts.has(it)
-pub type RunLength = Int where Range.run_length.has(it)
+pub type Clearance = Int where clearance_range.least <= it <= clearance_range.most
+pub type WalkwayWidth = Int where walkway_range.least <= it <= walkway_range.most
+pub type PanelSide = Int where side_range.least <= it <= side_range.most
+pub type PanelGap = Int where gap_range.least <= it <= gap_range.most
+pub type Overhang = Int where overhang_range.least <= it <= overhang_range.most
+pub type Watts = Int where watts_range.least <= it <= watts_range.most
+pub type RunLength = Int where run_range.least <= it <= run_range.most
 
 pub data Clearances is Json {
   eave: Clearance = 12,

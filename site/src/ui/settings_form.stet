@@ -1,6 +1,9 @@
 // What was sold, the town's clearances and the hardware, which apply to every face of the job.
 import widgets/toasts
-import ../rules/settings { Clearance, Range }
+import ../rules/settings {
+  Clearance, Range, clearance_range, gap_range, overhang_range, run_range, side_range,
+  walkway_range, watts_range,
+}
 import ../words/lengths { read_exact_length }
 import ./limit_field { LimitField }
 import ./workspace { change }
@@ -21,7 +24,7 @@ pub view ClearancesForm() {
     <NumberField
       label="Walkway width"
       number={now.walkway}
-      range={:walkway_width}
+      range={walkway_range}
       on.set={change(job => job.clearances.walkway = value)}
     />
     <Margin
@@ -72,37 +75,39 @@ pub view HardwareForm() {
     <NumberField
       label="Panel length"
       number={now.length}
-      range={:panel_side}
+      range={side_range}
       on.set={change(job => job.hardware.length = value)}
     />
     <NumberField
       label="Panel width"
       number={now.width}
-      range={:panel_side}
+      range={side_range}
       on.set={change(job => job.hardware.width = value)}
     />
     <NumberField
       label="Gap between"
       number={now.gap}
-      range={:panel_gap}
+      range={gap_range}
       on.set={change(job => job.hardware.gap = value)}
     />
     <NumberField
       label="Panel power"
       number={now.watts}
-      range={:watts}
+      range={watts_range}
+      unit={:watts}
       on.set={change(job => job.hardware.watts = value)}
     />
     <NumberField
       label="Fewest on a rail"
       number={now.shortest_run}
-      range={:run_length}
+      range={run_range}
+      unit={:count}
       on.set={change(job => job.hardware.shortest_run = value)}
     />
     <NumberField
       label="Rail overhang"
       number={now.overhang}
-      range={:overhang}
+      range={overhang_range}
       on.set={change(job => job.hardware.overhang = value)}
     />
     <label>
@@ -119,7 +124,7 @@ pub view HardwareForm() {
 }
 
 view Margin(label: Str, inches: Clearance, on.set: Clearance) {
-  <NumberField label={label} number={inches} range={:clearance} on.set={on.set(value)}/>
+  <NumberField label={label} number={inches} range={clearance_range} on.set={on.set(value)}/>
 }
 
 table Measure | symbol: Str | allowed: Str {
@@ -128,28 +133,20 @@ table Measure | symbol: Str | allowed: Str {
   count       | ""          | "a count"
 }
 
-table measure_of(range: Range) -> Measure {
-  :watts      => :watts
-  :run_length => :count
-  else        => :inches
-}
-
 // It's a text field, since the browser's number field drops letters and marks as they're typed, and
 // so makes 3 of 3'.
-view NumberField(label: Str, number: Int, range: Range, on.set: Int) {
-  live unit = measure_of(range)
-
+view NumberField(label: Str, number: Int, range: Range, unit: Measure = :inches, on.set: Int) {
   // This is here so that a key can replace what was typed, even if the number stays the same.
   var pending: Text? = none
 
   fn accept(typed: Str, step: Int) {
     @pending = none
-    entered = if @unit == :inches { read_exact_length(typed) } else { typed.trim().to_int() }
-    if entered is some(it) and range.has(it) {
+    entered = if unit == :inches { read_exact_length(typed) } else { typed.trim().to_int() }
+    if entered is some(it) and range.least <= it <= range.most {
       on.set((it + step).clamp(range.least, range.most))
     } else {
       toasts.show(
-        "{label}: Use {@unit.allowed}, from {range.least} to {range.most}.",
+        "{label}: Use {unit.allowed}, from {range.least} to {range.most}.",
         kind: :warning,
       )
     }
@@ -160,13 +157,13 @@ view NumberField(label: Str, number: Int, range: Range, on.set: Int) {
     if copy @pending is some(typed) { accept(typed, 0) }
   }
 
-  <Setting label={label} unit={@unit.symbol}>
+  <Setting label={label} unit={unit.symbol}>
     <input
       role="spinbutton"
       aria-valuemin={range.least}
       aria-valuemax={range.most}
       aria-valuenow={number}
-      inputmode={if @unit == :inches { "text" } else { "numeric" }}
+      inputmode={if unit == :inches { "text" } else { "numeric" }}
       autocomplete="off"
       value={@pending else "{number}"}
       on.input={@pending = value}
