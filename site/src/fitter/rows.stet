@@ -104,8 +104,8 @@ fn Choices.packed_beside(self, bare: [Rect]) -> Choices {
   var known = Map<(Orientation, List<Stretch>), List<Stretch>>()
   for edit rows in by_height {
     for edit row in rows {
-      whole = row.with_stretches(row.unspaced else continue)
-      room = (row.orientation, whole.beside(@hardware, bare).stretches)
+      unspaced = row.with_stretches(row.unspaced else continue)
+      room = (row.orientation, unspaced.beside(@hardware, bare).stretches)
       if not known.has(room) { known[room] = packed(@hardware, room.0, room.1) }
       tight = row.with_stretches(known[room])
       if tight.count(@hardware) > row.beside(@hardware, bare).count(@hardware) { row = tight }
