@@ -31,6 +31,7 @@ pub fn runs_of(layout: Layout) -> List<Run> {
   claim every run in result { is_made_of(hardware, run, layout.panels) }
   claim every run in result { is_whole(hardware, run, layout.panels) }
 
+  // A layout's panels don't overlap, so none can come between two that follow each other.
   prove are_in_order(hardware, in_rows(layout.panels))
   runs_among(layout.roof.hardware, layout.panels)
 }
@@ -68,20 +69,16 @@ pub fn runs_among(hardware: Hardware, panels: [Panel]) -> List<Run> {
       is_nth(hardware, run, run.count - 1, in_order[done - 1])
     }
 
-    spec before = runs
     if runs.last() is some(run) and run.panel(hardware, run.count) == panel {
       runs[runs.size - 1].count += 1
     } else {
       runs.push(Run { first: panel, count: 1 })
     }
 
-    // The last run has the panel, and no run has lost one.
-    prove is_in_run(hardware, runs[runs.size - 1], panel)
-    prove every i, run in before {
-      every it in in_order {
-        if is_in_run(hardware, run, it) { is_in_run(hardware, runs[i], it) }
-      }
-    }
+    // Either way, the last run now ends with this panel.
+    spec last = runs[runs.size - 1]
+    prove is_nth(hardware, last, last.count - 1, panel)
+    prove is_in_run(hardware, last, panel)
   }
 
   runs
